@@ -1,0 +1,4 @@
+# A checkerboard of nine squares.
+ABA
+BAB
+ABA

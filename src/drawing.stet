@@ -1,0 +1,101 @@
+// Finds the patches in a grid of letters. Touching squares of one letter are one patch.
+import ./geometry { Rect }
+
+// `name` is the letter, with a number after it if the letter draws more than one patch.
+pub data Patch { name: Text, letter: Char, rect: Rect }
+
+// A line of the block's file. The first is number 1.
+pub data Line { number: Int, text: Str }
+
+pub data Mistake { line: Int, message: Text }
+
+// The patches cover the grid exactly, and are in reading order. Elsewhere a patch is known by its
+// position in that list.
+pub type Drawing {
+  pub readonly columns: Size,
+  pub readonly rows: Size,
+  pub readonly patches: List<Patch>,
+  patch_by_square: List<List<Size>>,
+}
+
+pub fn Drawing.patch_at(self, x: Int, y: Int) -> Size? {
+  row = try @patch_by_square.get(y)
+  try row.get(x)
+}
+
+pub fn read(lines: [Line]) -> Drawing {
+  require not lines.is_empty()
+
+  letters = read_letters(lines)
+  var patches = List<Patch>(), patch_by_square = List<List<Size>>()
+  for y, row in letters {
+    var found = List<Size>()
+    for x, letter in row {
+      if x > 0 and row[x - 1] == letter {
+        found.push(found[x - 1])
+      } else if y > 0 and letters[y - 1][x] == letter {
+        found.push(patch_by_square[y - 1][x])
+      } else {
+        rect = rectangle_from(letters, x, y) else fail Mistake {
+          line: lines[y].number,
+          message: "the patch {letter} that starts at square {x + 1} isn't a rectangle",
+        }
+
+        found.push(patches.size)
+        patches.push(Patch { name: "{letter}", letter, rect })
+      }
+    }
+
+    patch_by_square.push(found)
+  }
+
+  number_repeated_letters(edit patches)
+  Drawing { columns: letters[0].size, rows: letters.size, patches, patch_by_square }
+}
+
+fn read_letters(lines: [Line]) -> List<List<Char>> {
+  var rows = List<List<Char>>()
+  for line in lines {
+    row = line.text.char_list().filter(char => not char.is_space())
+    if row.find_where(char => char is not 'A'..='Z' | 'a'..='z') is some(x) {
+      fail Mistake { line: line.number, message: "square {x + 1} isn't a letter from A to Z" }
+    }
+
+    if rows.first() is some(first) and first.size != row.size {
+      squares = row.size.with_noun("square", "squares")
+      message = "this row has {squares}, but the first has {first.size}"
+      fail Mistake { line: line.number, message }
+    }
+
+    rows.push(row)
+  }
+
+  rows
+}
+
+// Returns the patch whose top left square this is, or none if its letter spreads to another shape.
+fn rectangle_from(letters: [List<Char>], left: Size, top: Size) -> Rect? {
+  letter = letters[top][left]
+  var right = left + 1, bottom = top + 1
+  while right < letters[top].size and letters[top][right] == letter { right += 1 }
+  while bottom < letters.size and letters[bottom][left] == letter { bottom += 1 }
+
+  rect = Rect { left, top, right, bottom }
+  for y in max(top - 1, 0)..min(bottom + 1, letters.size) {
+    for x in max(left - 1, 0)..min(right + 1, letters[y].size) {
+      is_diagonal = not (left <= x < right) and not (top <= y < bottom)
+      if not is_diagonal and (letters[y][x] == letter) != rect.has(x, y) { return none }
+    }
+  }
+
+  rect
+}
+
+fn number_repeated_letters(edit patches: [Patch]) {
+  var totals = Map<Char, Int>(), seen = Map<Char, Int>()
+  for patch in patches { totals.increment(patch.letter) }
+  for edit patch in patches {
+    seen.increment(patch.letter)
+    if totals[patch.letter] > 1 { patch.name.add_int(seen[patch.letter]) }
+  }
+}
