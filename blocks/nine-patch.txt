@@ -1,4 +1,9 @@
-# A checkerboard of nine squares.
+name: Nine Patch
+square: 2
+blocks: 12
+fabric: A = navy #27406b
+fabric: B = cream #f1e8d0
+
 ABA
 BAB
 ABA

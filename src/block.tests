@@ -6,3 +6,46 @@ test "a mistake gives its line in the file" {
   expect read("# Ragged\n\nAB\nC") fails Mistake { line: 4, .. }
   expect read("# Empty") fails Mistake { line: 1, message: "there's no grid of letters" }
 }
+
+test "a bare grid is one block of 2 inch squares with a quarter inch allowance" {
+  block = read("BA")
+  expect block.ruler == Ruler { units: :inches, square: 2, allowance: 0.25 } and block.copies == 1
+  expect block.fabrics.map(fabric => fabric.name) == ["fabric A", "fabric B"]
+  expect read("units: cm\nA").ruler == Ruler { units: :centimeters, square: 5, allowance: 0.75 }
+}
+
+test "settings can come in any order" {
+  block = read("square: 7.5 cm\nAB\nunits: cm\nallowance: 1\nblocks: 12\nname: Two: a pair")
+  expect block.ruler == Ruler { units: :centimeters, square: 7.5, allowance: 1 }
+  expect block.copies == 12 and block.name == "Two: a pair"
+}
+
+test "letters can share a fabric, and listed fabrics are the darkest" {
+  block = read("fabric: B D = navy dot #1f3a5f\nfabric: C = print #2\nABCD")
+  expect block.fabrics.map(fabric => fabric.name) == ["navy dot", "print #2", "fabric A"]
+  expect block.fabrics[0].color == (0x1f, 0x3a, 0x5f)
+  expect [0, 1, 2, 3].map(patch => block.fabric_of(patch)) == [2, 0, 1, 0]
+}
+
+test "a wrong setting is refused" {
+  setting = each(
+    "size: 2",
+    "name: twice",
+    "units: feet",
+    "square: 5 cm",
+    "allowance: 0",
+    "blocks: 0",
+    "blocks: 1.5",
+    "blocks: 9223372036854775807",
+    "fabric: A",
+    "fabric: = red",
+    "fabric: Z = red",
+    "fabric: B = red",
+    "fabric: A = blue",
+  )
+  expect read("name: Pair\nfabric: B = blue\n{setting}\nAB") fails Mistake { line: 3, .. }
+}
+
+test "a block whose size can't be worked out is refused" {
+  expect read("square: 900000000000000\nAB") fails Mistake { line: 2, .. }
+}

@@ -9,6 +9,8 @@ pub data Line { number: Int, text: Str }
 
 pub data Mistake { line: Int, message: Text }
 
+pub fn Line.mistake(self, message: Str) -> Mistake { Mistake { line: @number, message } }
+
 // The patches cover the grid exactly, and are in reading order. Elsewhere a patch is known by its
 // position in that list.
 pub type Drawing {
@@ -36,10 +38,9 @@ pub fn read(lines: [Line]) -> Drawing {
       } else if y > 0 and letters[y - 1][x] == letter {
         found.push(patch_by_square[y - 1][x])
       } else {
-        rect = rectangle_from(letters, x, y) else fail Mistake {
-          line: lines[y].number,
-          message: "the patch {letter} that starts at square {x + 1} isn't a rectangle",
-        }
+        rect = rectangle_from(letters, x, y) else fail lines[y].mistake(
+          "the patch {letter} that starts at square {x + 1} isn't a rectangle"
+        )
 
         found.push(patches.size)
         patches.push(Patch { name: "{letter}", letter, rect })
@@ -58,13 +59,12 @@ fn read_letters(lines: [Line]) -> List<List<Char>> {
   for line in lines {
     row = line.text.char_list().filter(char => not char.is_space())
     if row.find_where(char => char is not 'A'..='Z' | 'a'..='z') is some(x) {
-      fail Mistake { line: line.number, message: "square {x + 1} isn't a letter from A to Z" }
+      fail line.mistake("square {x + 1} isn't a letter from A to Z")
     }
 
     if rows.first() is some(first) and first.size != row.size {
       squares = row.size.with_noun("square", "squares")
-      message = "this row has {squares}, but the first has {first.size}"
-      fail Mistake { line: line.number, message }
+      fail line.mistake("this row has {squares}, but the first has {first.size}")
     }
 
     rows.push(row)
