@@ -9,3 +9,17 @@ pub fn Rect.width(self) -> Size { @right - @left }
 pub fn Rect.height(self) -> Size { @bottom - @top }
 
 pub fn Rect.has(self, x: Int, y: Int) -> Bool { @left <= x < @right and @top <= y < @bottom }
+
+pub type Axis = x | y
+
+pub fn Axis.other(self) -> Axis {
+  if self is :x { :y } else { :x }
+}
+
+pub fn Rect.start(self, axis: Axis) -> Size {
+  if axis is :x { @left } else { @top }
+}
+
+pub fn Rect.end(self, axis: Axis) -> Size {
+  if axis is :x { @right } else { @bottom }
+}
