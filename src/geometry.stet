@@ -23,3 +23,16 @@ pub fn Rect.start(self, axis: Axis) -> Size {
 pub fn Rect.end(self, axis: Axis) -> Size {
   if axis is :x { @right } else { @bottom }
 }
+
+// Returns the smallest rectangle that holds both.
+pub fn Rect.union(self, other: Rect) -> Rect {
+  Rect {
+    left: min(@left, other.left),
+    top: min(@top, other.top),
+    right: max(@right, other.right),
+    bottom: max(@bottom, other.bottom),
+  }
+}
+
+// A crossing of two grid lines.
+pub data Point { x: Size, y: Size }

@@ -1,0 +1,71 @@
+// Blocks and outlines for the tests of other modules.
+import ./block { Block }
+import ./layout { Layout }
+import ./outline { Outline }
+
+// The text has a / between its lines.
+pub fn drawn(text: Str) -> Frozen<Block> { Frozen.of(block.read(text.replace("/", "\n"))) }
+
+// `joins` is like "A+B A+C". Each one joins the loose units that hold those two patches.
+pub fn joined(block: Frozen<Block>, joins: Str) -> Outline {
+  var outline = Outline.new(block.drawing.patches.size)
+  for join in joins.words() {
+    layout = Layout.new(block, outline)
+    places = join.split('+').map(name => {
+      patch = block.drawing.patches.find_where(each => each.name == name) else panic("no {name}")
+      layout.place_of(layout.piece_of(patch)).loose
+    })
+
+    outline.join(min(places[0], places[1]), max(places[0], places[1]))
+  }
+
+  outline
+}
+
+pub fn laid_out(text: Str, joins: Str) -> Layout {
+  block = drawn(text)
+  Layout.new(block, joined(block, joins))
+}
+
+pub type Extent = Int where 1 <= it <= 6
+
+// A block of any rectangles in three fabrics. `choices` gives the patches' sizes and fabrics.
+pub data AnyBlock { columns: Extent, rows: Extent, choices: [u8; 36] }
+
+pub fn AnyBlock.block(self) -> Frozen<Block> {
+  letters = "ABCDEFGHIJKLMNOPQRSTUVWXYZabcdefghij".bytes
+  var grid = List.filled(@rows, List.filled(@columns, u8('.'))), fabrics = Map<Int, Text>()
+  for at in 0..@rows * @columns {
+    (left, top, choice) = (at % @columns, at / @columns, Int(@choices[at]))
+    if grid[top][left] != '.' { continue }
+    free = grid[top][left..].find_where(letter => letter != '.') else @columns - left
+    for y in top..min(top + [1, 1, 2, 3][choice / 3 % 4], @rows) {
+      for x in left..left + min([1, 1, 2, 3][choice / 12 % 4], free) { grid[y][x] = letters[at] }
+    }
+
+    fabrics.get_or_insert(choice % 3, "").push_char(Char(letters[at]))
+  }
+
+  lines = fabrics.map((number, used) => "fabric: {used} = print {number}")
+  drawn((lines + grid.map(row => row.utf8_lossy())).join("/"))
+}
+
+// Makes a join for each choice, among all the pairs of loose units that touch, straight or not.
+pub fn joined_anyhow(block: Frozen<Block>, choices: [u8]) -> Outline {
+  var outline = Outline.new(block.drawing.patches.size)
+  for choice in choices {
+    layout = Layout.new(block, outline)
+    var pairs = List<(Size, Size)>()
+    for later, b in layout.loose {
+      for earlier, a in layout.loose[..later] {
+        if layout.are_touching(a, b) { pairs.push((earlier, later)) }
+      }
+    }
+
+    if pairs.is_empty() { break }
+    (earlier, later) = pairs[choice % pairs.size]
+    outline.join(earlier, later)
+  }
+
+  outline
+}
