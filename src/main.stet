@@ -9,6 +9,8 @@ import terminal
 import extra/term_ui as ui
 import ./app { App }
 import ./block
+import ./outline { Outline }
+import ./plan { Plan }
 import ./view
 
 // Plans the piecing order of the quilt block that's drawn in the file BLOCK.
@@ -27,7 +29,8 @@ fn load(file: cli.File) -> App {
     fail Failure { message: "{file}, line {mistake.line}: {system.unquoted_line(mistake.message)}" }
   }
 
-  App.new(loaded)
+  outline = Outline.new(loaded.drawing.patches.size)
+  App.new(Plan.new(Frozen.of(loaded), outline))
 }
 
 // Takes over the terminal, runs the view until it ends, and then puts the terminal back.

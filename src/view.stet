@@ -1,20 +1,157 @@
 // What the screen shows, and what each key does.
 import extra/term_ui as ui
+import extra/tui { Style }
 import ./app { App }
-import ./block { Block }
+import ./layout { Layout, PieceId, Seam }
+import ./plan { Plan }
 
-pub fn show(edit app: App) {
-  count = app.block.drawing.patches.size
-  ui.panel("Outline", () => {
-    app.selected = ui.list("outline", count, app.selected, row => patch_row(app.block, row))
-  })
+const good = Style { color: :green }
+const bad = Style { color: :red, bold: true }
+const muted = Style { dim: true }
 
-  if ui.is_pressed(:char('q'), help: "quit") { ui.quit() }
-  ui.key_help()
+// Past this many levels the outline slides left, so that deep rows stay in view.
+const levels_in_view = 6
+
+table Shortcut | keys: Str | meaning: Str {
+  cursor       | "↑ ↓"     | "move through the outline"
+  fold         | "← →"     | "fold or unfold a unit"
+  pick         | "Space"   | "pick a piece, or put it down"
+  next         | "Tab"     | "go to the next piece that fits the picked one"
+  join         | "Enter"   | "join the picked piece to this one"
+  unpick       | "x"       | "unpick this seam"
+  undo         | "u"       | "undo"
+  quit         | "q"       | "quit"
 }
 
-fn patch_row(block: Block, index: Size) {
-  patch = block.drawing.patches[index]
-  size = block.ruler.size_text(block.ruler.cut_size(patch.rect))
-  ui.label("{patch.name}  {block.fabrics[block.fabric_of(index)].name}, cut {size}")
+pub fn show(edit app: App) {
+  // A notice lasts until the next key.
+  ui.intercept_keys(_ => {
+    app.notice = none
+    false
+  })
+
+  heading(app.plan)
+  ui.panel("Outline", () => outline_list(edit app))
+  ui.column(height: :fixed(2), () => details(app))
+  status_line(app)
+  outline_keys(edit app)
+  if app.screen is :help { help_dialog(edit app) }
+}
+
+fn outline_keys(edit app: App) {
+  if ui.is_pressed(:left) { app.fold() }
+  if ui.is_pressed(:right) { app.unfold() }
+  if ui.is_pressed(:char(' ')) { app.toggle_pick() }
+  if ui.is_pressed(:escape) { app.drop_pick() }
+  if ui.is_pressed(:tab) { app.next_loose() }
+  if ui.is_pressed(:enter) { app.join() }
+  if ui.is_pressed(:char('x')) { app.unpick() }
+  if ui.is_pressed(:char('u')) { app.undo() }
+  if ui.is_pressed(:char('?')) { app.screen = :help }
+  if ui.is_pressed(:char('q')) { ui.quit() }
+}
+
+fn heading(plan: Plan) {
+  ui.row(gap: 2, () => {
+    ui.label(plan.layout.block.name, style: Style { bold: true }, width: :fill)
+    if plan.awkward_count() > 0 {
+      ui.label("! {plan.awkward_count()} not straight", style: bad)
+    }
+
+    if plan.layout.loose.size > 1 {
+      ui.label("{plan.layout.loose.size} loose pieces")
+    } else {
+      ui.label("✓ all joined", style: good)
+    }
+  })
+}
+
+fn outline_list(edit app: App) {
+  row = ui.list("outline", app.rows.size, app.cursor, at => outline_row(app, app.rows[at]))
+  app.move_to(row)
+}
+
+fn outline_row(app: App, id: PieceId) {
+  layout = app.plan.layout
+  piece = layout.pieces[id]
+  slide = max(layout.pieces[app.selected()].depth - levels_in_view, 0)
+  indent = "  ".repeat(max(piece.depth - slide, 0))
+  title = match piece.kind {
+    :patch(patch) =>
+      "· {layout.name_of(id)} {layout.block.fabrics[layout.block.fabric_of(patch)].name}"
+    :sewn(_) => "{if app.is_folded(id) { "▸" } else { "▾" }} {layout.noun(id)} {layout.name_of(id)}"
+  }
+
+  ui.row(gap: 1, () => {
+    ui.label("{indent}{title}", width: :fill)
+    if app.picked == id {
+      ui.label("picked", style: Style { color: :cyan, bold: true })
+    } else if app.fits(id) {
+      ui.label("fits", style: good)
+    }
+
+    if piece.kind is :sewn(seam) {
+      if seam.edge is none { ui.label("!", style: bad) } else { ui.label("✓", style: good) }
+    }
+  })
+}
+
+fn details(app: App) {
+  layout = app.plan.layout
+  if app.picked is some(picked) { return join_preview(layout, picked, app.selected_loose()) }
+
+  id = app.selected()
+  (block, piece) = (layout.block, layout.pieces[id])
+  cut_size = block.ruler.size_text(block.ruler.cut_size(piece.bounds))
+  match piece.kind {
+    :patch(patch) => {
+      finished = block.ruler.size_text(block.ruler.finished_size(piece.bounds))
+      ui.label("Patch {layout.name_of(id)}, in {block.fabrics[block.fabric_of(patch)].name}.")
+      ui.label("Cut it {cut_size}, to finish at {finished}.")
+    }
+    :sewn(seam) => seam_verdict(layout, seam, cut_size)
+  }
+}
+
+fn seam_verdict(layout: Layout, seam: Seam, cut_size: Str) {
+  join = "{layout.name_of(seam.first)} to {layout.name_of(seam.second)}"
+  if seam.edge is not none {
+    ui.label("✓ {join}: one straight seam. Measures {cut_size}.", style: good)
+  } else if seam.corners.is_empty() {
+    ui.label("! {join}: not straight, as they don't share one complete edge.", style: bad)
+  } else {
+    corners = seam.corners.size.with_noun("inside corner", "inside corners")
+    ui.label("! {join}: not straight, with {corners}.", style: bad)
+  }
+}
+
+fn join_preview(layout: Layout, picked: PieceId, other: PieceId) {
+  (name, other_name) = (layout.name_of(picked), layout.name_of(other))
+  if other == picked {
+    ui.label("Picked {name}. Go to a neighbor, or press Tab for one that fits.")
+  } else if not layout.are_touching(picked, other) {
+    ui.label("{name} doesn't touch {other_name}.")
+  } else if layout.shared_edge(picked, other) is not none {
+    ui.label("✓ Enter joins {name} to {other_name} with one straight seam.", style: good)
+  } else {
+    ui.label("! {name} and {other_name} don't share one complete edge.", style: bad)
+  }
+}
+
+fn status_line(app: App) {
+  match app.notice {
+    some(:news(message)) => ui.label(message, style: Style { bold: true })
+    some(:warning(message)) => ui.label(message, style: Style { color: :yellow, bold: true })
+    none => ui.label("Space pick  Tab next  Enter join  ? keys  q quit", style: muted)
+  }
+}
+
+fn help_dialog(edit app: App) {
+  ui.dialog("help", "Keys", width: :fixed(60), () => {
+    for shortcut in Shortcut.all { ui.label(" {shortcut.keys.pad_end(7)}{shortcut.meaning}") }
+    ui.label(" Esc closes this.", style: muted)
+    if ui.is_pressed(:escape) or ui.is_pressed(:char('?')) or ui.is_pressed(:char('q')) {
+      app.screen = :outline
+    }
+  })
 }

@@ -1,8 +1,89 @@
-import ./block
+import ./outline { Outline }
+import ./samples { drawn }
+
+const down = "\x1b[B"
+const right = "\x1b[C"
+const left = "\x1b[D"
+
+type Desk { app: App, session: ui.Session }
+
+fn Desk.new(text: Str, size: (Int, Int) = (80, 24)) -> Desk {
+  block = drawn(text)
+  plan = Plan.new(block, Outline.new(block.drawing.patches.size))
+  Desk { app: App.new(plan), session: ui.Session.new(size) }
+}
+
+fn Desk.frame(edit self) -> tui.Frame {
+  @session.render((edit provider) => with ui.View = edit provider { show(edit @app) })
+}
+
+// Returns the text on the screen after these keys.
+fn Desk.press(edit self, keys: Str) -> Text {
+  @session.send_keys(keys)
+  @frame().text()
+}
+
+fn Desk.rows(self) -> Text { @app.rows.map(id => @app.plan.layout.name_of(id)).join(" ") }
 
 test "the outline starts with every patch loose" {
-  var app = App.new(block.read("AB\nBA")), session = ui.Session.new((80, 24))
-  frame = session.render((edit provider) => with ui.View = edit provider { show(edit app) })
-  expect ["A1", "B1", "B2", "A2"].all(name => frame.text().contains(name))
-  expect frame.text().contains("B1  fabric B, cut 2 1/2 × 2 1/2 in")
+  var desk = Desk.new("AB/BA")
+  screen = desk.press("")
+  expect desk.rows() == "A1 B1 B2 A2" and screen.contains("4 loose pieces")
+  expect screen.contains("Cut it 2 1/2 × 2 1/2 in, to finish at 2 × 2 in.")
+}
+
+test "Space, Tab and Enter nest patches into a pair, a strip and a block" {
+  var desk = Desk.new("ABC/DDD")
+  expect desk.press(" \t").contains("Enter joins A to B with one straight seam")
+  expect desk.press("\r").contains("▾ pair A+B")
+  expect desk.press(" \t\r").contains("▾ strip of 3 A+B+C")
+  screen = desk.press(" \t\r")
+  expect screen.contains("✓ A+B+C to D: one straight seam. Measures 6 1/2 × 4 1/2 in.")
+  expect screen.contains("all joined")
+}
+
+test "only the pieces that would join straight are said to fit" {
+  var desk = Desk.new("ABC/DDC")
+  fitting = desk.press(" ").lines().filter(line => line.contains(" fits │"))
+  expect fitting.size == 1 and fitting[0].contains("· B")
+  expect desk.press("{down}{down} \t").contains("No loose piece shares a complete edge")
+}
+
+test "an inside corner is shown before the join and marked after it" {
+  var desk = Desk.new("AB/AC")
+  expect desk.press(" {down}").contains("! A and B don't share one complete edge.")
+  screen = desk.press("\r")
+  expect screen.contains("! A to B: not straight, with 1 inside corner.")
+  expect screen.contains("1 not straight") and screen.contains("Press u to undo")
+  expect not desk.press("u").contains("not straight")
+}
+
+test "a piece can't be joined to itself, or to one that it doesn't touch" {
+  var desk = Desk.new("ABC")
+  expect desk.press("\r").contains("Pick a piece")
+  expect desk.press(" \r").contains("Go to another piece")
+  expect desk.press("{down}{down}\r").contains("A and C don't touch.")
+  expect desk.rows() == "A B C"
+}
+
+test "a unit folds and unfolds, and Left goes out from a patch" {
+  var desk = Desk.new("ABC")
+  expect desk.press(" \t\r{down}{left}{left}").contains("▸ pair A+B") and desk.rows() == "A+B C"
+  _ = desk.press(right)
+  expect desk.rows() == "A+B A B C"
+}
+
+test "unpicking says what else came out, and undo puts it back" {
+  var desk = Desk.new("ABC")
+  expect desk.press(" \t\r \t\r{down}x").contains("and 1 later seam that held it")
+  expect desk.rows() == "A B C"
+  _ = desk.press("u")
+  expect desk.rows() == "A+B+C A+B A B C" and desk.app.cursor == 1
+  expect desk.press("uuu").contains("nothing to undo") and desk.rows() == "A B C"
+}
+
+test "? lists the keys" {
+  var desk = Desk.new("AB")
+  expect desk.press("?").contains("unpick this seam")
+  expect not desk.press("\x1b").contains("unpick this seam")
 }
