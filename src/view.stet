@@ -3,6 +3,7 @@ import extra/term_ui as ui
 import extra/tui { Style }
 import ./app { App }
 import ./layout { Layout, PieceId, Seam }
+import ./picture { Focus }
 import ./plan { Plan }
 
 const good = Style { color: :green }
@@ -31,7 +32,14 @@ pub fn show(edit app: App) {
   })
 
   heading(app.plan)
-  ui.panel("Outline", () => outline_list(edit app))
+  ui.row(() => {
+    ui.panel("Outline", width: :percent(42), () => outline_list(edit app))
+    ui.panel(
+      "Block",
+      () => ui.canvas((edit frame) => picture.draw(edit frame, app.plan, focus(app))),
+    )
+  })
+
   ui.column(height: :fixed(2), () => details(app))
   status_line(app)
   outline_keys(edit app)
@@ -94,6 +102,18 @@ fn outline_row(app: App, id: PieceId) {
       if seam.edge is none { ui.label("!", style: bad) } else { ui.label("✓", style: good) }
     }
   })
+}
+
+// While a piece is picked, the picture shows the seam that Enter would sew.
+fn focus(app: App) -> Focus {
+  if app.picked is some(picked) {
+    return Focus { piece: picked, partner: app.selected_loose() }
+  }
+
+  match app.plan.layout.pieces[app.selected()].kind {
+    :patch(_) => Focus { piece: app.selected() }
+    :sewn(seam) => Focus { piece: seam.first, partner: seam.second }
+  }
 }
 
 fn details(app: App) {

@@ -82,6 +82,14 @@ test "unpicking says what else came out, and undo puts it back" {
   expect desk.press("uuu").contains("nothing to undo") and desk.rows() == "A B C"
 }
 
+test "the picture highlights the seam that's about to be sewn, and the selected one" {
+  var desk = Desk.new("AB/CC")
+  expect not desk.press(" ").contains("┃")
+  expect desk.press("\t").contains("┃") and desk.press("\r").contains("┃")
+  screen = desk.press(" \t\r")
+  expect screen.contains("━") and not screen.contains("┃")
+}
+
 test "? lists the keys" {
   var desk = Desk.new("AB")
   expect desk.press("?").contains("unpick this seam")

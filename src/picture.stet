@@ -1,0 +1,164 @@
+// Draws the block: a colored field for each patch, with the seams on the grid lines between them.
+import extra/tui { Color, Frame, Style }
+import ./block { Block }
+import ./geometry { Point }
+import ./layout { Layout, PieceId }
+import ./plan { Plan }
+
+// The pieces that stand out. If there are two, the seam between them is highlighted.
+pub data Focus { piece: PieceId, partner: PieceId? = none }
+
+// Where strokes cross, the one that's later in this table is drawn. Each has a shape of its own, so
+// that the picture works without color. A glyph is chosen by its arms: 1 up, 2 down, 4 left, 8
+// right.
+table Stroke | glyphs: Str        | style: Style {
+  raw_edge   | " ┊┊┊┈···┈···┈···" | Style { dim: true }
+  straight   | " │││─┘┐┤─└┌├─┴┬┼" | Style {}
+  awkward    | " ║║║═╝╗╣═╚╔╠═╩╦╬" | Style { color: :red }
+  focused    | " ┃┃┃━┛┓┫━┗┏┣━┻┳╋" | Style { color: :yellow, bold: true }
+}
+
+// How the grid maps to the frame: the cells for each square, and the cell of its top left corner.
+type Scale { across: Int, down: Int, left: Int, top: Int }
+
+pub fn draw(edit frame: Frame, plan: Plan, focus: Focus) {
+  layout = plan.layout
+  scale = choose_scale(frame, layout, focus)
+  drawing = layout.block.drawing
+  for row in max(scale.top, 0)..min(scale.top + drawing.rows * scale.down + 1, frame.rows) {
+    last_column = scale.left + drawing.columns * scale.across
+    for column in max(scale.left, 0)..min(last_column + 1, frame.columns) {
+      draw_cell(edit frame, layout, focus, scale, column, row)
+    }
+  }
+
+  for patch in 0..drawing.patches.size { draw_name(edit frame, layout, focus, scale, patch) }
+  for piece in layout.pieces {
+    :sewn(seam) = piece.kind else continue
+    for corner in seam.corners { draw_mark(edit frame, scale, corner, "!") }
+  }
+}
+
+// The block is as large as will fit. If it can't fit with room for each name, the part around the
+// focus is shown.
+fn choose_scale(frame: Frame, layout: Layout, focus: Focus) -> Scale {
+  drawing = layout.block.drawing
+
+  // A terminal's cell is about twice as tall as it's wide.
+  var down = max(min((frame.rows - 1) / drawing.rows, (frame.columns - 1) / drawing.columns / 2), 1)
+  if drawing.patches.any(patch => patch.rect.height() == 1) { down = max(down, 2) }
+  var across = down * 2
+  for patch in drawing.patches {
+    across = max(across, (patch.name.size + 1).ceil_div(patch.rect.width()))
+  }
+
+  center = center_of(layout, focus)
+  Scale {
+    across,
+    down,
+    left: origin(frame.columns, drawing.columns * across + 1, center.0 * across / 2),
+    top: origin(frame.rows, drawing.rows * down + 1, center.1 * down / 2),
+  }
+}
+
+// Returns the middle of the focused seam or piece, in half squares.
+fn center_of(layout: Layout, focus: Focus) -> (Int, Int) {
+  if focus.partner is some(partner) and layout.shared_edge(focus.piece, partner) is some(edge) {
+    (across, along) = (edge.at * 2, edge.from + edge.to)
+    return if edge.axis is :x { (across, along) } else { (along, across) }
+  }
+
+  bounds = layout.pieces[focus.partner else focus.piece].bounds
+  (bounds.left + bounds.right, bounds.top + bounds.bottom)
+}
+
+fn origin(room: Int, size: Int, center: Int) -> Int {
+  if size <= room { (room - size) / 2 } else { (room / 2 - center).clamp(room - size, 0) }
+}
+
+fn draw_cell(edit frame: Frame, layout: Layout, focus: Focus, scale: Scale, column: Int, row: Int) {
+  drawing = layout.block.drawing
+
+  // These differ only on a grid line, where they're the squares on either side of it.
+  (left, right) =
+    ((column - scale.left - 1).floor_div(scale.across), (column - scale.left) / scale.across)
+  (above, below) = ((row - scale.top - 1).floor_div(scale.down), (row - scale.top) / scale.down)
+  (top_left, top_right) = (drawing.patch_at(left, above), drawing.patch_at(right, above))
+  (bottom_left, bottom_right) = (drawing.patch_at(left, below), drawing.patch_at(right, below))
+  arms = [
+    stroke_between(layout, focus, top_left, top_right),
+    stroke_between(layout, focus, bottom_left, bottom_right),
+    stroke_between(layout, focus, top_left, bottom_left),
+    stroke_between(layout, focus, top_right, bottom_right),
+  ]
+
+  strongest = arms.filter_map(arm => arm).sorted_by(arm => Int(arm)).last() else {
+    patch = top_left else panic("a cell with no stroke is inside a patch")
+    return frame.put(column, row, " ", fabric_style(layout.block, patch))
+  }
+
+  var mask = 0, style = strongest.style
+  for at, arm in arms {
+    if arm == strongest { mask += 1 << at }
+  }
+
+  is_in_focus =
+    [top_left, top_right, bottom_left, bottom_right].any(patch => focus.has(layout, patch))
+  if is_in_focus and strongest is :raw_edge | :straight {
+    style = Style { color: :cyan, bold: true }
+  }
+
+  frame.put(column, row, "{strongest.glyphs.char_list()[mask]}", style)
+}
+
+fn Focus.has(self, layout: Layout, patch: Size?) -> Bool {
+  found = patch else return false
+  layout.holds(@piece, found) or (@partner is some(partner) and layout.holds(partner, found))
+}
+
+// A patch is none outside the block.
+fn stroke_between(layout: Layout, focus: Focus, one: Size?, other: Size?) -> Stroke? {
+  if one == other { return none }
+  (some(a), some(b)) = (one, other) else return :raw_edge
+  is_between = layout.holds(focus.piece, a) != layout.holds(focus.piece, b)
+  if is_between and focus.has(layout, a) and focus.has(layout, b) { return :focused }
+  id = layout.seam_between(a, b) else return :raw_edge
+  if layout.seam(id).edge is none { :awkward } else { :straight }
+}
+
+fn draw_name(edit frame: Frame, layout: Layout, focus: Focus, scale: Scale, index: Size) {
+  patch = layout.block.drawing.patches[index]
+  column =
+    scale.left + ((patch.rect.left + patch.rect.right) * scale.across + 1 - patch.name.size) / 2
+  row = scale.top + (patch.rect.top + patch.rect.bottom) * scale.down / 2
+  if not (0 <= row < frame.rows) { return }
+  is_in_focus = focus.has(layout, index)
+  style = Style { ..fabric_style(layout.block, index), bold: is_in_focus, underline: is_in_focus }
+  frame.put(column, row, patch.name, style)
+}
+
+fn draw_mark(edit frame: Frame, scale: Scale, point: Point, mark: Str) {
+  style = Style { color: :red, bold: true, reverse: true }
+  frame.put(scale.left + point.x * scale.across, scale.top + point.y * scale.down, mark, style)
+}
+
+// From darkest to lightest, for fabrics that weren't given a color.
+const palette: List<(u8, u8, u8)> = [
+  (39, 64, 107),
+  (140, 47, 57),
+  (62, 122, 94),
+  (150, 111, 170),
+  (217, 142, 74),
+  (134, 187, 216),
+  (233, 205, 120),
+  (241, 232, 208),
+]
+
+fn fabric_style(block: Block, patch: Size) -> Style {
+  fabric = block.fabric_of(patch)
+  spacing = max((palette.size - 1) / max(block.fabrics.size - 1, 1), 1)
+  (red, green, blue) = block.fabrics[fabric].color else palette[fabric * spacing % palette.size]
+  is_dark = 3 * Int(red) + 6 * Int(green) + Int(blue) < 1400
+  ink: Color = if is_dark { :rgb(255, 255, 255) } else { :rgb(0, 0, 0) }
+  Style { color: ink, background: :rgb(red, green, blue) }
+}
