@@ -25,6 +25,15 @@ pub fn Drawing.patch_at(self, x: Int, y: Int) -> Size? {
   try row.get(x)
 }
 
+// Returns the patch across each grid square of this one's sides, so a long neighbor is repeated.
+pub fn Drawing.neighbors(self, patch: Size) -> List<Size> {
+  rect = @patches[patch].rect
+  var squares = List<(Int, Int)>()
+  for x in rect.left..rect.right { squares.extend([(x, rect.top - 1), (x, rect.bottom)]) }
+  for y in rect.top..rect.bottom { squares.extend([(rect.left - 1, y), (rect.right, y)]) }
+  squares.filter_map(((x, y)) => @patch_at(x, y))
+}
+
 pub fn read(lines: [Line]) -> Drawing {
   require not lines.is_empty()
 

@@ -15,6 +15,12 @@ pub data Seam {
   edge: Edge?,
   // The inside corners that the seam turns, or leaves at its ends.
   corners: List<Point> = [],
+  // The side that the quilter has chosen to press it to.
+  chosen: Side?,
+}
+
+pub fn Seam.part(self, side: Side) -> PieceId {
+  if side is :first { @first } else { @second }
 }
 
 pub type Kind = patch(Size) | sewn(Seam)
@@ -61,10 +67,10 @@ fn Layout.add(edit self, unit: Unit, parent: PieceId?, depth: Size) -> PieceId {
       @rects.push(rect)
       @piece_by_patch[patch] = id
     }
-    :sewn(first_unit, second_unit) => {
+    :sewn(first_unit, second_unit, chosen) => {
       first = @add(first_unit, id, depth + 1)
       second = @add(second_unit, id, depth + 1)
-      @pieces[id].kind = :sewn(Seam { first, second, edge: @shared_edge(first, second) })
+      @pieces[id].kind = :sewn(Seam { first, second, edge: @shared_edge(first, second), chosen })
       @pieces[id].bounds = @pieces[first].bounds.union(@pieces[second].bounds)
       @pieces[id].end = @rects.size
     }
@@ -109,8 +115,9 @@ pub fn Layout.holds(self, id: PieceId, patch: Size) -> Bool {
   @pieces[id].start <= @pieces[@piece_by_patch[patch]].start < @pieces[id].end
 }
 
-pub fn Layout.holds_square(self, id: PieceId, x: Int, y: Int) -> Bool {
-  @block.drawing.patch_at(x, y) is some(patch) and @holds(id, patch)
+// Which side of a unit's seam one of its patches is on.
+pub fn Layout.side_of(self, id: PieceId, patch: Size) -> Side {
+  if @holds(@seam(id).first, patch) { :first } else { :second }
 }
 
 // Returns the unit whose seam brings two different patches together, if they're in one unit yet.
@@ -127,17 +134,7 @@ pub fn Layout.shared_edge(self, a: PieceId, b: PieceId) -> Edge? {
 
 // Meeting at a corner doesn't count.
 pub fn Layout.are_touching(self, a: PieceId, b: PieceId) -> Bool {
-  for rect in @rects_of(a) {
-    for x in rect.left..rect.right {
-      if @holds_square(b, x, rect.top - 1) or @holds_square(b, x, rect.bottom) { return true }
-    }
-
-    for y in rect.top..rect.bottom {
-      if @holds_square(b, rect.left - 1, y) or @holds_square(b, rect.right, y) { return true }
-    }
-  }
-
-  false
+  @patches(a).any(patch => @block.drawing.neighbors(patch).any(other => @holds(b, other)))
 }
 
 pub fn Layout.place_of(self, piece: PieceId) -> Place {

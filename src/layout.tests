@@ -36,7 +36,7 @@ test "pieces that meet only at a corner don't touch" {
 // The squares of a unit, found from the outline alone.
 fn squares(block: Block, unit: Unit) -> List<(Int, Int)> {
   match unit {
-    :sewn(first, second) => squares(block, first) + squares(block, second)
+    :sewn(first, second, _) => squares(block, first) + squares(block, second)
     :patch(patch) => {
       all = List.filled_by(36, at => (at % 6, at / 6))
       all.filter(((x, y)) => block.drawing.patches[patch].rect.has(x, y))
@@ -58,7 +58,7 @@ fn fit_together(a: [(Int, Int)], b: [(Int, Int)]) -> Bool {
 }
 
 fn straightness(block: Block, unit: Unit) -> List<Bool> {
-  :sewn(first, second) = unit else return []
+  :sewn(first, second, _) = unit else return []
   var found: List<Bool> = [fit_together(squares(block, first), squares(block, second))]
   found + straightness(block, first) + straightness(block, second)
 }

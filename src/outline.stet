@@ -6,20 +6,21 @@ pub fn Side.other(self) -> Side {
   if self is :first { :second } else { :first }
 }
 
-// A patch, or two units that are joined by one seam.
-pub type Unit = patch(Size) | sewn(Unit, Unit)
+// A patch, or two units that are joined by one seam. The seam has a side if the quilter has chosen
+// to press it that way.
+pub type Unit = patch(Size) | sewn(Unit, Unit, Side?)
 
 pub fn Unit.first_patch(self) -> Size {
   match self {
     :patch(patch) => patch
-    :sewn(first, _) => first.first_patch()
+    :sewn(first, _, _) => first.first_patch()
   }
 }
 
 pub spec fn times_used(unit: Unit, patch: Int) -> Int {
   match unit {
     :patch(own) => if own == patch { 1 } else { 0 }
-    :sewn(first, second) => times_used(first, patch) + times_used(second, patch)
+    :sewn(first, second, _) => times_used(first, patch) + times_used(second, patch)
   }
 }
 
@@ -60,7 +61,7 @@ pub fn Outline.join(edit self, earlier: Size, later: Size) {
 
   second = @loose.remove(later)
   first = @loose.remove(earlier)
-  @loose.insert(earlier, :sewn(first, second))
+  @loose.insert(earlier, :sewn(first, second, none))
 }
 
 // Takes out the seam at this place, and each later seam that holds it in.
@@ -76,10 +77,32 @@ pub fn Outline.unpick(edit self, place: Place) {
 fn unpicked(take unit: Unit, path: [Side]) -> List<Unit> {
   claim every patch: Int { total_uses(result, patch) == times_used(unit, patch) }
 
-  :sewn(first, second) = unit else return [unit]
+  :sewn(first, second, _) = unit else return [unit]
   match path {
     [] => [first, second]
     [:first, ..] => unpicked(first, path[1..]) + [second]
     [:second, ..] => [first] + unpicked(second, path[1..])
+  }
+}
+
+// Sets the side that the seam at this place is pressed to. With none, the program chooses.
+pub fn Outline.press(edit self, place: Place, side: Side?) {
+  require place.loose < @loose.size
+  claim @patch_count == old @patch_count
+
+  unit = @loose.remove(place.loose)
+  @loose.insert(place.loose, pressed(unit, place.path, side))
+}
+
+fn pressed(take unit: Unit, path: [Side], side: Side?) -> Unit {
+  claim every patch: Int { times_used(result, patch) == times_used(unit, patch) }
+
+  match take unit {
+    :patch(patch) => :patch(patch)
+    :sewn(first, second, chosen) => match path {
+      [] => :sewn(first, second, side)
+      [:first, ..] => :sewn(pressed(first, path[1..], side), second, chosen)
+      [:second, ..] => :sewn(first, pressed(second, path[1..], side), chosen)
+    }
   }
 }

@@ -1,11 +1,11 @@
-fn pair(a: Size, b: Size) -> Unit { :sewn(:patch(a), :patch(b)) }
+fn pair(a: Size, b: Size) -> Unit { :sewn(:patch(a), :patch(b), none) }
 
 test "a joined unit takes the earlier unit's place" {
   var outline = Outline.new(4)
   outline.join(1, 3)
   expect outline.loose == [:patch(0), pair(1, 3), :patch(2)]
   outline.join(0, 1)
-  expect outline.loose == [:sewn(:patch(0), pair(1, 3)), :patch(2)]
+  expect outline.loose == [:sewn(:patch(0), pair(1, 3), none), :patch(2)]
 }
 
 test "unpicking an inner seam takes out the seams that hold it, and no others" {

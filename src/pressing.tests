@@ -1,0 +1,96 @@
+import ./block { Block }
+import ./outline { Outline }
+import ./samples { AnyBlock, drawn, joined, joined_anyhow }
+
+fn pressed_by_hand(
+  block: Frozen<Block>,
+  take outline: Outline,
+  seams: [(PieceId, Side)],
+) -> Layout {
+  layout = Layout.new(block, outline)
+  for (id, side) in seams { outline.press(layout.place_of(id), side) }
+  Layout.new(block, outline)
+}
+
+// Names the part that each seam is pressed toward, in the outline's order.
+fn directions(layout: Layout) -> Text {
+  var names = List<Text>()
+  for id, side in Pressing.new(layout).toward {
+    if side is some(toward) { names.push(layout.name_of(layout.seam(id).part(toward))) }
+  }
+
+  names.join(" ")
+}
+
+fn pressed(text: Str, joins: Str, seams: [(PieceId, Side)] = []) -> Layout {
+  pressed_by_hand(drawn(text), joined(drawn(text), joins), seams)
+}
+
+test "a seam that meets no other goes to the darker side, or else to the simpler one" {
+  expect directions(pressed("AB", "A+B")) == "A" and directions(pressed("BA", "A+B")) == "A"
+  expect directions(pressed("fabric: B = navy/AB", "A+B")) == "B"
+  expect directions(pressed("fabric: A B C = red/ABC", "A+B A+C")) == "C A"
+}
+
+test "seams that meet alternate, even if one then goes to the lighter side" {
+  layout = pressed("AB/CD", "A+B C+D A+C")
+  expect directions(layout) == "A+B A D"
+  expect Pressing.new(layout).meetings.map(meeting => meeting.point) == [Point { x: 1, y: 1 }]
+}
+
+test "seams that are offset, or that cross, don't meet" {
+  expect Pressing.new(pressed("ABB/CCD", "A+B C+D A+C")).meetings.is_empty()
+  expect Pressing.new(pressed("AB/CD", "A+B")).meetings.is_empty()
+}
+
+test "the others follow a seam that's pressed by hand" {
+  joins = "A+B C+D E+F"
+  expect directions(pressed("AB/CD/EF", joins)) == "A D E"
+  expect directions(pressed("AB/CD/EF", joins, [(6, :second)])) == "B C F"
+}
+
+test "two choices that disagree leave one marked meeting between them" {
+  layout = pressed("AB/CD/EF/GH", "A+B C+D E+F G+H", [(0, :first), (9, :first)])
+  expect Pressing.new(layout).clashes.map(clash => clash.point) == [Point { x: 1, y: 2 }]
+}
+
+// The seam between two squares, and whether it's pressed toward the first of them.
+fn lie(layout: Layout, pressing: Pressing, a: (Int, Int), b: (Int, Int)) -> (PieceId, Bool)? {
+  for id, piece in layout.pieces {
+    :sewn(seam) = piece.kind else continue
+    under = layout.rects_of(seam.part(pressing.side(id)))
+    over = layout.rects_of(seam.part(pressing.side(id).other()))
+    if under.any(r => r.has(a.0, a.1)) and over.any(r => r.has(b.0, b.1)) { return (id, true) }
+    if under.any(r => r.has(b.0, b.1)) and over.any(r => r.has(a.0, a.1)) { return (id, false) }
+  }
+
+  none
+}
+
+test "the marks are just where the squares show two seams lying the same way" (
+  sample: AnyBlock,
+  choices: [u8; 30],
+  by_hand: List<(u8, Side)>,
+) {
+  block = sample.block()
+  outline = joined_anyhow(block, choices)
+  count = Layout.new(block, outline).pieces.size
+  layout = pressed_by_hand(block, outline, by_hand.map(((id, side)) => (Size(id % count), side)))
+  pressing = Pressing.new(layout)
+
+  var expected = List<Point>()
+  for y in 1..sample.rows {
+    for x in 1..sample.columns {
+      around = [(x - 1, y - 1), (x, y - 1), (x - 1, y), (x, y)]
+      [a, b, c, d] = around
+      if Set.of(around.map(at => block.drawing.patch_at(at.0, at.1))).size < 4 { continue }
+      for (one, other) in [((a, b), (c, d)), ((a, c), (b, d))] {
+        first = lie(layout, pressing, one.0, one.1) else continue
+        second = lie(layout, pressing, other.0, other.1) else continue
+        if first.0 != second.0 and first.1 == second.1 { expected.push(Point { x, y }) }
+      }
+    }
+  }
+
+  expect pressing.clashes.map(clash => clash.point) == expected
+}
