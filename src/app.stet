@@ -1,6 +1,6 @@
 // The state of the interface, and what the quilter can do to it. There are no ports here.
 import ./layout { PieceId }
-import ./outline { Outline }
+import ./outline { Outline, Side }
 import ./plan { Plan }
 
 pub type Notice = news(Text) | warning(Text)
@@ -162,4 +162,26 @@ pub fn App.unpick(edit self) {
     later = place.path.size.with_noun("later seam", "later seams")
     @notice = :news("Unpicked it, and {later} that held it. Press u to undo.")
   }
+}
+
+// Presses the selected seam the other way, and keeps it so.
+pub fn App.flip_pressing(edit self) {
+  id = @selected_seam() else return @warn("That patch has no seam to press yet.")
+  @press(id, @plan.pressing.side(id).other())
+}
+
+pub fn App.release_pressing(edit self) {
+  id = @selected_seam() else return @warn("That patch has no seam to press yet.")
+  if @plan.layout.seam(id).chosen is none {
+    return @warn("You haven't pressed that seam yourself.")
+  }
+
+  @press(id, none)
+}
+
+fn App.press(edit self, id: PieceId, side: Side?) {
+  var outline = @plan.outline
+  outline.press(@plan.layout.place_of(id), side)
+  @change(outline)
+  @show(id)
 }

@@ -1,9 +1,9 @@
 // Draws the block: a colored field for each patch, with the seams on the grid lines between them.
 import extra/tui { Color, Frame, Style }
 import ./block { Block }
-import ./geometry { Point }
+import ./geometry { Axis, Point, Rect }
 import ./layout { Layout, PieceId }
-import ./plan { Plan }
+import ./plan { Plan, direction_of }
 
 // The pieces that stand out. If there are two, the seam between them is highlighted.
 pub data Focus { piece: PieceId, partner: PieceId? = none }
@@ -21,6 +21,13 @@ table Stroke | glyphs: Str        | style: Style {
 // How the grid maps to the frame: the cells for each square, and the cell of its top left corner.
 type Scale { across: Int, down: Int, left: Int, top: Int }
 
+fn Scale.shows(self, frame: Frame, rect: Rect) -> Bool {
+  @left + rect.left * @across < frame.columns
+    and @left + rect.right * @across >= 0
+    and @top + rect.top * @down < frame.rows
+    and @top + rect.bottom * @down >= 0
+}
+
 pub fn draw(edit frame: Frame, plan: Plan, focus: Focus) {
   layout = plan.layout
   scale = choose_scale(frame, layout, focus)
@@ -32,11 +39,18 @@ pub fn draw(edit frame: Frame, plan: Plan, focus: Focus) {
     }
   }
 
-  for patch in 0..drawing.patches.size { draw_name(edit frame, layout, focus, scale, patch) }
+  for patch in 0..drawing.patches.size {
+    if not scale.shows(frame, drawing.patches[patch].rect) { continue }
+    draw_name(edit frame, layout, focus, scale, patch)
+    draw_arrows(edit frame, plan, scale, patch)
+  }
+
   for piece in layout.pieces {
     :sewn(seam) = piece.kind else continue
     for corner in seam.corners { draw_mark(edit frame, scale, corner, "!") }
   }
+
+  for clash in plan.pressing.clashes { draw_mark(edit frame, scale, clash.point, "✗") }
 }
 
 // The block is as large as will fit. If it can't fit with room for each name, the part around the
@@ -131,10 +145,27 @@ fn draw_name(edit frame: Frame, layout: Layout, focus: Focus, scale: Scale, inde
   column =
     scale.left + ((patch.rect.left + patch.rect.right) * scale.across + 1 - patch.name.size) / 2
   row = scale.top + (patch.rect.top + patch.rect.bottom) * scale.down / 2
-  if not (0 <= row < frame.rows) { return }
   is_in_focus = focus.has(layout, index)
   style = Style { ..fabric_style(layout.block, index), bold: is_in_focus, underline: is_in_focus }
   frame.put(column, row, patch.name, style)
+}
+
+// Shows the pressing halfway along each seam that's on the patch's right or bottom side.
+fn draw_arrows(edit frame: Frame, plan: Plan, scale: Scale, patch: Size) {
+  drawing = plan.layout.block.drawing
+  own = drawing.patches[patch].rect
+  for neighbor in Set.of(drawing.neighbors(patch)) {
+    other = drawing.patches[neighbor].rect
+    axis = Axis.all.first_where(each => own.end(each) == other.start(each)) else continue
+    id = plan.layout.seam_between(patch, neighbor) else continue
+    direction = direction_of(axis, plan.layout.holds(plan.pressed_toward(id), patch))
+    frame.put(
+      scale.left + (max(own.left, other.left) + min(own.right, other.right)) * scale.across / 2,
+      scale.top + (max(own.top, other.top) + min(own.bottom, other.bottom)) * scale.down / 2,
+      direction.arrow,
+      Style { bold: true },
+    )
+  }
 }
 
 fn draw_mark(edit frame: Frame, scale: Scale, point: Point, mark: Str) {

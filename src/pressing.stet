@@ -12,6 +12,8 @@ pub data SeamEnd { seam: PieceId, leading: Side }
 // Two seams that run into each other, end to end, where four patches come together.
 pub data Meeting { point: Point, one: SeamEnd, other: SeamEnd }
 
+pub fn Meeting.has(self, seam: PieceId) -> Bool { @one.seam == seam or @other.seam == seam }
+
 // `toward` has the side that each piece's seam is pressed to, or none for a patch.
 pub type Pressing {
   pub readonly toward: List<Side?>,
@@ -58,7 +60,7 @@ pub fn Pressing.side(self, seam: PieceId) -> Side {
 }
 
 pub fn Pressing.clash_count(self, seam: PieceId) -> Size {
-  @clashes.count(clash => clash.one.seam == seam or clash.other.seam == seam)
+  @clashes.count(clash => clash.has(seam))
 }
 
 fn find_meetings(layout: Layout) -> List<Meeting> {

@@ -20,6 +20,8 @@ table Shortcut | keys: Str | meaning: Str {
   next         | "Tab"     | "go to the next piece that fits the picked one"
   join         | "Enter"   | "join the picked piece to this one"
   unpick       | "x"       | "unpick this seam"
+  flip         | "p"       | "press this seam the other way, and keep it so (*)"
+  release      | "P"       | "let the program choose this seam's pressing"
   undo         | "u"       | "undo"
   quit         | "q"       | "quit"
 }
@@ -54,6 +56,8 @@ fn outline_keys(edit app: App) {
   if ui.is_pressed(:tab) { app.next_loose() }
   if ui.is_pressed(:enter) { app.join() }
   if ui.is_pressed(:char('x')) { app.unpick() }
+  if ui.is_pressed(:char('p')) { app.flip_pressing() }
+  if ui.is_pressed(:char('P')) { app.release_pressing() }
   if ui.is_pressed(:char('u')) { app.undo() }
   if ui.is_pressed(:char('?')) { app.screen = :help }
   if ui.is_pressed(:char('q')) { ui.quit() }
@@ -66,6 +70,8 @@ fn heading(plan: Plan) {
       ui.label("! {plan.awkward_count()} not straight", style: bad)
     }
 
+    clashes = plan.pressing.clashes.size
+    if clashes > 0 { ui.label("✗ {clashes} pressed the same way", style: bad) }
     if plan.layout.loose.size > 1 {
       ui.label("{plan.layout.loose.size} loose pieces")
     } else {
@@ -99,6 +105,10 @@ fn outline_row(app: App, id: PieceId) {
     }
 
     if piece.kind is :sewn(seam) {
+      if app.plan.pressing.clash_count(id) > 0 { ui.label("✗", style: bad) }
+      ui.label(
+        "{if seam.chosen is none { "" } else { "*" }}{app.plan.direction(id)?.arrow else " "}"
+      )
       if seam.edge is none { ui.label("!", style: bad) } else { ui.label("✓", style: good) }
     }
   })
@@ -129,7 +139,28 @@ fn details(app: App) {
       ui.label("Patch {layout.name_of(id)}, in {block.fabrics[block.fabric_of(patch)].name}.")
       ui.label("Cut it {cut_size}, to finish at {finished}.")
     }
-    :sewn(seam) => seam_verdict(layout, seam, cut_size)
+    :sewn(seam) => {
+      seam_verdict(layout, seam, cut_size)
+      pressing_verdict(app.plan, id)
+    }
+  }
+}
+
+fn pressing_verdict(plan: Plan, id: PieceId) {
+  toward = plan.layout.name_of(plan.pressed_toward(id))
+  press =
+    "Press toward {toward}{if plan.layout.seam(id).chosen is none { "" } else { ", your choice" }}."
+  clashes = plan.pressing.clash_count(id)
+  meetings = plan.pressing.meetings.count(meeting => meeting.has(id))
+  if clashes > 0 {
+    ui.label(
+      "✗ {press} It meets {clashes.with_noun("seam", "seams")} pressed the same way.",
+      style: bad,
+    )
+  } else if meetings > 0 {
+    ui.label("  {press} It lies opposite the {meetings.with_noun("seam", "seams")} it meets.")
+  } else {
+    ui.label("  {press}")
   }
 }
 
@@ -162,7 +193,7 @@ fn status_line(app: App) {
   match app.notice {
     some(:news(message)) => ui.label(message, style: Style { bold: true })
     some(:warning(message)) => ui.label(message, style: Style { color: :yellow, bold: true })
-    none => ui.label("Space pick  Tab next  Enter join  ? keys  q quit", style: muted)
+    none => ui.label("Space pick  Tab next  Enter join  p press  ? keys  q quit", style: muted)
   }
 }
 

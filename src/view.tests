@@ -90,6 +90,23 @@ test "the picture highlights the seam that's about to be sewn, and the selected 
   expect screen.contains("━") and not screen.contains("┃")
 }
 
+test "pressing by hand moves the seam that it meets, until both are chosen and clash" {
+  var desk = Desk.new("AB/BA")
+  var screen = desk.press(" \t\r\t \t\r")
+  expect screen.contains("Press toward A2. It lies opposite the 1 seam it meets.")
+  screen = desk.press("p")
+  expect screen.contains("Press toward B2, your choice. It lies opposite") and screen.contains("*←")
+  expect desk.press("\t").contains("Press toward B1. It lies opposite")
+
+  screen = desk.press("p")
+  expect screen.contains("✗ Press toward A1, your choice. It meets 1 seam pressed the same way.")
+  expect screen.contains("✗ 1 pressed the same way") and screen.contains("┈✗┈")
+  expect screen.count("✗ *← ✓") == 2
+
+  expect not desk.press("P").contains("✗")
+  expect desk.press("P").contains("You haven't pressed") and desk.press("u").contains("✗")
+}
+
 test "? lists the keys" {
   var desk = Desk.new("AB")
   expect desk.press("?").contains("unpick this seam")
