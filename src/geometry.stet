@@ -34,5 +34,23 @@ pub fn Rect.union(self, other: Rect) -> Rect {
   }
 }
 
+pub fn enclosing(rects: [Rect]) -> Rect {
+  require not rects.is_empty()
+
+  var area = rects[0]
+  for rect in rects { area = area.union(rect) }
+  area
+}
+
+// Where this lies from the top left of an area that holds it, once that's been given some quarter
+// turns clockwise.
+pub fn Rect.within(self, area: Rect, turns: Size) -> Rect {
+  (left, right) = (@left - area.left, area.right - @right)
+  (top, bottom) = (@top - area.top, area.bottom - @bottom)
+  (x, y) = [(left, top), (bottom, left), (right, bottom), (top, right)][turns % 4]
+  (width, height) = if turns % 2 == 0 { (@width(), @height()) } else { (@height(), @width()) }
+  Rect { left: x, top: y, right: x + width, bottom: y + height }
+}
+
 // A crossing of two grid lines.
 pub data Point { x: Size, y: Size }

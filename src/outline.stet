@@ -54,6 +54,40 @@ pub fn Outline.new(patch_count: Size) -> Outline {
   Outline { patch_count, loose }
 }
 
+// Returns none unless these units use every patch exactly once.
+pub fn Outline.of(patch_count: Size, take loose: List<Unit>) -> Outline? {
+  claim if result is some(outline) { outline.patch_count == patch_count }
+
+  loose.sort_by_int(unit => unit.first_patch())
+  var is_used = List.filled(patch_count, false)
+  for at, unit in loose {
+    invariant is_used.size == patch_count
+    invariant every patch: Int { total_uses(loose[..at], patch) == marks(is_used, patch) }
+
+    if not mark_used(unit, edit is_used) { return none }
+  }
+
+  if is_used.all(each => each) { Outline { patch_count, loose } } else { none }
+}
+
+spec fn marks(is_used: [Bool], patch: Int) -> Int {
+  if 0 <= patch < is_used.size and is_used[patch] { 1 } else { 0 }
+}
+
+// Returns false if a patch is already marked, or doesn't exist.
+fn mark_used(unit: Unit, edit is_used: [Bool]) -> Bool {
+  claim if result {
+    every patch: Int {
+      marks(is_used, patch) == marks(old is_used, patch) + times_used(unit, patch)
+    }
+  }
+
+  match unit {
+    :patch(patch) => patch < is_used.size and not replace(edit is_used[patch], true)
+    :sewn(first, second, _) => mark_used(first, edit is_used) and mark_used(second, edit is_used)
+  }
+}
+
 // Joins two loose units. The new unit takes the place of the earlier one.
 pub fn Outline.join(edit self, earlier: Size, later: Size) {
   require earlier < later < @loose.size

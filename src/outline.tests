@@ -22,3 +22,10 @@ test "a loose patch has nothing to unpick" {
   outline.unpick(Place { loose: 0, path: [] })
   expect outline == Outline.new(2)
 }
+
+test "units are accepted just when they use every patch once" {
+  expect Outline.of(3, [pair(1, 2), :patch(0)])?.loose == [:patch(0), pair(1, 2)]
+  expect Outline.of(3, [pair(1, 2)]) is none
+  expect Outline.of(3, [pair(0, 1), pair(1, 2)]) is none
+  expect Outline.of(3, [pair(0, 1), pair(2, 3)]) is none
+}
