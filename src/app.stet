@@ -1,5 +1,6 @@
 // The state of the interface, and what the quilter can do to it. There are no ports here.
 import ./layout { PieceId }
+import ./nesting
 import ./outline { Outline, Side }
 import ./plan { Plan }
 
@@ -133,6 +134,7 @@ pub fn App.join(edit self) {
     return @warn("{layout.name_of(picked)} and {layout.name_of(other)} don't touch.")
   }
 
+  was_stuck = @plan.stuck.has(picked) or @plan.stuck.has(other)
   earlier = layout.place_of(min(picked, other)).loose
   var outline = @plan.outline
   outline.join(earlier, layout.place_of(max(picked, other)).loose)
@@ -141,7 +143,24 @@ pub fn App.join(edit self) {
   id = @plan.layout.loose[earlier]
   if @fold_key(id) is some(key) { _ = @folded.swap_remove(key) }
   @show(id)
-  if @plan.layout.seam(id).edge is none { @warn("That join isn't straight. Press u to undo it.") }
+  if @plan.layout.seam(id).edge is none {
+    @warn("That join isn't straight. Press u to undo it.")
+  } else if @plan.stuck.has(id) and not was_stuck {
+    @warn("That join is straight, but it forces an inside corner later. Press u to undo.")
+  }
+}
+
+pub fn App.nest_the_rest(edit self) {
+  if @plan.layout.loose.size == 1 { return @warn("Everything is joined already.") }
+  outline = nesting.nest_the_rest(@plan.layout, @plan.outline)
+  if outline.loose.size < @plan.outline.loose.size {
+    @change(outline)
+    @show(0)
+  }
+
+  if not @plan.stuck.is_empty() {
+    @warn("The stuck pieces need an inside corner or a partial seam. Join them by hand.")
+  }
 }
 
 // The selected unit, or for a patch, the unit that it's first sewn into.

@@ -2,6 +2,7 @@
 import ./block { Block }
 import ./geometry { Axis }
 import ./layout { Layout, PieceId }
+import ./nesting
 import ./outline { Outline }
 import ./pressing { Pressing }
 
@@ -9,11 +10,13 @@ pub type Plan {
   pub readonly outline: Outline,
   pub readonly layout: Layout,
   pub readonly pressing: Pressing,
+  // The loose pieces that can't be put together without an inside corner.
+  pub readonly stuck: Set<PieceId>,
 }
 
 pub fn Plan.new(take block: Frozen<Block>, take outline: Outline) -> Plan {
   layout = Layout.new(block, outline)
-  Plan { pressing: Pressing.new(layout), layout, outline }
+  Plan { pressing: Pressing.new(layout), stuck: nesting.stuck_pieces(layout), layout, outline }
 }
 
 pub fn Plan.awkward_count(self) -> Size {

@@ -8,6 +8,7 @@ import ./plan { Plan }
 
 const good = Style { color: :green }
 const bad = Style { color: :red, bold: true }
+const caution = Style { color: :yellow, bold: true }
 const muted = Style { dim: true }
 
 // Past this many levels the outline slides left, so that deep rows stay in view.
@@ -19,6 +20,7 @@ table Shortcut | keys: Str | meaning: Str {
   pick         | "Space"   | "pick a piece, or put it down"
   next         | "Tab"     | "go to the next piece that fits the picked one"
   join         | "Enter"   | "join the picked piece to this one"
+  auto         | "a"       | "nest all the rest with straight seams"
   unpick       | "x"       | "unpick this seam"
   flip         | "p"       | "press this seam the other way, and keep it so (*)"
   release      | "P"       | "let the program choose this seam's pressing"
@@ -55,6 +57,7 @@ fn outline_keys(edit app: App) {
   if ui.is_pressed(:escape) { app.drop_pick() }
   if ui.is_pressed(:tab) { app.next_loose() }
   if ui.is_pressed(:enter) { app.join() }
+  if ui.is_pressed(:char('a')) { app.nest_the_rest() }
   if ui.is_pressed(:char('x')) { app.unpick() }
   if ui.is_pressed(:char('p')) { app.flip_pressing() }
   if ui.is_pressed(:char('P')) { app.release_pressing() }
@@ -74,6 +77,7 @@ fn heading(plan: Plan) {
     if clashes > 0 { ui.label("✗ {clashes} pressed the same way", style: bad) }
     if plan.layout.loose.size > 1 {
       ui.label("{plan.layout.loose.size} loose pieces")
+      if not plan.stuck.is_empty() { ui.label("{plan.stuck.size} stuck", style: caution) }
     } else {
       ui.label("✓ all joined", style: good)
     }
@@ -102,6 +106,8 @@ fn outline_row(app: App, id: PieceId) {
       ui.label("picked", style: Style { color: :cyan, bold: true })
     } else if app.fits(id) {
       ui.label("fits", style: good)
+    } else if app.plan.stuck.has(id) {
+      ui.label("stuck", style: caution)
     }
 
     if piece.kind is :sewn(seam) {
@@ -192,8 +198,9 @@ fn join_preview(layout: Layout, picked: PieceId, other: PieceId) {
 fn status_line(app: App) {
   match app.notice {
     some(:news(message)) => ui.label(message, style: Style { bold: true })
-    some(:warning(message)) => ui.label(message, style: Style { color: :yellow, bold: true })
-    none => ui.label("Space pick  Tab next  Enter join  p press  ? keys  q quit", style: muted)
+    some(:warning(message)) => ui.label(message, style: caution)
+    none =>
+      ui.label("Space pick  Tab next  Enter join  a auto  p press  ? keys  q quit", style: muted)
   }
 }
 

@@ -1,5 +1,6 @@
+import ./block { Block }
 import ./outline { Outline }
-import ./samples { drawn }
+import ./samples { AnyBlock, drawn }
 
 const down = "\x1b[B"
 const right = "\x1b[C"
@@ -7,8 +8,9 @@ const left = "\x1b[D"
 
 type Desk { app: App, session: ui.Session }
 
-fn Desk.new(text: Str, size: (Int, Int) = (80, 24)) -> Desk {
-  block = drawn(text)
+fn Desk.new(text: Str) -> Desk { Desk.of(drawn(text), (80, 24)) }
+
+fn Desk.of(block: Frozen<Block>, size: (Int, Int)) -> Desk {
   plan = Plan.new(block, Outline.new(block.drawing.patches.size))
   Desk { app: App.new(plan), session: ui.Session.new(size) }
 }
@@ -105,6 +107,65 @@ test "pressing by hand moves the seam that it meets, until both are chosen and c
 
   expect not desk.press("P").contains("✗")
   expect desk.press("P").contains("You haven't pressed") and desk.press("u").contains("✗")
+}
+
+test "a nests the rest in one step that can be undone" {
+  var desk = Desk.new("ABA/BAB/ABA")
+  expect desk.press("a").contains("✓ all joined") and desk.press("a").contains("joined already")
+  expect desk.press("u").contains("9 loose pieces")
+}
+
+test "a straight join that leads to a dead end is caught at once" {
+  var desk = Desk.new("AAB/CDB/EFF")
+  expect not desk.press("").contains("stuck")
+  expect desk.press("\t\t \t\t\r").contains("it forces an inside corner later")
+  expect desk.press("").contains("5 stuck") and not desk.press("u").contains("stuck")
+}
+
+test "a pinwheel is finished by hand, with its first and last seams marked" {
+  var desk = Desk.new("AAB/DEB/DCC")
+  expect desk.press("a").contains("The stuck pieces need an inside corner")
+  screen = desk.press(" {down.repeat(3)}\r \t\r \t\r \x1b[F\r")
+  expect screen.contains("all joined") and screen.contains("! 2 not straight")
+}
+
+table Press    | keys: Str {
+  previous     | "\x1b[A"
+  next         | down
+  fold         | left
+  unfold       | right
+  pick         | " "
+  tab          | "\t"
+  enter        | "\r"
+  join_fitting | " \t\r"
+  join_last    | " \x1b[F\r"
+  auto         | "a"
+  unpick       | "x"
+  flip         | "p"
+  release      | "P"
+  undo         | "u"
+  help         | "?"
+  escape       | "\x1b"
+}
+
+test "whatever is pressed, on any screen, the outline has each patch once and undoes to nothing" (
+  sample: AnyBlock,
+  presses: [Press; 20],
+  columns: u8,
+  rows: u8,
+) {
+  block = sample.block()
+  var desk = Desk.of(block, (columns % 100, rows % 30))
+  every_patch = List.filled_by(block.drawing.patches.size, patch => patch)
+  for press in presses {
+    _ = desk.press(press.keys)
+    layout = desk.app.plan.layout
+    expect layout.loose.flat_map(id => layout.patches(id).map(patch => Int(patch))).sorted()
+      == every_patch
+  }
+
+  for _ in presses { desk.app.undo() }
+  expect desk.app.plan.outline == Outline.new(every_patch.size)
 }
 
 test "? lists the keys" {
