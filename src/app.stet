@@ -3,10 +3,11 @@ import ./layout { PieceId }
 import ./nesting
 import ./outline { Outline, Side }
 import ./plan { Plan }
+import ./sheet
 
 pub type Notice = news(Text) | warning(Text)
 
-pub type Screen = outline | help
+pub type Screen = outline | help | steps(Frozen<List<Text>>)
 
 type Earlier { outline: Frozen<Outline>, selected: PieceId }
 
@@ -204,3 +205,5 @@ fn App.press(edit self, id: PieceId, side: Side?) {
   @change(outline)
   @show(id)
 }
+
+pub fn App.open_steps(edit self) { @screen = :steps(Frozen.of(sheet.lines(@plan))) }

@@ -29,7 +29,8 @@ pub fn laid_out(text: Str, joins: Str) -> Layout {
 
 pub type Extent = Int where 1 <= it <= 6
 
-// A block of any rectangles in three fabrics. `choices` gives the patches' sizes and fabrics.
+// A block of any rectangles in three fabrics, for a quilt of seven. `choices` gives the patches'
+// sizes and fabrics.
 pub data AnyBlock { columns: Extent, rows: Extent, choices: [u8; 36] }
 
 pub fn AnyBlock.block(self) -> Frozen<Block> {
@@ -47,7 +48,7 @@ pub fn AnyBlock.block(self) -> Frozen<Block> {
   }
 
   lines = fabrics.map((number, used) => "fabric: {used} = print {number}")
-  drawn((lines + grid.map(row => row.utf8_lossy())).join("/"))
+  drawn("blocks: 7/{(lines + grid.map(row => row.utf8_lossy())).join("/")}")
 }
 
 // Makes a join for each choice, among all the pairs of loose units that touch, straight or not.

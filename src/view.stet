@@ -25,6 +25,7 @@ table Shortcut | keys: Str | meaning: Str {
   flip         | "p"       | "press this seam the other way, and keep it so (*)"
   release      | "P"       | "let the program choose this seam's pressing"
   undo         | "u"       | "undo"
+  steps        | "v"       | "view the cutting list and sewing steps"
   quit         | "q"       | "quit"
 }
 
@@ -36,6 +37,22 @@ pub fn show(edit app: App) {
   })
 
   heading(app.plan)
+  if app.screen is :steps(lines) { steps_screen(edit app, lines) } else { outline_screen(edit app) }
+  if ui.is_pressed(:char('q')) { ui.quit() }
+}
+
+fn steps_screen(edit app: App, lines: Frozen<List<Text>>) {
+  ui.panel("Sewing steps", () => ui.scroll_list("steps", lines.size, at => {
+    is_warning =
+      lines[at].trim_start().starts_with("! ") or lines[at].trim_start().starts_with("✗ ")
+    ui.text(lines[at], style: if is_warning { bad } else { Style {} })
+  }))
+
+  status_line(app, "↑ ↓ scroll  v back  q quit")
+  if ui.is_pressed(:char('v')) or ui.is_pressed(:escape) { app.screen = :outline }
+}
+
+fn outline_screen(edit app: App) {
   ui.row(() => {
     ui.panel("Outline", width: :percent(42), () => outline_list(edit app))
     ui.panel(
@@ -45,7 +62,7 @@ pub fn show(edit app: App) {
   })
 
   ui.column(height: :fixed(2), () => details(app))
-  status_line(app)
+  status_line(app, "Space pick  Tab next  Enter join  a auto  p press  v steps  ? keys  q quit")
   outline_keys(edit app)
   if app.screen is :help { help_dialog(edit app) }
 }
@@ -62,8 +79,8 @@ fn outline_keys(edit app: App) {
   if ui.is_pressed(:char('p')) { app.flip_pressing() }
   if ui.is_pressed(:char('P')) { app.release_pressing() }
   if ui.is_pressed(:char('u')) { app.undo() }
+  if ui.is_pressed(:char('v')) { app.open_steps() }
   if ui.is_pressed(:char('?')) { app.screen = :help }
-  if ui.is_pressed(:char('q')) { ui.quit() }
 }
 
 fn heading(plan: Plan) {
@@ -195,12 +212,11 @@ fn join_preview(layout: Layout, picked: PieceId, other: PieceId) {
   }
 }
 
-fn status_line(app: App) {
+fn status_line(app: App, keys: Str) {
   match app.notice {
     some(:news(message)) => ui.label(message, style: Style { bold: true })
     some(:warning(message)) => ui.label(message, style: caution)
-    none =>
-      ui.label("Space pick  Tab next  Enter join  a auto  p press  ? keys  q quit", style: muted)
+    none => ui.label(keys, style: muted)
   }
 }
 

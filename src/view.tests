@@ -144,6 +144,7 @@ table Press    | keys: Str {
   flip         | "p"
   release      | "P"
   undo         | "u"
+  steps        | "v"
   help         | "?"
   escape       | "\x1b"
 }
@@ -166,6 +167,13 @@ test "whatever is pressed, on any screen, the outline has each patch once and un
 
   for _ in presses { desk.app.undo() }
   expect desk.app.plan.outline == Outline.new(every_patch.size)
+}
+
+test "v shows the steps, and goes back to the same row" {
+  var desk = Desk.new("blocks: 5/AB/BA")
+  expect desk.press("a{down}v").contains("1. Make 10: pair")
+  expect desk.press("\x1b[F").contains("2. Make 5: block")
+  expect desk.press("v").contains("Outline") and desk.app.cursor == 1
 }
 
 test "? lists the keys" {

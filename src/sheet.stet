@@ -1,0 +1,177 @@
+// Writes the cutting list and the sewing steps for a whole quilt.
+import ./batches { Batch, Batches }
+import ./geometry { Rect }
+import ./layout { Layout, PieceId }
+import ./plan { Plan }
+
+const page_width = 76
+const indent = "     "
+
+type Sheet { plan: read Plan, batches: Batches, cut_count: Size, lines: List<Text> = [] }
+
+pub fn lines(plan: Plan) -> List<Text> {
+  batches = Batches.new(plan)
+  cut_count = batches.all.count(batch => plan.layout.pieces[batch.pieces[0]].kind is :patch(_))
+  var sheet = Sheet { plan, batches, cut_count }
+  sheet.add_heading()
+  sheet.add_warnings()
+  sheet.lines.extend(["", "CUT"])
+  for batch in 0..cut_count { sheet.add_cut(batch) }
+  if cut_count < sheet.batches.all.size { sheet.lines.extend(["", "SEW"]) }
+  for batch in cut_count..sheet.batches.all.size { sheet.add_step(batch) }
+  sheet.lines
+}
+
+fn Sheet.add_heading(edit self) {
+  block = @plan.layout.block
+  whole = Rect { left: 0, top: 0, right: block.drawing.columns, bottom: block.drawing.rows }
+  finished = block.ruler.size_text(block.ruler.finished_size(whole))
+  allowance = block.ruler.length_text(block.ruler.allowance)
+  @lines.push("{block.name}: {block.copies.with_noun("block", "blocks")}, finishing at {finished}")
+  @lines.push("Sizes below are width × height, with the {allowance} allowance on every side.")
+}
+
+fn Sheet.add_warnings(edit self) {
+  layout = @plan.layout
+  var warnings = List<Text>()
+  if layout.loose.size > 1 {
+    warnings.push("  ! Not finished: the steps leave each block in {layout.loose.size} pieces.")
+  }
+
+  for id, piece in layout.pieces {
+    if piece.kind is :sewn(seam)
+        and seam.edge is none
+        and @example(@batches.sources[id].batch) == id {
+      warnings.push("  ! Step {@step_of(id)} isn't a straight seam.")
+    }
+  }
+
+  for clash in @plan.pressing.clashes {
+    names =
+      layout.patches_around(clash.point).map(patch => layout.block.drawing.patches[patch].name)
+    (one, other) = (@step_of(clash.one.seam), @step_of(clash.other.seam))
+    steps = if one == other {
+      "step {one}"
+    } else {
+      "steps {min(one, other)} and {max(one, other)}"
+    }
+
+    warnings.push("  ✗ Seams from {steps} are pressed the same way where {names.join(" ")} meet.")
+  }
+
+  if warnings.is_empty() { return }
+  @lines.extend(["", "WATCH OUT"])
+  @lines.append(warnings)
+}
+
+fn Sheet.example(self, batch: Size) -> PieceId { @batches.all[batch].pieces[0] }
+
+fn Sheet.step_of(self, unit: PieceId) -> Int { @batches.sources[unit].batch - @cut_count + 1 }
+
+fn Sheet.total(self, batch: Size) -> Int {
+  @batches.all[batch].pieces.size * @plan.layout.block.copies
+}
+
+fn Sheet.size_of(self, id: PieceId) -> Text {
+  ruler = @plan.layout.block.ruler
+  ruler.size_text(ruler.cut_size(@plan.layout.pieces[id].bounds))
+}
+
+// Says what to pick up for a piece: a cut patch, or what an earlier step made.
+fn Sheet.supply(self, id: PieceId) -> Text {
+  block = @plan.layout.block
+  match @plan.layout.pieces[id].kind {
+    :patch(patch) => "{block.fabrics[block.fabric_of(patch)].name}, {@size_of(id)}"
+    :sewn(_) => "from step {@step_of(id)}{turn_text(@batches.sources[id].turns)}"
+  }
+}
+
+table turn_text(turns: Size) -> Str {
+  1    => ", turned a quarter clockwise"
+  2    => ", turned half around"
+  3    => ", turned a quarter counterclockwise"
+  else => ""
+}
+
+fn Sheet.add_cut(edit self, batch: Size) {
+  @lines.push("  Cut {@total(batch)}: {@supply(@example(batch))}")
+  @add_places(batch)
+}
+
+fn Sheet.add_step(edit self, batch: Size) {
+  layout = @plan.layout
+  id = @example(batch)
+  seam = layout.seam(id)
+  @lines.push("")
+  @lines.push("{"{@step_of(id)}.".pad_start(4)} Make {@total(batch)}: {layout.noun(id)}")
+  for row in diagram(layout, id) { @lines.push("{indent}    {row}") }
+  for part in [seam.first, seam.second] {
+    @lines.push("{indent}{position(layout, id, part)}: {@supply(part)}")
+  }
+
+  if @plan.direction(id) is some(direction) {
+    @lines.push("{indent}Sew one straight seam, and press it {direction.word}.")
+  } else {
+    @lines.push("{indent}! Not straight: the two don't share one complete edge.")
+    if not seam.corners.is_empty() {
+      allowance = layout.block.ruler.length_text(layout.block.ruler.allowance)
+      @lines.push("{indent}! Stop or pivot {allowance} from the raw edge at each inside corner.")
+    }
+
+    @lines.push("{indent}Press it toward {layout.name_of(@plan.pressed_toward(id))}.")
+  }
+
+  if @batches.all[batch].pieces.any(piece => @plan.pressing.clash_count(piece) > 0) {
+    @lines.push("{indent}✗ It meets a seam that's pressed the same way.")
+  }
+
+  @lines.push("{indent}It should measure {@size_of(id)}.")
+  @add_places(batch)
+}
+
+fn position(layout: Layout, unit: PieceId, part: PieceId) -> Text {
+  edge = layout.seam(unit).edge else return layout.name_of(part)
+  is_leading = layout.pieces[part].bounds.start(edge.axis) < edge.at
+  match edge.axis {
+    :x => if is_leading { "Left" } else { "Right" }
+    :y => if is_leading { "Top" } else { "Bottom" }
+  }
+}
+
+// Lists where in each block a batch goes.
+fn Sheet.add_places(edit self, batch: Size) {
+  var line = Text("{indent}For")
+  pieces = @batches.all[batch].pieces
+  for at, id in pieces {
+    name = "{@plan.layout.name_of(id)}{if at + 1 < pieces.size { "," } else { "." }}"
+    if line.char_count() + 1 + name.char_count() > page_width {
+      @lines.push(replace(edit line, "{indent}   "))
+    }
+
+    line.add(" {name}")
+  }
+
+  @lines.push(line)
+}
+
+// Draws a unit in the block's letters, with a line along its seam if that's straight.
+fn diagram(layout: Layout, id: PieceId) -> List<Text> {
+  (drawing, bounds, edge) = (layout.block.drawing, layout.pieces[id].bounds, layout.seam(id).edge)
+  var rows = List<Text>()
+  for y in bounds.top..bounds.bottom {
+    if edge is some(line) and line.axis is :y and line.at == y {
+      rows.push("─".repeat(bounds.width() * 2 - 1))
+    }
+
+    var marks = List<Text>()
+    for x in bounds.left..bounds.right {
+      if edge is some(line) and line.axis is :x and line.at == x { marks.push("│") }
+      patch = drawing.patch_at(x, y) else panic("a unit lies inside its block")
+      marks.push(if layout.holds(id, patch) { "{drawing.patches[patch].letter}" } else { "·" })
+    }
+
+    rows.push(marks.join(" "))
+  }
+
+  rows
+}

@@ -1,0 +1,99 @@
+import ./nesting
+import ./outline { Place }
+import ./samples { AnyBlock, drawn, joined, joined_anyhow }
+
+fn steps(text: Str, joins: Str) -> Text {
+  lines(Plan.new(drawn(text), joined(drawn(text), joins))).join("\n")
+}
+
+test "a four patch is two batches for the whole quilt" {
+  text = "name: Four Patch/blocks: 12/fabric: A = navy/fabric: B = cream/AB/BA"
+  expect steps(text, "A1+B1 A2+B2 A1+A2") == """
+    Four Patch: 12 blocks, finishing at 4 × 4 in
+    Sizes below are width × height, with the 1/4 in allowance on every side.
+
+    CUT
+      Cut 24: navy, 2 1/2 × 2 1/2 in
+         For A1, A2.
+      Cut 24: cream, 2 1/2 × 2 1/2 in
+         For B1, B2.
+
+    SEW
+
+      1. Make 24: pair
+             A │ B
+         Left: navy, 2 1/2 × 2 1/2 in
+         Right: cream, 2 1/2 × 2 1/2 in
+         Sew one straight seam, and press it left.
+         It should measure 4 1/2 × 2 1/2 in.
+         For A1+B1, B2+A2.
+
+      2. Make 12: block
+             A B
+             ───
+             B A
+         Top: from step 1
+         Bottom: from step 1, turned half around
+         Sew one straight seam, and press it up.
+         It should measure 4 1/2 × 4 1/2 in.
+         For A1…A2.
+    """
+}
+
+test "an unfinished block and an awkward seam are marked" {
+  sheet = steps("AB/AC", "A+B")
+  expect sheet.contains("! Not finished: the steps leave each block in 2 pieces.")
+  expect sheet.contains("! Step 1 isn't a straight seam.") and sheet.contains("A ·")
+  expect sheet.contains("each inside corner") and not sheet.contains("Sew one straight seam")
+}
+
+test "seams that meet lying the same way are marked, in the warnings and in their steps" {
+  block = drawn("AB/CD")
+  var outline = joined(block, "A+B C+D A+C")
+  outline.press(Place { loose: 0, path: [:first] }, :first)
+  outline.press(Place { loose: 0, path: [:second] }, :first)
+  sheet = lines(Plan.new(block, outline)).join("\n")
+  expect sheet.contains("✗ Seams from steps 1 and 2 are pressed the same way where A B D C meet.")
+  expect sheet.count("✗ It meets a seam that's pressed the same way.") == 2
+}
+
+// Names a pile of pieces whichever way they're turned.
+fn pile(supply: Str) -> Text {
+  (name, rest) = supply.cut(',')
+  if name.starts_with("from step") { return name }
+  "{name} {(rest else "").trim().trim_suffix(" in").split_text(" × ").list().sorted()}"
+}
+
+// Does what the sheet says, and returns the piles that are left on the table.
+fn follow(sheet: [Text]) -> Map<Text, Int> {
+  var piles = Map<Text, Int>(), making = 0
+  for line in sheet {
+    (head, some(supply)) = line.trim().cut_text(": ") else continue
+    match head.words().list() {
+      ["Cut", count] => piles[pile(supply)] = count.to_int() else panic("no count")
+      [step, "Make", count] => {
+        making = count.to_int() else panic("no count")
+        piles["from step {step.trim_suffix(".")}"] = making
+      }
+      [_] => {
+        piles[pile(supply)] -= making
+        expect piles[pile(supply)] >= 0
+      }
+      else => {}
+    }
+  }
+
+  piles.retain((_, count) => count > 0)
+  piles
+}
+
+test "following the steps makes the quilt's blocks, with nothing missing or left over" (
+  sample: AnyBlock,
+  choices: List<u8>,
+) {
+  block = sample.block()
+  begun = Plan.new(block, joined_anyhow(block, choices))
+  plan = Plan.new(block, nesting.nest_the_rest(begun.layout, begun.outline))
+  left = follow(lines(plan)).values()
+  expect left.sum() == 7 * plan.layout.loose.size
+}
