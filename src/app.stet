@@ -4,10 +4,13 @@ import ./nesting
 import ./outline { Outline, Side }
 import ./plan { Plan }
 import ./sheet
+import ./steps_file
 
 pub type Notice = news(Text) | warning(Text)
 
-pub type Screen = outline | help | steps(Frozen<List<Text>>)
+pub type Screen = outline | help | steps(Frozen<List<Text>>) | leaving
+
+pub type SaveRequest = then_stay | then_quit
 
 type Earlier { outline: Frozen<Outline>, selected: PieceId }
 
@@ -20,6 +23,9 @@ pub type App {
   pub readonly picked: PieceId? = none,
   pub screen: Screen = :outline,
   pub notice: Notice? = none,
+  pub save_request: SaveRequest? = none,
+  // What the steps file holds, if there is one.
+  pub saved: Frozen<List<u8>>? = none,
   folded: Set<Size> = Set(),
   history: List<Earlier> = [],
 }
@@ -207,3 +213,9 @@ fn App.press(edit self, id: PieceId, side: Side?) {
 }
 
 pub fn App.open_steps(edit self) { @screen = :steps(Frozen.of(sheet.lines(@plan))) }
+
+// The steps are also out of date if the block's file has been changed since they were saved.
+pub fn App.has_unsaved_steps(self) -> Bool {
+  contents = @saved else return @plan.outline.loose.size < @plan.outline.patch_count
+  steps_file.write(@plan).bytes != contents[..]
+}

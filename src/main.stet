@@ -1,43 +1,44 @@
-// quilt BLOCK
+// quilt BLOCK [--out STEPS]
 //
 // Loads a quilt block, and lets the quilter plan the order in which it's pieced.
 import cli
 import io
 import screen_io { ScreenIo }
-import system
 import terminal
 import extra/term_ui as ui
 import ./app { App }
-import ./block
-import ./outline { Outline }
-import ./plan { Plan }
+import ./saving
 import ./view
 
 // Plans the piecing order of the quilt block that's drawn in the file BLOCK.
-data Options { block: cli.File }
+data Options {
+  block: cli.File,
+  out: cli.File?,  // where the sewing steps are saved (NAME.steps.txt for NAME.txt)
+}
 
-Options is cli.Cli { block as "BLOCK" }
-
-type Failure { message: LogLine }
+Options is cli.Cli { block as "BLOCK", out as "-o --out STEPS" }
 
 // How long the program has to finish after a signal such as SIGTERM.
 const time_to_stop = 5s
 
-fn load(file: cli.File) -> App {
-  text = io.read_text(file.path()) catch e { fail Failure { message: "can't read the block: {e}" } }
-  loaded = block.read(text) catch mistake {
-    fail Failure { message: "{file}, line {mistake.line}: {system.unquoted_line(mistake.message)}" }
-  }
+// For blocks/star.txt, the usual place is star.steps.txt in the working folder.
+fn steps_path(options: Options) -> Path {
+  if options.out is some(file) { return file.path() }
+  (whole, last) = options.block.text().cut_last('/')
+  "./{(last else whole).trim_suffix(".txt")}.steps.txt"
+}
 
-  outline = Outline.new(loaded.drawing.patches.size)
-  App.new(Plan.new(Frozen.of(loaded), outline))
+fn save_if_asked(edit app: App, path: Path) {
+  request = app.save_request.take() else return
+  if saving.save(edit app, path) and request is :then_quit { ui.quit() }
 }
 
 // Takes over the terminal, runs the view until it ends, and then puts the terminal back.
-fn run_on_screen(edit app: App) -> ui.Ending {
+fn run_on_screen(edit app: App, steps: Path) -> ui.Ending {
   (ending, received) = terminal.full_screen(time_to_stop, screen => with ScreenIo = screen.io() {
     ui.run(edit app, (edit draft, edit provider) => with ui.View = edit provider {
       view.show(edit draft)
+      save_if_asked(edit draft, steps)
     })
   })
 
@@ -48,8 +49,12 @@ fn run_on_screen(edit app: App) -> ui.Ending {
 
 fn main() -> u8 {
   options = cli.read<Options>("quilt") catch e { return cli.report(e) }
-  var app = load(options.block) catch failure { return io.report(1, "quilt: {failure.message}") }
-  ending = run_on_screen(edit app) catch e {
+  steps = steps_path(options)
+  var app = saving.load(options.block.path(), steps) catch failure {
+    return io.report(1, "quilt: {failure.message}")
+  }
+
+  ending = run_on_screen(edit app, steps) catch e {
     return io.report(1, "quilt: can't use the terminal: {e}")
   }
 

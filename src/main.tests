@@ -10,7 +10,7 @@ fn disk_with_block() -> FakeDisk {
 }
 
 with Env = FakeEnv { vars: Map(), arguments: ["four.txt"] },
-  Fs, Disk = disk_with_block(),
+  Fs, Disk, FileInfo, FileControl = disk_with_block(),
   Log = FakeLog.new(),
   Signals = FakeSignals.new(),
   Stdin = FakeStdin { input: [], stays_open: true },
@@ -47,4 +47,59 @@ test "a mistake in the block is reported with its line" {
   Fs.files["four.txt"] = copy "AB\nB\n".bytes
   expect main() == 1
   expect Log.lines == ["quilt: four.txt, line 2: this row has 1 square, but the first has 2"]
+}
+
+fn text_of(name: Str) -> Text {
+  (Fs.files.get(name) else panic("there's no {name}")).utf8_lossy()
+}
+
+fn run_with_keys(keys: Str) -> u8 {
+  Stdin.after(1s, keys)
+  main()
+}
+
+test "the steps are saved, and the next run carries on from them" {
+  run_as_written()
+  expect run_with_keys(" \t\rpsq") == 0
+    and text_of("four.steps.txt").ends_with("(A1 > B1)\nB2\nA2\n")
+  expect run_with_keys("aqy") == 0 and Stdout.out.contains("Carrying on from")
+  expect text_of("four.steps.txt").ends_with("((A1 > B1) + (B2 + A2))\n")
+  expect text_of("four.txt") == "AB\nBA\n"
+}
+
+test "quitting offers to bring the steps up to date with an edited block" {
+  run_as_written()
+  expect run_with_keys("asq") == 0 and text_of("four.steps.txt").contains("Make 2: pair")
+  Fs.write_file("four.txt", "blocks: 10\nAB\nBA\n")
+  expect run_with_keys("qy") == 0 and text_of("four.steps.txt").contains("Make 20: pair")
+}
+
+test "a save that fails says so, doesn't quit, and leaves the old steps" {
+  run_as_written()
+  expect run_with_keys("sq") == 0
+  before = text_of("four.steps.txt")
+  Fs.free_bytes = 0
+  Stdin.after(2s, "\x03")
+  expect run_with_keys("aqy") == 130 and Stdout.out.contains("Not saved")
+  expect text_of("four.steps.txt") == before
+}
+
+test "the block's own file can't be used for the steps"
+    with Env = FakeEnv { vars: Map(), arguments: ["four.txt", "--out", "four.txt"] } {
+  run_as_written()
+  expect main() == 1 and Log.lines[0].contains("it isn't a file of sewing steps")
+}
+
+test "steps for a different block are left alone" {
+  run_as_written()
+  expect run_with_keys("asq") == 0
+  Fs.write_file("four.txt", "AB\n")
+  expect main() == 1 and Log.lines[0].contains("its outline doesn't fit this block")
+}
+
+test "a file that appears under the steps' name while the program runs isn't replaced" {
+  var app = saving.load("four.txt", "four.steps.txt")
+  Fs.write_file("four.steps.txt", "shopping list")
+  expect not saving.save(edit app, "four.steps.txt")
+  expect text_of("four.steps.txt") == "shopping list"
 }

@@ -26,6 +26,7 @@ table Shortcut | keys: Str | meaning: Str {
   release      | "P"       | "let the program choose this seam's pressing"
   undo         | "u"       | "undo"
   steps        | "v"       | "view the cutting list and sewing steps"
+  save         | "s"       | "save the steps"
   quit         | "q"       | "quit"
 }
 
@@ -38,7 +39,13 @@ pub fn show(edit app: App) {
 
   heading(app.plan)
   if app.screen is :steps(lines) { steps_screen(edit app, lines) } else { outline_screen(edit app) }
-  if ui.is_pressed(:char('q')) { ui.quit() }
+  if ui.is_pressed(:char('s')) { app.save_request = :then_stay }
+  if ui.is_pressed(:char('q')) {
+    if app.has_unsaved_steps() { app.screen = :leaving } else { ui.quit() }
+  }
+
+  if app.screen is :help { help_dialog(edit app) }
+  if app.screen is :leaving { leaving_dialog(edit app) }
 }
 
 fn steps_screen(edit app: App, lines: Frozen<List<Text>>) {
@@ -48,7 +55,7 @@ fn steps_screen(edit app: App, lines: Frozen<List<Text>>) {
     ui.text(lines[at], style: if is_warning { bad } else { Style {} })
   }))
 
-  status_line(app, "↑ ↓ scroll  v back  q quit")
+  status_line(app, "↑ ↓ scroll  v back  s save  q quit")
   if ui.is_pressed(:char('v')) or ui.is_pressed(:escape) { app.screen = :outline }
 }
 
@@ -62,9 +69,8 @@ fn outline_screen(edit app: App) {
   })
 
   ui.column(height: :fixed(2), () => details(app))
-  status_line(app, "Space pick  Tab next  Enter join  a auto  p press  v steps  ? keys  q quit")
+  status_line(app, "Space pick  Enter join  a auto  p press  v steps  s save  ? all keys  q quit")
   outline_keys(edit app)
-  if app.screen is :help { help_dialog(edit app) }
 }
 
 fn outline_keys(edit app: App) {
@@ -214,8 +220,8 @@ fn join_preview(layout: Layout, picked: PieceId, other: PieceId) {
 
 fn status_line(app: App, keys: Str) {
   match app.notice {
-    some(:news(message)) => ui.label(message, style: Style { bold: true })
-    some(:warning(message)) => ui.label(message, style: caution)
+    some(:news(message)) => ui.text(message, style: Style { bold: true })
+    some(:warning(message)) => ui.text(message, style: caution)
     none => ui.label(keys, style: muted)
   }
 }
@@ -227,5 +233,14 @@ fn help_dialog(edit app: App) {
     if ui.is_pressed(:escape) or ui.is_pressed(:char('?')) or ui.is_pressed(:char('q')) {
       app.screen = :outline
     }
+  })
+}
+
+fn leaving_dialog(edit app: App) {
+  ui.dialog("leaving", "Save the steps before you quit?", () => {
+    if ui.is_pressed(:char('y'), help: "save") { app.save_request = :then_quit }
+    if ui.is_pressed(:char('n'), help: "don't save") { ui.quit() }
+    if ui.is_pressed(:escape, help: "go back") { app.screen = :outline }
+    ui.key_help()
   })
 }
