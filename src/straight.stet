@@ -36,6 +36,11 @@ spec fn is_complete_edge(before: [Rect], after: [Rect], edge: Edge) -> Bool {
 pub fn shared_edge(a: [Rect], b: [Rect]) -> Edge? {
   claim if result is some(edge) { is_complete_edge(a, b, edge) or is_complete_edge(b, a, edge) }
 
+  // No straight seam is called awkward.
+  claim every edge: Edge {
+    if is_complete_edge(a, b, edge) or is_complete_edge(b, a, edge) { result is not none }
+  }
+
   edge_between(a, b, :x)
     else edge_between(a, b, :y)
     else edge_between(b, a, :x)
@@ -44,6 +49,31 @@ pub fn shared_edge(a: [Rect], b: [Rect]) -> Edge? {
 
 fn edge_between(before: [Rect], after: [Rect], axis: Axis) -> Edge? {
   claim if result is some(edge) { is_complete_edge(before, after, edge) }
+  claim every edge: Edge {
+    if edge.axis == axis and is_complete_edge(before, after, edge) { result is not none }
+  }
+
+  prove every edge: Edge {
+    if edge.axis == axis and is_complete_edge(before, after, edge) {
+      (every rect in before { rect.end(axis) <= edge.at })
+        and (any rect in before { rect.end(axis) == edge.at })
+        and (every rect in after { rect.start(axis) >= edge.at })
+        and fills(
+          before.filter(rect => rect.end(axis) == edge.at),
+          axis.other(),
+          edge.from,
+          edge.to,
+        )
+        and fills(
+          after.filter(rect => rect.start(axis) == edge.at),
+          axis.other(),
+          edge.from,
+          edge.to,
+        )
+    }
+  } by {
+    patches_along_edge(before, after, edge)
+  }
 
   at = try before.map(rect => rect.end(axis)).max()
   if after.any(rect => rect.start(axis) < at) { return none }
@@ -57,17 +87,98 @@ fn edge_between(before: [Rect], after: [Rect], axis: Axis) -> Edge? {
 
 // Returns how far these patches reach along an axis, or none if they leave a gap.
 fn unbroken_span(rects: [Rect], axis: Axis) -> (Size, Size)? {
-  claim if result is some((from, to)) {
-    from < to and every along: Int {
-      (any rect in rects { rect.start(axis) <= along < rect.end(axis) }) == (from <= along < to)
+  claim if result is some((from, to)) { fills(rects, axis, from, to) }
+  claim every from: Int, to: Int {
+    if fills(rects, axis, from, to) { result is some(span) and span.0 == from and span.1 == to }
+  }
+
+  prove every from: Int, to: Int {
+    if fills(rects, axis, from, to) {
+      (every rect in rects { from <= rect.start(axis) and rect.end(axis) <= to })
+        and (any rect in rects { rect.start(axis) == from })
+        and (any rect in rects { rect.end(axis) == to })
     }
+  } by {
+    ends_of_span(rects, axis, from, to)
   }
 
   from = try rects.map(rect => rect.start(axis)).min()
   to = try rects.map(rect => rect.end(axis)).max()
+  prove every low: Int, high: Int {
+    if fills(rects, axis, low, high) { low == from and high == to }
+  }
+
   for along in from..to {
+    prove every low: Int, high: Int {
+      if fills(rects, axis, low, high) { reaches(rects, axis, along) }
+    }
+
     if not rects.any(rect => rect.start(axis) <= along < rect.end(axis)) { return none }
   }
 
   (from, to)
+}
+
+spec fn reaches(rects: [Rect], axis: Axis, along: Int) -> Bool {
+  any rect in rects { rect.start(axis) <= along < rect.end(axis) }
+}
+
+spec fn fills(rects: [Rect], axis: Axis, from: Int, to: Int) -> Bool {
+  from < to and every along: Int { reaches(rects, axis, along) == (from <= along < to) }
+}
+
+proof fn ends_of_span(rects: [Rect], axis: Axis, from: Int, to: Int) {
+  require fills(rects, axis, from, to)
+  claim every rect in rects { from <= rect.start(axis) and rect.end(axis) <= to }
+  claim any rect in rects { rect.start(axis) == from }
+  claim any rect in rects { rect.end(axis) == to }
+
+  prove every rect in rects {
+    reaches(rects, axis, rect.start(axis)) and reaches(rects, axis, rect.end(axis) - 1)
+  }
+
+  prove every along in from..to { reaches(rects, axis, along) }
+  prove reaches(rects, axis, from) and reaches(rects, axis, to - 1)
+}
+
+// Restates the rule in terms of patches, by looking at the squares in their corners.
+proof fn patches_along_edge(before: [Rect], after: [Rect], edge: Edge) {
+  require is_complete_edge(before, after, edge)
+  claim every rect in before { rect.end(edge.axis) <= edge.at }
+  claim any rect in before { rect.end(edge.axis) == edge.at }
+  claim every rect in after { rect.start(edge.axis) >= edge.at }
+  claim fills(
+    before.filter(rect => rect.end(edge.axis) == edge.at),
+    edge.axis.other(),
+    edge.from,
+    edge.to,
+  )
+  claim fills(
+    after.filter(rect => rect.start(edge.axis) == edge.at),
+    edge.axis.other(),
+    edge.from,
+    edge.to,
+  )
+
+  axis = edge.axis
+  prove every rect in before {
+    covers(before, axis, rect.end(axis) - 1, rect.start(axis.other()))
+  }
+
+  prove every rect in after {
+    covers(after, axis, rect.start(axis), rect.start(axis.other()))
+  }
+
+  prove every rect in before { rect.end(axis) <= edge.at }
+  prove every rect in after { rect.start(axis) >= edge.at }
+  prove covers(before, axis, edge.at - 1, edge.from)
+  prove every along: Int {
+    reaches(before.filter(rect => rect.end(axis) == edge.at), axis.other(), along)
+      == covers(before, axis, edge.at - 1, along)
+  }
+
+  prove every along: Int {
+    reaches(after.filter(rect => rect.start(axis) == edge.at), axis.other(), along)
+      == covers(after, axis, edge.at, along)
+  }
 }
