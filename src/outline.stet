@@ -42,14 +42,7 @@ pub fn Outline.new(patch_count: Size) -> Outline {
   claim result.patch_count == patch_count and result.loose.size == patch_count
 
   var loose = List<Unit>()
-  for next in 0..patch_count {
-    invariant loose.size == next
-    invariant every patch: Int {
-      total_uses(loose, patch) == if 0 <= patch < next { 1 } else { 0 }
-    }
-
-    loose.push(:patch(next))
-  }
+  for next in 0..patch_count { loose.push(:patch(next)) }
 
   Outline { patch_count, loose }
 }
@@ -61,7 +54,6 @@ pub fn Outline.of(patch_count: Size, take loose: List<Unit>) -> Outline? {
   loose.sort_by_int(unit => unit.first_patch())
   var is_used = List.filled(patch_count, false)
   for at, unit in loose {
-    invariant is_used.size == patch_count
     invariant every patch: Int { total_uses(loose[..at], patch) == marks(is_used, patch) }
 
     if not mark_used(unit, edit is_used) { return none }

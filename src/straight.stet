@@ -104,9 +104,6 @@ fn unbroken_span(rects: [Rect], axis: Axis) -> (Size, Size)? {
 
   from = try rects.map(rect => rect.start(axis)).min()
   to = try rects.map(rect => rect.end(axis)).max()
-  prove every low: Int, high: Int {
-    if fills(rects, axis, low, high) { low == from and high == to }
-  }
 
   for along in from..to {
     prove every low: Int, high: Int {
@@ -138,7 +135,6 @@ proof fn ends_of_span(rects: [Rect], axis: Axis, from: Int, to: Int) {
   }
 
   prove every along in from..to { reaches(rects, axis, along) }
-  prove reaches(rects, axis, from) and reaches(rects, axis, to - 1)
 }
 
 // Restates the rule in terms of patches, by looking at the squares in their corners.
@@ -169,16 +165,5 @@ proof fn patches_along_edge(before: [Rect], after: [Rect], edge: Edge) {
     covers(after, axis, rect.start(axis), rect.start(axis.other()))
   }
 
-  prove every rect in before { rect.end(axis) <= edge.at }
-  prove every rect in after { rect.start(axis) >= edge.at }
   prove covers(before, axis, edge.at - 1, edge.from)
-  prove every along: Int {
-    reaches(before.filter(rect => rect.end(axis) == edge.at), axis.other(), along)
-      == covers(before, axis, edge.at - 1, along)
-  }
-
-  prove every along: Int {
-    reaches(after.filter(rect => rect.start(axis) == edge.at), axis.other(), along)
-      == covers(after, axis, edge.at, along)
-  }
 }
