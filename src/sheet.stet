@@ -38,10 +38,9 @@ fn Sheet.add_warnings(edit self) {
     warnings.push("  ! Not finished: the steps leave each block in {layout.loose.size} pieces.")
   }
 
-  for id, piece in layout.pieces {
-    if piece.kind is :sewn(seam)
-        and seam.edge is none
-        and @example(@batches.sources[id].batch) == id {
+  for batch in @cut_count..@batches.all.size {
+    id = @example(batch)
+    if layout.seam(id).edge is none {
       warnings.push("  ! Step {@step_of(id)} isn't a straight seam.")
     }
   }

@@ -47,6 +47,10 @@ test "an unfinished block and an awkward seam are marked" {
   expect sheet.contains("each inside corner") and not sheet.contains("Sew one straight seam")
 }
 
+test "awkward steps are listed in order" {
+  expect steps("AB/AC", "A+B A+C").contains("Step 1 isn't a straight seam.\n  ! Step 2 isn't")
+}
+
 test "seams that meet lying the same way are marked, in the warnings and in their steps" {
   block = drawn("AB/CD")
   var outline = joined(block, "A+B C+D A+C")

@@ -227,7 +227,7 @@ fn status_line(app: App, keys: Str) {
 }
 
 fn help_dialog(edit app: App) {
-  ui.dialog("help", "Keys", width: :fixed(60), () => {
+  ui.dialog("help", "Keys", width: :fixed(64), () => {
     for shortcut in Shortcut.all { ui.label(" {shortcut.keys.pad_end(7)}{shortcut.meaning}") }
     ui.label(" Esc closes this.", style: muted)
     if ui.is_pressed(:escape) or ui.is_pressed(:char('?')) or ui.is_pressed(:char('q')) {

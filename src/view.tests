@@ -187,6 +187,7 @@ test "q asks first if there's work to lose" {
 
 test "? lists the keys" {
   var desk = Desk.new("AB")
-  expect desk.press("?").contains("unpick this seam")
+  screen = desk.press("?")
+  expect Shortcut.all.all(shortcut => screen.contains(shortcut.meaning))
   expect not desk.press("\x1b").contains("unpick this seam")
 }
