@@ -1,7 +1,9 @@
 // These tests run the real main on a fake terminal. Time is simulated, so waiting takes no time.
+import sim
 import sockets { FakeSignals }
 import system { FakeDisk, FakeEnv, FakeLog, FakeStdin, FakeStdout }
 import unix { FakeTerminal }
+import ./steps_file
 
 fn disk_with_block() -> FakeDisk {
   var disk = FakeDisk.new()
@@ -102,4 +104,21 @@ test "a file that appears under the steps' name while the program runs isn't rep
   Fs.write_file("four.steps.txt", "shopping list")
   expect not saving.save(edit app, "four.steps.txt")
   expect text_of("four.steps.txt") == "shopping list"
+}
+
+test "after a crash or a failing disk, the steps file is the old one or the new one, whole" {
+  var app = saving.load("four.txt", "four.steps.txt")
+  expect saving.save(edit app, "four.steps.txt")
+  before = text_of("four.steps.txt")
+  app.nest_the_rest()
+  after = steps_file.write(app.plan)
+
+  was_saved = simulate(() => sim.with_crashes(() => {
+    var running = copy app
+    saving.save(edit running, "four.steps.txt")
+  }))
+
+  Disk.restart(Sim.below(9))
+  expect text_of("four.steps.txt") == after
+    or (text_of("four.steps.txt") == before and not was_saved)
 }

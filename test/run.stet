@@ -1,6 +1,5 @@
-// Types into the built program, PROGRAM, on a terminal of its own, and checks what it draws.
-//
-// Keep this to starting, a key or two and quitting. Test whole screens with a ui.Session.
+// Types into the built program, PROGRAM, on a terminal of its own, and checks what it draws and
+// saves.
 import exec
 import io
 import net
@@ -11,12 +10,13 @@ import extra/tui
 // Plays the program's output on `screen`, which is a terminal emulator, until that shows `text`.
 fn wait_for(terminal: net.Conn, edit screen: tui.Pane, text: Str) {
   while not screen.frame(0).text().contains(text) {
-    output = tasks.limit_waits(10s, () => terminal.next()) catch _ { none }
+    output = tasks.limit_waits(30s, () => terminal.next()) catch _ { none }
     _ = screen.push(output else panic("it didn't show {text}, but {screen.frame(0).text()}"))
   }
 }
 
-fn main() {
+// Each turn is some keys, and what the screen should then show.
+fn run_and_quit(turns: [(Str, Str)]) {
   program = settings.program("PROGRAM") else panic("PROGRAM isn't set")
   options = exec.Start {
     input: :terminal,
@@ -26,17 +26,37 @@ fn main() {
     input_permit: exec.any_input(),
   }
 
-  io.save("four.txt", "AB\nBA\n")
-  :started(child) = exec.start("{program} four.txt", options) else panic("it didn't start")
+  :started(child) = exec.start("{program} block.txt", options) else panic("it didn't start")
   terminal = Exec.stream(child, :input) else panic("it has no terminal")
   var screen = tui.Pane.new(80, 24, 0)
-  wait_for(terminal, edit screen, "A1")
-  terminal.add("as".bytes)
-  wait_for(terminal, edit screen, "Saved the steps")
+  wait_for(terminal, edit screen, "Outline")
+  for (keys, expected) in turns {
+    terminal.add(keys.bytes)
+    wait_for(terminal, edit screen, expected)
+  }
+
   terminal.add("q".bytes)
 
   // Read to the end, since it can't end while the terminal's buffer is full.
-  while tasks.limit_waits(10s, () => terminal.next()) is not none {}
+  while tasks.limit_waits(30s, () => terminal.next()) is not none {}
   if not exec.wait_for_end(child) is :exited(0) { panic("it didn't end cleanly") }
-  if not io.read_text("four.steps.txt").contains("Make 2: pair") { panic("the steps are wrong") }
+}
+
+fn check_saved(text: Str) {
+  if not io.read_text("block.steps.txt").contains(text) { panic("the steps don't say {text}") }
+}
+
+fn main() {
+  io.save("block.txt", "blocks: 6\nAB\nBA\n")
+  run_and_quit([(" \t\r", "pair A1+B1"), ("s", "Saved the steps")])
+  run_and_quit([("", "3 loose pieces"), ("as", "Saved the steps")])
+  check_saved("Make 12: pair")
+
+  // A checkerboard of 65,536 patches, which is far more than any quilt has.
+  io.remove("block.steps.txt")
+  io.save("block.txt", "{"AB".repeat(128)}\n{"BA".repeat(128)}\n".repeat(128))
+  run_and_quit([("a", "all joined"), ("v", "Cut 32768"), ("s", "Saved the steps")])
+  run_and_quit([("", "all joined")])
+  check_saved("Make 32768: pair")
+  check_saved("16. Make 1: block")
 }
