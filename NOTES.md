@@ -20,3 +20,24 @@
 6. The steps make exactly my quilt: only identical units share a batch, and nothing is left over
    or missing.
 7. Saving never replaces my drawing or a file that isn't sewing steps, and what I saved comes back.
+
+## Other rules
+- A complete edge is a unit's whole outermost side, in one unbroken line. So the end of an L's arm
+  counts, and an edge that the unit reaches past elsewhere doesn't.
+- Seams meet where four patches come together and two different seams run end to end. That counts
+  as soon as both are sewn, before the seam that crosses them is.
+- A chain of seams that's free to go either way is pressed mostly toward the darker fabric, and in
+  a tie, toward the side with fewer patches.
+- Units that look alike but are sewn in a different order, or pressed differently, are separate
+  batches.
+- `a` keeps the joins that are there, prefers lines that cross the whole block, and then rows, and
+  nests turned copies alike. It leaves a stuck group of pieces, and what has to be sewn to it, loose.
+- Unpicking a seam also takes out the later seams that hold it, with their pressing choices.
+- On a patch's row, `x`, `p` and `P` act on the first seam that the patch is sewn by.
+- Lengths are exact to four decimal places, and any other, such as 1/3, is refused.
+- Letters with no `fabric` line count as lighter than those that have one.
+- An unfinished or awkward plan can be saved, and its steps begin with a warning.
+- Saving rewrites the whole steps file, so notes that were typed into it are lost.
+- The program won't start if the steps file holds something else, or an outline that doesn't fit
+  the block's patches.
+- `q` asks first if the steps are unsaved or out of date. Ctrl-C leaves without saving.

@@ -1,6 +1,81 @@
 # Quilt Piecing Order
 
-Plans the order in which a quilt block's patches are sewn together.
+A full-screen terminal program that plans how to piece a quilt block. You nest the block's patches
+into pairs, strips and larger units. It highlights each seam, catches inside corners, and presses
+seams so that they lie opposite where they meet. Then it saves a cutting list and sewing steps, with
+identical units batched for the whole quilt.
 
     stet build
     tmp/main blocks/nine-patch.txt
+
+Press Space, Tab and Enter to join the first pair, `a` to nest the rest, `v` to read the steps and
+`s` to save them. There are more blocks to try in blocks/.
+
+The steps go to nine-patch.steps.txt in the working folder, or to the file that `--out` names. Open
+the block again, and you carry on from there.
+
+## Drawing a block
+
+    name: Nine Patch
+    square: 2
+    blocks: 12
+    fabric: A = navy #27406b
+    fabric: B = cream #f1e8d0
+
+    ABA
+    BAB
+    ABA
+
+Touching squares of one letter are one patch, which has to be a rectangle. If a letter draws several
+patches, they're called A1, A2 and so on. Only the grid is required. Spaces in it are ignored, and so
+are lines that begin with #.
+
+| Setting | Meaning | If it's left out |
+|-|-|-|
+| `name` | the block's title | Quilt block |
+| `units` | `in` or `cm` | `in` |
+| `square` | the finished side of one grid square, such as `2`, `7.5` or `1 1/2` | 2 in, or 5 cm |
+| `allowance` | the seam allowance | 1/4 in, or 0.75 cm |
+| `blocks` | how many of this block the quilt has | 1 |
+| `fabric` | its letters, its name and, if you like, a color. List the darkest first | each letter is a fabric, and A is darkest |
+
+## Keys
+
+| Key | What it does |
+|-|-|
+| ↑ ↓ | Move through the outline. The picture highlights the selected unit's seam |
+| ← → | Fold or unfold a unit |
+| Space | Pick a piece, or put it down |
+| Tab | Go to the next piece that fits the picked one |
+| Enter | Join the picked piece to this one |
+| a | Nest all the rest with straight seams |
+| x | Unpick this seam |
+| p, P | Press this seam the other way and keep it so, or hand it back to the program |
+| u | Undo |
+| v, s | View the steps, or save them |
+| ?, q | List the keys, or quit |
+
+`✓` is a straight seam, and `!` is one that isn't, or its inside corner. An arrow is the way to press,
+with `*` if you chose it. `✗` marks seams that meet and are pressed the same way. Pieces are `stuck`
+if no order of straight seams can put them together.
+
+## What's proved, and what's only tested
+
+Proved:
+- An outline uses every patch exactly once, through any joining, unpicking and pressing. For one
+  that's loaded or nested by `a`, a proved check decides each time.
+- Given two units' patches, their join is called straight just when they share one complete edge.
+  Handing over the right patches is only tested.
+- A cutting size is the finished size with the allowance on all four sides, and two pieces sewn
+  side by side add up to the size of the larger unit. Reading and printing lengths is only tested.
+- Of the meetings that were found, just those whose seams are pressed the same way are listed as
+  clashes, and a seam that you pressed stays that way. Finding the meetings, and which side of each
+  seam is which, is only tested, and so is drawing the marks.
+
+Tested, mostly on generated blocks against plain models:
+- The patches that are read cover the grid exactly.
+- With straight seams and no pressing by hand, all seams that meet lie opposite.
+- Pieces are called stuck just when no straight order exists, and `a` adds only straight seams.
+- Pieces share a batch just when they're identical, and the steps leave nothing missing or over.
+- What's saved comes back, a crash leaves the file whole, and no other kind of file is replaced.
+- The screen and its keys, and the built program on a block of 65,536 patches.
