@@ -2,7 +2,6 @@
 //
 // Two pieces are identical if one can be turned to match the other in its fabrics, sizes, order of
 // seams and pressing. A mirror image doesn't count, since fabric has a right side.
-import arrays
 import ./geometry { Rect }
 import ./layout { PieceId }
 import ./plan { Plan }
@@ -51,14 +50,14 @@ fn number_forms(plan: Plan) -> List<[Size; 4]> {
           :patch(plan.layout.block.fabric_of(patch), piece.bounds.within(piece.bounds, turns))
         :sewn(seam) => {
           side = plan.pressing.side(id)
-          [toward, other] = arrays.map([seam.part(side), seam.part(side.other())], part => {
+          parts = [seam.part(side), seam.part(side.other())].map(part => {
             Part {
               form: forms[part][turns],
               place: pieces[part].bounds.within(piece.bounds, turns),
             }
           })
 
-          :sewn(toward, other)
+          :sewn(parts[0], parts[1])
         }
       }
 

@@ -20,6 +20,10 @@ pub type Drawing {
   patch_by_square: List<List<Size>>,
 }
 
+// The square has to be inside the block.
+pub fn Drawing.patch_on(self, x: Size, y: Size) -> Size { @patch_by_square[y][x] }
+
+// Returns none outside the block.
 pub fn Drawing.patch_at(self, x: Int, y: Int) -> Size? {
   row = try @patch_by_square.get(y)
   try row.get(x)

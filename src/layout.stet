@@ -1,5 +1,4 @@
 // An outline laid on its block: where each unit lies, and what kind of seam joins it.
-import arrays
 import ./block { Block }
 import ./geometry { Point, Rect }
 import ./outline { Outline, Place, Side, Unit }
@@ -93,9 +92,14 @@ fn Layout.note_corners(edit self, point: Point) {
 
 // Returns the patches at a point inside the block, clockwise from its top left.
 pub fn Layout.patches_around(self, point: Point) -> [Size; 4] {
-  arrays.map([(-1, -1), (0, -1), (0, 0), (-1, 0)], ((right, down)) => {
-    @block.drawing.patch_at(point.x + right, point.y + down) else panic("it isn't inside the block")
-  })
+  (x, y) = (point.x, point.y)
+  drawing = @block.drawing
+  [
+    drawing.patch_on(x - 1, y - 1),
+    drawing.patch_on(x, y - 1),
+    drawing.patch_on(x, y),
+    drawing.patch_on(x - 1, y),
+  ]
 }
 
 pub fn Layout.seam(self, id: PieceId) -> read Seam {

@@ -165,7 +165,7 @@ fn diagram(layout: Layout, id: PieceId) -> List<Text> {
     var marks = List<Text>()
     for x in bounds.left..bounds.right {
       if edge is some(line) and line.axis is :x and line.at == x { marks.push("│") }
-      patch = drawing.patch_at(x, y) else panic("a unit lies inside its block")
+      patch = drawing.patch_on(x, y)
       marks.push(if layout.holds(id, patch) { "{drawing.patches[patch].letter}" } else { "·" })
     }
 
