@@ -26,7 +26,7 @@ pub fn read(text: Str) -> Block {
   var rows = List<Line>(), fabric_lines = List<Line>(), settings = Map<Key, Line>()
   for index, whole_line in text.trim_prefix("\u{feff}").lines() {
     line = Line { number: index + 1, text: whole_line.trim() }
-    if line.text.is_empty() or line.text.starts_with("#") { continue }
+    if line.is_blank() or line.text.starts_with("#") { continue }
     (word, some(rest)) = line.text.cut(':') else {
       rows.push(line)
       continue

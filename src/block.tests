@@ -49,3 +49,9 @@ test "a wrong setting is refused" {
 test "a block whose size can't be worked out is refused" {
   expect read("square: 900000000000000\nAB") fails Mistake { line: 2, .. }
 }
+
+test "a line of unusual spaces is blank, and not a row with no squares" {
+  space = each("\x0b", "\u{a0}", "\u{3000}")
+  expect read(space) fails Mistake { line: 1, message: "there's no grid of letters" }
+  expect read("{space}\nAB\n{space}").drawing.rows == 1
+}

@@ -9,6 +9,9 @@ pub data Line { number: Int, text: Str }
 
 pub data Mistake { line: Int, message: Text }
 
+// This knows every kind of space, such as a non-breaking one, which `trim` doesn't.
+pub fn Line.is_blank(self) -> Bool { @text.char_list().all(char => char.is_space()) }
+
 pub fn Line.mistake(self, message: Str) -> Mistake { Mistake { line: @number, message } }
 
 // The patches cover the grid exactly, and are in reading order. Elsewhere a patch is known by its
@@ -39,7 +42,7 @@ pub fn Drawing.neighbors(self, patch: Size) -> List<Size> {
 }
 
 pub fn read(lines: [Line]) -> Drawing {
-  require not lines.is_empty()
+  require not lines.is_empty() and not lines[0].is_blank()
 
   letters = read_letters(lines)
   var patches = List<Patch>(), patch_by_square = List<List<Size>>()
