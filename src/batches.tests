@@ -1,11 +1,4 @@
-import ./nesting
-import ./samples { AnyBlock, drawn, joined, joined_anyhow }
-
-fn planned(text: Str, joins: Str) -> Plan { Plan.new(drawn(text), joined(drawn(text), joins)) }
-
-fn nested(plan: Plan) -> Plan {
-  Plan.new(plan.layout.block, nesting.nest_the_rest(plan.layout, plan.outline))
-}
+import ./samples { AnyBlock, joined_anyhow, nested, planned }
 
 fn listed(plan: Plan) -> List<Text> {
   Batches.new(plan).all.map(batch => batch.pieces.map(id => plan.layout.name_of(id)).join(" "))

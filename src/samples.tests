@@ -1,7 +1,9 @@
-// Blocks and outlines for the tests of other modules.
+// Blocks, outlines and plans for the tests of other modules.
 import ./block { Block }
-import ./layout { Layout }
-import ./outline { Outline }
+import ./layout { Layout, PieceId }
+import ./nesting
+import ./outline { Outline, Side }
+import ./plan { Plan }
 
 // The text has a / between its lines.
 pub fn drawn(text: Str) -> Frozen<Block> { Frozen.of(block.read(text.replace("/", "\n"))) }
@@ -25,6 +27,28 @@ pub fn joined(block: Frozen<Block>, joins: Str) -> Outline {
 pub fn laid_out(text: Str, joins: Str) -> Layout {
   block = drawn(text)
   Layout.new(block, joined(block, joins))
+}
+
+pub fn piece_named(layout: Layout, name: Str) -> PieceId {
+  List.filled_by(layout.pieces.size, id => layout.name_of(id)).find(name) else panic("no {name}")
+}
+
+// `pressed_toward` is like "B A+B". It names each piece whose seam is pressed toward it by hand.
+pub fn planned(text: Str, joins: Str, pressed_toward: Str = "") -> Plan {
+  block = drawn(text)
+  var outline = joined(block, joins)
+  layout = Layout.new(block, outline)
+  for name in pressed_toward.words() {
+    var place = layout.place_of(piece_named(layout, name))
+    side = place.path.pop() else panic("{name} is loose")
+    outline.press(place, side)
+  }
+
+  Plan.new(block, outline)
+}
+
+pub fn nested(plan: Plan) -> Plan {
+  Plan.new(plan.layout.block, nesting.nest_the_rest(plan.layout, plan.outline))
 }
 
 pub type Extent = Int where 1 <= it <= 6
@@ -69,4 +93,19 @@ pub fn joined_anyhow(block: Frozen<Block>, choices: [u8]) -> Outline {
   }
 
   outline
+}
+
+// A block with any joins, which may then be nested the rest of the way, and any pressing by hand.
+pub data AnyPlan { sample: AnyBlock, joins: List<u8>, is_left_loose: Bool, by_hand: [Side?; 12] }
+
+pub fn AnyPlan.plan(self) -> Plan {
+  block = @sample.block()
+  begun = Plan.new(block, joined_anyhow(block, @joins))
+  plan = if @is_left_loose { begun } else { nested(begun) }
+  var outline = plan.outline
+  for id in 0..plan.layout.pieces.size {
+    outline.press(plan.layout.place_of(id), @by_hand[id % @by_hand.size])
+  }
+
+  Plan.new(block, outline)
 }

@@ -1,9 +1,11 @@
+import ./block
 import ./nesting
-import ./outline { Place }
-import ./samples { AnyBlock, drawn, joined, joined_anyhow }
+import ./outline { Outline, Place }
+import ./quilter
+import ./samples { AnyBlock, AnyPlan, drawn, joined, joined_anyhow, nested, planned }
 
-fn steps(text: Str, joins: Str) -> Text {
-  lines(Plan.new(drawn(text), joined(drawn(text), joins))).join("\n")
+fn steps(text: Str, joins: Str, pressed_toward: Str = "") -> Text {
+  lines(planned(text, joins, pressed_toward)).join("\n")
 }
 
 test "a four patch is two batches for the whole quilt" {
@@ -100,4 +102,39 @@ test "following the steps makes the quilt's blocks, with nothing missing or left
   plan = Plan.new(block, nesting.nest_the_rest(begun.layout, begun.outline))
   left = follow(lines(plan)).values()
   expect left.sum() == 7 * plan.layout.loose.size
+}
+
+test "a straight step says which way to press" {
+  expect steps("AB", "A+B", "A").contains("press it left.")
+  expect steps("AB", "A+B", "B").contains("press it right.")
+  expect steps("A/B", "A+B", "A").contains("press it up.")
+  expect steps("A/B", "A+B", "B").contains("press it down.")
+}
+
+test "an awkward step names the part to press toward" {
+  part = each("A", "B")
+  expect steps("AB/AC", "A+B", part).contains("Press it toward {part}.")
+}
+
+test "a step says which way to turn a unit" {
+  // Step 1 has A on the left, and a quarter turn clockwise takes the left to the top.
+  expect steps("AB/DD/AC/BC", "A1+B1 A2+B2 A2+C")
+    .contains("Left: from step 1, turned a quarter clockwise")
+  expect steps("AB/DD/BC/AC", "A1+B1 A2+B2 A2+C")
+    .contains("Left: from step 1, turned a quarter counterclockwise")
+}
+
+fn check_by_sewing(plan: Plan) { _ = quilter.sew(plan, lines(plan)) }
+
+test "sewing what the steps say makes the planned pieces, pressed as planned" (any_plan: AnyPlan) {
+  check_by_sewing(any_plan.plan())
+}
+
+const sample_blocks = embed "../blocks/"
+
+test "the sample blocks can be sewn from their steps" {
+  for (_, contents) in sample_blocks {
+    sample = Frozen.of(block.read(contents.utf8_lossy()))
+    check_by_sewing(nested(Plan.new(sample, Outline.new(sample.drawing.patches.size))))
+  }
 }
