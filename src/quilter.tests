@@ -7,10 +7,10 @@ import ./ruler
 import ./samples { piece_named }
 
 // The step that sewed a seam, and whether it's pressed toward the part that has a given square.
-pub data Fold { step: Int, is_toward: Bool }
+data Fold { step: Int, is_toward: Bool }
 
 // One grid square of cloth. It has a fold for each unit that it's in, from the largest inward.
-pub data Square { x: Int, y: Int, fabric: Text, folds: List<Fold> = [] }
+data Square { x: Int, y: Int, fabric: Text, folds: List<Fold> = [] }
 
 // The squares are in reading order, and are measured from the piece's own top left.
 type Cloth { squares: List<Square> }
@@ -97,6 +97,8 @@ fn finished_squares(block: Block, size: Str) -> (Int, Int) {
 // A cut or a step, with its lines trimmed.
 pub data Paragraph { lines: List<Text> }
 
+pub fn Paragraph.has(self, start: Str) -> Bool { @after(start) is not none }
+
 // Returns the rest of the line that begins so, without its period.
 fn Paragraph.after(self, start: Str) -> Text? {
   line = try @lines.first_where(each => each.starts_with(start))
@@ -104,7 +106,7 @@ fn Paragraph.after(self, start: Str) -> Text? {
 }
 
 // Returns the names in its closing "For A, B."
-fn Paragraph.places(self) -> List<Text> {
+pub fn Paragraph.places(self) -> List<Text> {
   start = @lines.find_where(line => line.starts_with("For")) else panic("it's for nothing")
   names = @lines[start..].join(" ")
   names.trim_prefix("For ").trim_suffix(".").split_text(", ").map(name => Text(name))
@@ -252,7 +254,7 @@ fn check_step(block: Block, words: Paragraph, made: Cloth) {
     is_before == square.folds[0].is_toward
   }))
 
-  expect (sides.size == 1) == (words.after("Sew one straight seam") is not none)
+  expect (sides.size == 1) == words.has("Sew one straight seam")
 }
 
 fn Table.follow(edit self, words: Paragraph) {
@@ -273,10 +275,10 @@ fn Table.follow(edit self, words: Paragraph) {
 }
 
 // Follows the sheet, and expects it to make each piece of the plan for the whole quilt, with
-// nothing left over. Returns the squares of one block, with its loose pieces laid side by side.
-pub fn sew(plan: Plan, sheet: [Text]) -> List<Square> {
+// nothing left over. Returns one block.
+pub fn sew(plan: Plan, sheet: [Text]) -> SewnBlock {
   layout = plan.layout
-  var table = Table { layout }, block = List<Square>()
+  var table = Table { layout }, block = SewnBlock {}
   for words in paragraphs(sheet) { table.follow(words) }
 
   for id in 0..layout.pieces.size {
@@ -288,9 +290,48 @@ pub fn sew(plan: Plan, sheet: [Text]) -> List<Square> {
 
     table.use_up(pile, layout.block.copies)
     (left, top) = top_left(layout, id)
-    block += moved(made.squares, left, top)
+    for square in moved(made.squares, left, top) {
+      block.squares[(square.x, square.y)] = (id, square.folds)
+    }
   }
 
   expect table.piles.all(pile => pile.count == 0)
   block
+}
+
+// For each grid square, the loose piece that it's in and its folds.
+pub type SewnBlock { squares: Map<(Int, Int), (PieceId, List<Fold>)> = Map() }
+
+// A seam where it runs between two squares. `unit` tells it from the other seams of its step.
+type Stitch { unit: (PieceId, List<Fold>), fold: Fold }
+
+// Its fold is that of the first square.
+fn SewnBlock.stitch(self, a: (Int, Int), b: (Int, Int)) -> Stitch? {
+  ((piece, ours), (other_piece, theirs)) = (@squares[a], @squares[b])
+  if piece != other_piece { return none }
+  for depth, fold in ours {
+    if fold != theirs[depth] { return Stitch { unit: (piece, ours[..depth]), fold } }
+  }
+
+  none
+}
+
+// Where two seams lie the same way, and the steps that sewed them.
+pub data Clash { x: Int, y: Int, steps: List<Int> }
+
+// Feels each point where four patches come together, in reading order.
+pub fn SewnBlock.clashes(self) -> List<Clash> {
+  var found = List<Clash>()
+  for (x, y) in @squares.keys().sorted_by(((x, y)) => (y, x)) {
+    [a, b, c, d] = [(x - 1, y - 1), (x, y - 1), (x - 1, y), (x, y)]
+    if x == 0 or y == 0 or Set.of([a, b, c, d].map(at => @squares[at])).size < 4 { continue }
+    for line in [(@stitch(a, b), @stitch(c, d)), (@stitch(a, c), @stitch(b, d))] {
+      (some(one), some(other)) = line else continue
+      if one.unit != other.unit and one.fold.is_toward == other.fold.is_toward {
+        found.push(Clash { x, y, steps: Set.of([one.fold.step, other.fold.step]).keys().sorted() })
+      }
+    }
+  }
+
+  found
 }

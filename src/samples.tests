@@ -1,4 +1,5 @@
 // Blocks, outlines and plans for the tests of other modules.
+import random
 import ./block { Block }
 import ./layout { Layout, PieceId }
 import ./nesting
@@ -108,4 +109,21 @@ pub fn AnyPlan.plan(self) -> Plan {
   }
 
   Plan.new(block, outline)
+}
+
+// Generated values lean small, so these add full blocks that are busy with meetings and batches.
+pub fn busy_plans(count: Size) -> List<Plan> {
+  var rng = random.new(1), plans = List<Plan>()
+  for _ in 0..count {
+    var sample = AnyBlock { columns: rng.between(2, 6), rows: rng.between(2, 6), choices: [0; 36] }
+    variety = [1, 2, 3, 48][rng.below(4)]
+    for edit choice in sample.choices { choice = u8(rng.below(variety)) }
+
+    var by_hand: [Side?; 12] = [none; 12]
+    for edit side in by_hand { side = Side.all.get(rng.below(4)) }
+    joins = rng.bytes([0, 2, 6, 30][rng.below(4)])
+    plans.push(AnyPlan { sample, joins, is_left_loose: rng.chance(0.2), by_hand }.plan())
+  }
+
+  plans
 }

@@ -2,7 +2,7 @@ import ./block
 import ./nesting
 import ./outline { Outline, Place }
 import ./quilter
-import ./samples { AnyBlock, AnyPlan, drawn, joined, joined_anyhow, nested, planned }
+import ./samples { AnyBlock, AnyPlan, busy_plans, drawn, joined, joined_anyhow, nested, planned }
 
 fn steps(text: Str, joins: Str, pressed_toward: Str = "") -> Text {
   lines(planned(text, joins, pressed_toward)).join("\n")
@@ -124,10 +124,64 @@ test "a step says which way to turn a unit" {
     .contains("Left: from step 1, turned a quarter counterclockwise")
 }
 
-fn check_by_sewing(plan: Plan) { _ = quilter.sew(plan, lines(plan)) }
+test "a step is marked if any unit of its batch clashes, even when the first doesn't" {
+  // The three pairs are one batch, and only the last two meet.
+  text = "fabric: A D F = navy/fabric: B E G = cream/AB/CC/DE/FG"
+  sheet = steps(text, "A+B D+E F+G", "A D F")
+  expect sheet.contains("For A+B, D+E, F+G.") and sheet.count("✗ It meets a seam") == 1
+  expect sheet.contains("✗ Seams from step 1 are pressed the same way where D E G F meet.")
+}
 
-test "sewing what the steps say makes the planned pieces, pressed as planned" (any_plan: AnyPlan) {
+fn clash_warning(plan: Plan, clash: quilter.Clash) -> Text {
+  (x, y) = (clash.x, clash.y)
+  names = [(x - 1, y - 1), (x, y - 1), (x, y), (x - 1, y)].filter_map(at => {
+    plan.layout.block.drawing.patches.first_where(patch => patch.rect.has(at.0, at.1))?.name
+  })
+
+  noun = if clash.steps.size == 1 { "step" } else { "steps" }
+  numbers = clash.steps.map(step => "{step}").join(" and ")
+  "  ✗ Seams from {noun} {numbers} are pressed the same way where {names.join(" ")} meet."
+}
+
+// Sews the quilt from its steps, and expects a mark just where its seams then lie the same way.
+fn check_by_sewing(plan: Plan) {
+  sheet = lines(plan)
+  clashes = quilter.sew(plan, sheet).clashes()
+  expect sheet.filter(line => line.starts_with("  ✗"))
+    == clashes.map(clash => clash_warning(plan, clash))
+
+  sewing_steps = quilter.paragraphs(sheet).filter(words => not words.lines[0].starts_with("Cut"))
+  for at, words in sewing_steps {
+    expect words.has("✗") == clashes.any(clash => clash.steps.has(at + 1))
+
+    unit = samples.piece_named(plan.layout, words.places()[0])
+    is_awkward = plan.layout.seam(unit).edge is none
+    expect words.has("! Not straight") == is_awkward
+    expect words.has("Sew one straight seam") != is_awkward
+    expect sheet.has("  ! Step {at + 1} isn't a straight seam.") == is_awkward
+  }
+
+  expect sheet.any(line => line.contains("! Not finished")) == (plan.outline.loose.size > 1)
+}
+
+test "sewing what the steps say makes the planned pieces, with each clash marked" (
+  any_plan: AnyPlan,
+) {
   check_by_sewing(any_plan.plan())
+}
+
+test "busy blocks can be sewn from their steps, with each clash marked" {
+  plans = busy_plans(100)
+  for plan in plans { check_by_sewing(plan) }
+
+  // These blocks have to go on reaching each thing that a step can say.
+  said = plans.flat_map(plan => lines(plan)).join("\n")
+  for words in [
+    "it left", "it right", "it up", "it down", "it toward", "✗ It meets", " clockwise",
+    "half around", "counterclockwise",
+  ] {
+    expect said.count(words) >= 10
+  }
 }
 
 const sample_blocks = embed "../blocks/"
