@@ -1,4 +1,4 @@
-import ./samples { drawn, joined }
+import ./samples { AnyPlan, busy_plans, drawn, joined, ring }
 
 fn picture(text: Str, joins: Str, focus: Focus, size: (Int, Int) = (13, 5)) -> List<Text> {
   block = drawn(text)
@@ -31,4 +31,75 @@ test "a block that's too large for the frame scrolls to the focus" {
   expect picture("ABCDEFGHIJ", "", Focus { piece: 0 }, (13, 3))[1] == "┊ A ┊ B ┊ C ┊"
   expect picture("ABCDEFGHIJ", "", Focus { piece: 5 }, (13, 3))[1] == "┊ E ┊ F ┊ G ┊"
   expect picture("ABCDEFGHIJ", "", Focus { piece: 9 }, (13, 3))[1] == "┊ H ┊ I ┊ J ┊"
+}
+
+// A picture that has 8 columns and 4 rows for each grid square.
+fn large_picture(plan: Plan) -> List<List<Char>> {
+  drawing = plan.layout.block.drawing
+  var frame = Frame.new((drawing.columns * 8 + 1, drawing.rows * 4 + 1))
+  draw(edit frame, plan, Focus { piece: 0 })
+  frame.text().lines().map(line => line.char_list())
+}
+
+fn cells_with(cells: [List<Char>], mark: Char) -> List<(Int, Int)> {
+  var found = List<(Int, Int)>()
+  for row, line in cells {
+    for column, cell in line {
+      if cell == mark { found.push((column, row)) }
+    }
+  }
+
+  found
+}
+
+fn patch_under(plan: Plan, column: Int, row: Int) -> Size {
+  plan.layout.block.drawing.patch_on(column / 8, row / 4)
+}
+
+// Returns the patches that each arrow points from and to.
+fn arrows(plan: Plan, cells: [List<Char>]) -> Set<(Size, Size)> {
+  var found = Set<(Size, Size)>()
+  for (arrow, right, down) in [('←', -1, 0), ('→', 1, 0), ('↑', 0, -1), ('↓', 0, 1)] {
+    for (x, y) in cells_with(cells, arrow) {
+      found.add((patch_under(plan, x - right, y - down), patch_under(plan, x + right, y + down)))
+    }
+  }
+
+  found
+}
+
+fn check_picture(plan: Plan) {
+  (layout, cells) = (plan.layout, large_picture(plan))
+  expect Set.of(cells_with(cells, '✗'))
+    == Set.of(plan.pressing.clashes.map(clash => (clash.point.x * 8, clash.point.y * 4)))
+
+  // This looks at one cell on the left side of each square, and one on its top.
+  var pressed = Set<(Size, Size)>()
+  for y in 0..layout.block.drawing.rows {
+    for x in 0..layout.block.drawing.columns {
+      for (right, down, strokes) in [(1, 0, ['┊', '│', '║']), (0, 1, ['┈', '─', '═'])] {
+        [loose, straight, awkward] = strokes
+        here = layout.block.drawing.patch_on(x, y)
+        before = layout.block.drawing.patch_at(x - right, y - down) else continue
+        cell = cells[y * 4 + right][x * 8 + down]
+        if layout.seam_between(before, here) is some(id) {
+          expect cell == if layout.seam(id).edge is none { awkward } else { straight }
+          is_toward_here = layout.patches(plan.pressed_toward(id)).has(here)
+          pressed.add(if is_toward_here { (before, here) } else { (here, before) })
+        } else {
+          expect (cell == loose) == (before != here)
+        }
+      }
+    }
+  }
+
+  expect arrows(plan, cells) == pressed
+}
+
+test "the picture shows each seam's kind and pressing, and each clash" (any_plan: AnyPlan) {
+  check_picture(any_plan.plan())
+}
+
+test "the picture of a busy block shows each seam's kind and pressing, and each clash" {
+  for plan in busy_plans(40) + [ring("A+B")] { check_picture(plan) }
 }

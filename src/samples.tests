@@ -52,6 +52,9 @@ pub fn nested(plan: Plan) -> Plan {
   Plan.new(plan.layout.block, nesting.nest_the_rest(plan.layout, plan.outline))
 }
 
+// Two halves of a ring around D. Joining them isn't straight, and yet it makes no inside corner.
+pub fn ring(last_join: Str) -> Plan { planned("AABB/CDDE/FFGG", "A+C A+F B+E B+G {last_join}") }
+
 pub type Extent = Int where 1 <= it <= 6
 
 // A block of any rectangles in three fabrics, for a quilt of seven. `choices` gives the patches'

@@ -1,6 +1,6 @@
 import ./block { Block }
 import ./outline { Outline }
-import ./samples { AnyBlock, drawn }
+import ./samples { AnyBlock, busy_plans, drawn, ring }
 
 const down = "\x1b[B"
 const right = "\x1b[C"
@@ -11,7 +11,10 @@ type Desk { app: App, session: ui.Session }
 fn Desk.new(text: Str) -> Desk { Desk.of(drawn(text), (80, 24)) }
 
 fn Desk.of(block: Frozen<Block>, size: (Int, Int)) -> Desk {
-  plan = Plan.new(block, Outline.new(block.drawing.patches.size))
+  Desk.with_plan(Plan.new(block, Outline.new(block.drawing.patches.size)), size)
+}
+
+fn Desk.with_plan(take plan: Plan, size: (Int, Int)) -> Desk {
   Desk { app: App.new(plan), session: ui.Session.new(size) }
 }
 
@@ -58,6 +61,14 @@ test "an inside corner is shown before the join and marked after it" {
   expect screen.contains("! A to B: not straight, with 1 inside corner.")
   expect screen.contains("1 not straight") and screen.contains("Press u to undo")
   expect not desk.press("u").contains("not straight")
+}
+
+test "a join with a gap in it isn't straight, though it has no inside corner" {
+  var desk = Desk.with_plan(ring(""), (80, 24))
+  expect desk.press(" {down.repeat(5)}").contains("don't share one complete edge")
+  screen = desk.press("\r")
+  expect screen.contains("That join isn't straight.")
+  expect screen.contains("! A+C+F to B+E+G: not straight, as they don't share one complete edge.")
 }
 
 test "a piece can't be joined to itself, or to one that it doesn't touch" {
@@ -107,6 +118,67 @@ test "pressing by hand moves the seam that it meets, until both are chosen and c
 
   expect not desk.press("P").contains("✗")
   expect desk.press("P").contains("You haven't pressed") and desk.press("u").contains("✗")
+}
+
+test "p turns a seam over each time" {
+  var desk = Desk.new("AB")
+  expect desk.press("ap").contains("*→ ✓") and desk.press("p").contains("*← ✓")
+}
+
+// The end of a unit's row. The arrow is worked out from where its two parts lie.
+fn row_marks(plan: Plan, id: PieceId, has_clash: Bool) -> Text {
+  seam = plan.layout.seam(id)
+  to = plan.layout.pieces[seam.part(plan.pressing.side(id))].bounds
+  from = plan.layout.pieces[seam.part(plan.pressing.side(id).other())].bounds
+  is_straight = seam.edge is not none
+  marks = [
+    ("✗", has_clash),
+    ("*", seam.chosen is not none),
+    ("←", is_straight and to.right <= from.left),
+    ("→", is_straight and from.right <= to.left),
+    ("↑", is_straight and to.bottom <= from.top),
+    ("↓", is_straight and from.bottom <= to.top),
+    ("✓", is_straight),
+    ("!", not is_straight),
+  ]
+
+  marks.filter(mark => mark.1).map(mark => mark.0).join("")
+}
+
+// `screen` is what's shown with the cursor on this piece, and with nothing folded or scrolled.
+fn check_screen(plan: Plan, id: PieceId, screen: Str) {
+  piece = plan.layout.pieces[id]
+  size = "{piece.bounds.width() * 2} 1/2 × {piece.bounds.height() * 2} 1/2 in"
+  :sewn(seam) = piece.kind else {
+    expect screen.contains("Cut it {size}")
+    return
+  }
+
+  has_clash = plan.pressing.clashes.any(clash => [clash.one.seam, clash.other.seam].has(id))
+  row = screen.lines()[id + 2].split_text("│").list()[1]
+  expect row.char_list().filter(mark => "✗*←→↑↓✓!".char_list().has(mark))
+    == row_marks(plan, id, has_clash).char_list()
+
+  toward = plan.layout.name_of(seam.part(plan.pressing.side(id)))
+  choice = if seam.chosen is none { "" } else { ", your choice" }
+  expect screen.contains("{if has_clash { "✗" } else { " " }} Press toward {toward}{choice}.")
+  expect screen.contains("one straight seam. Measures {size}.") == (seam.edge is not none)
+  expect screen.contains(": not straight") == (seam.edge is none)
+}
+
+test "each row of a busy block has its own size, arrow and marks, and the heading counts them" {
+  for plan in busy_plans(20) + [ring("A+B")] {
+    var desk = Desk.with_plan(plan, (200, plan.layout.pieces.size + 6))
+    heading = desk.press("").lines()[0]
+    clashes = plan.pressing.clashes.size
+    awkward = plan.layout.pieces.count(piece => piece.kind is :sewn(Seam { edge: none, .. }))
+    expect heading.contains("✗ {clashes} pressed the same way") == (clashes > 0)
+    expect heading.contains("! {awkward} not straight") == (awkward > 0)
+
+    for id in 0..plan.layout.pieces.size {
+      check_screen(plan, id, desk.press(if id == 0 { "" } else { down }))
+    }
+  }
 }
 
 test "a nests the rest in one step that can be undone" {
