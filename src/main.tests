@@ -69,6 +69,26 @@ test "the steps are saved, and the next run carries on from them" {
   expect text_of("four.txt") == "AB\nBA\n"
 }
 
+test "q doesn't ask about steps that were just loaded, but does once they're all unpicked" {
+  run_as_written()
+  expect run_with_keys(" \t\rsq") == 0
+  expect run_with_keys("q") == 0 and not Stdout.out.contains("before you quit")
+  expect run_with_keys("xqy") == 0 and text_of("four.steps.txt").ends_with("\nA1\nB1\nB2\nA2\n")
+}
+
+test "the steps for a block in another folder go in the working folder"
+    with Env = FakeEnv { vars: Map(), arguments: ["blocks/two.txt"] } {
+  run_as_written()
+  Fs.files["blocks/two.txt"] = copy "AB\n".bytes
+  expect run_with_keys("asq") == 0 and text_of("two.steps.txt").contains("finishing at 4 × 2 in")
+}
+
+test "steps that can't be read aren't taken to be missing" {
+  run_as_written()
+  Fs.files["four.steps.txt/inside"] = []
+  expect run_with_keys("q") == 1 and Log.lines[0].contains("can't read the saved steps")
+}
+
 test "quitting offers to bring the steps up to date with an edited block" {
   run_as_written()
   expect run_with_keys("asq") == 0 and text_of("four.steps.txt").contains("Make 2: pair")
