@@ -36,6 +36,8 @@
 - On a patch's row, `x`, `p` and `P` act on the first seam that the patch is sewn by.
 - Lengths are exact to four decimal places, and any other, such as 1/3, is refused.
 - Letters with no `fabric` line count as lighter than those that have one.
+- No two fabrics have one name. A letter B with no `fabric` line is called "fabric B", so that name
+  is then refused for any other.
 - An unfinished or awkward plan can be saved, and its steps begin with a warning.
 - Saving rewrites the whole steps file, so notes that were typed into it are lost.
 - The program won't start if the steps file holds something else, or an outline that doesn't fit

@@ -106,7 +106,12 @@ fn read_fabrics(lines: [Line], drawn: Drawing) -> List<Fabric> {
   }
 
   for letter in unlisted.keys().sorted() {
-    fabrics.push(Fabric { name: "fabric {letter}", letters: [letter] })
+    fabric = Fabric { name: "fabric {letter}", letters: [letter] }
+    if fabrics.find_where(other => other.name == fabric.name) is some(listed) {
+      fail lines[listed].mistake("{fabric.name} is already the name for the letter {letter}")
+    }
+
+    fabrics.push(fabric)
   }
 
   fabrics

@@ -46,6 +46,15 @@ test "a wrong setting is refused" {
   expect read("name: Pair\nfabric: B = blue\n{setting}\nAB") fails Mistake { line: 3, .. }
 }
 
+test "two fabrics can't have one name in the steps, even if one of them isn't listed" {
+  expect read("AB\nfabric: A = fabric B") fails Mistake {
+    line: 2,
+    message: "fabric B is already the name for the letter B",
+  }
+
+  expect read("AB\nfabric: A B = fabric B").fabrics.size == 1
+}
+
 test "a block whose size can't be worked out is refused" {
   expect read("square: 900000000000000\nAB") fails Mistake { line: 2, .. }
 }
