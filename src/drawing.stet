@@ -1,4 +1,6 @@
 // Finds the patches in a grid of letters. Touching squares of one letter are one patch.
+part proofs/drawing
+
 import ./geometry { Rect }
 
 // `name` is the letter, with a number after it if the letter draws more than one patch.
@@ -22,9 +24,37 @@ pub type Drawing {
   pub readonly patches: List<Patch>,
   patch_by_square: List<List<Size>>,
 }
+  claim @patch_by_square.size == @rows and every row in @patch_by_square { row.size == @columns }
+  claim every patch in @patches { patch.rect.right <= @columns and patch.rect.bottom <= @rows }
+  claim every y, row in @patch_by_square { covers_row(@patches, row, y) }
+  claim are_apart(@patches)
+
+spec fn covers_row(patches: [Patch], row: [Size], y: Int) -> Bool {
+  every x, index in row {
+    patches.get(index) is some(patch)
+      and patch.rect.left <= x < patch.rect.right
+      and patch.rect.top <= y < patch.rect.bottom
+  }
+}
+
+spec fn are_apart(patches: [Patch]) -> Bool {
+  every later in 0..patches.size {
+    every earlier in 0..later { not overlap(patches[earlier].rect, patches[later].rect) }
+  }
+}
+
+spec fn overlap(a: Rect, b: Rect) -> Bool {
+  a.left < b.right and b.left < a.right and a.top < b.bottom and b.top < a.bottom
+}
 
 // The square has to be inside the block.
-pub fn Drawing.patch_on(self, x: Size, y: Size) -> Size { @patch_by_square[y][x] }
+pub fn Drawing.patch_on(self, x: Size, y: Size) -> Size {
+  // Just one patch has the square.
+  claim result < @patches.size
+  claim every index, patch in @patches { patch.rect.has(x, y) == (index == result) }
+
+  @patch_by_square[y][x]
+}
 
 // Returns none outside the block.
 pub fn Drawing.patch_at(self, x: Int, y: Int) -> Size? {
@@ -47,8 +77,19 @@ pub fn read(lines: [Line]) -> Drawing {
   letters = read_letters(lines)
   var patches = List<Patch>(), patch_by_square = List<List<Size>>()
   for y, row in letters {
+    invariant patch_by_square.size == y and are_apart(patches)
+    invariant every done in patch_by_square { done.size == letters[0].size }
+    invariant every down, done in patch_by_square { covers_row(patches, done, down) }
+    invariant every patch in patches { is_island(letters, patch.rect, patch.letter) }
+    invariant every patch in patches { patch.rect.top < y }
+
     var found = List<Size>()
     for x, letter in row {
+      invariant found.size == x and covers_row(patches, found, y) and are_apart(patches)
+      invariant every down, done in patch_by_square { covers_row(patches, done, down) }
+      invariant every patch in patches { is_island(letters, patch.rect, patch.letter) }
+      invariant every patch in patches { (patch.rect.top, patch.rect.left) < (y, x) }
+
       if x > 0 and row[x - 1] == letter {
         found.push(found[x - 1])
       } else if y > 0 and letters[y - 1][x] == letter {
@@ -57,6 +98,10 @@ pub fn read(lines: [Line]) -> Drawing {
         rect = rectangle_from(letters, x, y) else fail lines[y].mistake(
           "the patch {letter} that starts at square {x + 1} isn't a rectangle"
         )
+
+        prove every patch in patches { not overlap(patch.rect, rect) } by {
+          islands_are_apart(letters, patch.rect, patch.letter, rect, letter)
+        }
 
         found.push(patches.size)
         patches.push(Patch { name: "{letter}", letter, rect })
@@ -71,6 +116,10 @@ pub fn read(lines: [Line]) -> Drawing {
 }
 
 fn read_letters(lines: [Line]) -> List<List<Char>> {
+  claim if succeeds {
+    every row in result { row.size == result[0].size }
+  }
+
   var rows = List<List<Char>>()
   for line in lines {
     row = line.text.char_list().filter(char => not char.is_space())
@@ -91,6 +140,11 @@ fn read_letters(lines: [Line]) -> List<List<Char>> {
 
 // Returns the patch whose top left square this is, or none if its letter spreads to another shape.
 fn rectangle_from(letters: [List<Char>], left: Size, top: Size) -> Rect? {
+  proved require every row in letters { row.size == letters[0].size }
+  claim if result is some(found) {
+    found.left == left and found.top == top and is_island(letters, found, letters[top][left])
+  }
+
   letter = letters[top][left]
   var right = left + 1, bottom = top + 1
   while right < letters[top].size and letters[top][right] == letter { right += 1 }
@@ -98,7 +152,13 @@ fn rectangle_from(letters: [List<Char>], left: Size, top: Size) -> Rect? {
 
   rect = Rect { left, top, right, bottom }
   for y in max(top - 1, 0)..min(bottom + 1, letters.size) {
+    invariant every down in top - 1..y {
+      every across in left - 1..right + 1 { agrees(letters, rect, letter, across, down) }
+    }
+
     for x in max(left - 1, 0)..min(right + 1, letters[y].size) {
+      invariant every across in left - 1..x { agrees(letters, rect, letter, across, y) }
+
       is_diagonal = not (left <= x < right) and not (top <= y < bottom)
       if not is_diagonal and (letters[y][x] == letter) != rect.has(x, y) { return none }
     }
