@@ -34,6 +34,23 @@ pub fn Rect.union(self, other: Rect) -> Rect {
   }
 }
 
+// The area holds all of these, and they reach each of its sides.
+pub spec fn is_bounds(area: Rect, rects: [Rect]) -> Bool {
+  opaque
+
+  (every rect in rects { area.left <= rect.left and rect.right <= area.right })
+    and (every rect in rects { area.top <= rect.top and rect.bottom <= area.bottom })
+    and (any rect in rects { rect.left == area.left })
+    and (any rect in rects { rect.top == area.top })
+    and (any rect in rects { rect.right == area.right })
+    and (any rect in rects { rect.bottom == area.bottom })
+}
+
+pub proof fn union_is_bounds(a: Rect, in_a: [Rect], b: Rect, in_b: [Rect]) {
+  require is_bounds(a, in_a) and is_bounds(b, in_b)
+  claim is_bounds(a.union(b), in_a + in_b)
+}
+
 pub fn enclosing(rects: [Rect]) -> Rect {
   require not rects.is_empty()
 

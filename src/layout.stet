@@ -1,7 +1,10 @@
 // An outline laid on its block: where each unit lies, and what kind of seam joins it.
+part proofs/layout
+
 import ./block { Block }
+import ./drawing { Patch }
 import ./geometry { Point, Rect }
-import ./outline { Outline, Place, Side, Unit }
+import ./outline { Outline, Place, Side, Unit, patches_in }
 import ./straight { Edge }
 
 // A position in `Layout.pieces`.
@@ -30,8 +33,64 @@ pub data Piece { kind: Kind, parent: PieceId?, depth: Size, bounds: Rect, start:
 pub type Layout {
   pub readonly block: Frozen<Block>,
   // In the order of the outline's rows, so a unit comes just before its parts.
-  pub readonly pieces: List<Piece> = [],
-  pub readonly loose: List<PieceId> = [],
+  pub readonly pieces: List<Piece>,
+  pub readonly loose: List<PieceId>,
+  // The outline's unit that each piece stands for.
+  pub readonly units: ProofOnly<List<Unit>>,
+  patch_order: List<Size>,
+  rects: List<Rect>,
+  piece_by_patch: List<PieceId>,
+}
+  claim @units.size == @pieces.size
+  claim every id, piece in @pieces { stands_for(piece, @units[id], @units) }
+  claim every id, piece in @pieces { is_as_drawn(piece, @units[id], @block.drawing.patches) }
+  claim every id, piece in @pieces { spans(piece, @patch_order, patches_in(@units[id])) }
+  claim every id, piece in @pieces {
+    spans(piece, @rects, rects_in(@units[id], @block.drawing.patches))
+  }
+
+// The piece has the unit's patch, or else its two parts and the side that the quilter chose.
+spec fn stands_for(piece: Piece, unit: Unit, units: [Unit]) -> Bool {
+  match unit {
+    :patch(patch) => piece.kind is :patch(own) and own == patch
+    :sewn(first, second, chosen) => piece.kind is :sewn(seam)
+      and seam.first < units.size
+      and units[seam.first] == first
+      and seam.second < units.size
+      and units[seam.second] == second
+      and seam.chosen == chosen
+  }
+}
+
+pub spec fn rects_in(unit: Unit, drawn: [Patch]) -> [Rect] {
+  match unit {
+    :patch(patch) => if patch < drawn.size { [drawn[patch].rect] } else { [] }
+    :sewn(first, second, _) => rects_in(first, drawn) + rects_in(second, drawn)
+  }
+}
+
+// The piece is the size that its patches are drawn, and its seam is called straight just when the
+// patches of its two parts share a complete edge.
+spec fn is_as_drawn(piece: Piece, unit: Unit, drawn: [Patch]) -> Bool {
+  geometry.is_bounds(piece.bounds, rects_in(unit, drawn))
+    and if piece.kind is :sewn(seam) and unit is :sewn(first, second, _) {
+      straight.is_shared_edge(rects_in(first, drawn), rects_in(second, drawn), seam.edge)
+    }
+}
+
+spec fn spans<T: Exact>(piece: Piece, all: [T], own: [T]) -> Bool {
+  piece.start < piece.end <= all.size and identical(all[piece.start..piece.end], own)
+}
+
+pub spec fn Layout.is_of(self, outline: Outline) -> Bool {
+  @loose.size == outline.loose.size
+    and every at, id in @loose { id < @units.size and @units[id] == outline.loose[at] }
+}
+
+// A layout that's being built, and so doesn't meet its claims yet.
+type Draft {
+  pieces: List<Piece> = [],
+  units: ProofOnly<List<Unit>> = proof_only([]),
   patch_order: List<Size> = [],
   rects: List<Rect> = [],
   piece_by_patch: List<PieceId>,
@@ -39,13 +98,21 @@ pub type Layout {
 
 pub fn Layout.new(take block: Frozen<Block>, outline: Outline) -> Layout {
   require outline.patch_count == block.drawing.patches.size
+  claim identical(result.block, block) and result.is_of(outline)
 
-  var layout = Layout { block, piece_by_patch: List.filled(outline.patch_count, 0) }
-  for unit in outline.loose {
-    id = layout.add(unit, none, 0)
-    layout.loose.push(id)
+  var draft = Draft { piece_by_patch: List.filled(outline.patch_count, 0) }, loose = List<PieceId>()
+  for done, unit in outline.loose {
+    invariant draft.is_in_step() and loose.size == done
+    invariant every id in 0..draft.pieces.size { draft.is_finished(id, block.drawing.patches) }
+    invariant every at, id in loose {
+      id < draft.units.size and draft.units[id] == outline.loose[at]
+    }
+
+    loose.push(draft.add(block.drawing.patches, unit, none, 0))
   }
 
+  Draft { pieces, units, patch_order, rects, piece_by_patch } = take draft
+  var layout = Layout { block, pieces, loose, units, patch_order, rects, piece_by_patch }
   for y in 1..layout.block.drawing.rows {
     for x in 1..layout.block.drawing.columns { layout.note_corners(Point { x, y }) }
   }
@@ -53,13 +120,20 @@ pub fn Layout.new(take block: Frozen<Block>, outline: Outline) -> Layout {
   layout
 }
 
-fn Layout.add(edit self, unit: Unit, parent: PieceId?, depth: Size) -> PieceId {
+fn Draft.add(edit self, drawn: [Patch], unit: Unit, parent: PieceId?, depth: Size) -> PieceId {
+  proved require @is_in_step()
+  claim @is_in_step() and @extends(old self)
+  claim result == old @pieces.size and result < @pieces.size and @units[result] == unit
+  claim @pieces[result].start == old @rects.size and @pieces[result].end == @rects.size
+  claim every added in result..@pieces.size { @is_finished(added, drawn) }
+
   (id, start) = (@pieces.size, @rects.size)
 
   // A unit holds its place as its first patch until its parts have been added.
   patch = unit.first_patch()
-  rect = @block.drawing.patches[patch].rect
+  rect = drawn[patch].rect
   @pieces.push(Piece { kind: :patch(patch), parent, depth, bounds: rect, start, end: start + 1 })
+  @units = proof_only(@units + [unit])
   match unit {
     :patch(_) => {
       @patch_order.push(patch)
@@ -67,11 +141,22 @@ fn Layout.add(edit self, unit: Unit, parent: PieceId?, depth: Size) -> PieceId {
       @piece_by_patch[patch] = id
     }
     :sewn(first_unit, second_unit, chosen) => {
-      first = @add(first_unit, id, depth + 1)
-      second = @add(second_unit, id, depth + 1)
-      @pieces[id].kind = :sewn(Seam { first, second, edge: @shared_edge(first, second), chosen })
+      first = @add(drawn, first_unit, id, depth + 1)
+      middle = @rects.size
+      second = @add(drawn, second_unit, id, depth + 1)
+      prove every added in first..@pieces.size { @is_finished(added, drawn) }
+      prove @is_finished(first, drawn) and @is_finished(second, drawn)
+      proof geometry.union_is_bounds(
+        @pieces[first].bounds,
+        rects_in(first_unit, drawn),
+        @pieces[second].bounds,
+        rects_in(second_unit, drawn),
+      )
+      edge = straight.shared_edge(@rects[start..middle], @rects[middle..])
+      @pieces[id].kind = :sewn(Seam { first, second, edge, chosen })
       @pieces[id].bounds = @pieces[first].bounds.union(@pieces[second].bounds)
       @pieces[id].end = @rects.size
+      prove @is_finished(id, drawn)
     }
   }
 
@@ -108,6 +193,8 @@ pub fn Layout.seam(self, id: PieceId) -> read Seam {
 }
 
 pub fn Layout.patches(self, id: PieceId) -> [Size] {
+  claim result == patches_in(@units[id])
+
   @patch_order[@pieces[id].start..@pieces[id].end]
 }
 
@@ -133,6 +220,12 @@ pub fn Layout.seam_between(self, a: Size, b: Size) -> PieceId? {
 }
 
 pub fn Layout.shared_edge(self, a: PieceId, b: PieceId) -> Edge? {
+  claim straight.is_shared_edge(
+    rects_in(@units[a], @block.drawing.patches),
+    rects_in(@units[b], @block.drawing.patches),
+    result,
+  )
+
   straight.shared_edge(@rects_of(a), @rects_of(b))
 }
 

@@ -11,6 +11,8 @@ pub fn Side.other(self) -> Side {
 pub type Unit = patch(Size) | sewn(Unit, Unit, Side?)
 
 pub fn Unit.first_patch(self) -> Size {
+  claim result == patches_in(self)[0]
+
   match self {
     :patch(patch) => patch
     :sewn(first, _, _) => first.first_patch()
@@ -21,6 +23,16 @@ pub spec fn times_used(unit: Unit, patch: Int) -> Int {
   match unit {
     :patch(own) => if own == patch { 1 } else { 0 }
     :sewn(first, second, _) => times_used(first, patch) + times_used(second, patch)
+  }
+}
+
+pub spec fn patches_in(unit: Unit) -> [Size] {
+  claim result.size > 0
+  claim every patch: Size { result.count_of(patch) == times_used(unit, patch) }
+
+  match unit {
+    :patch(patch) => [patch]
+    :sewn(first, second, _) => patches_in(first) + patches_in(second)
   }
 }
 

@@ -32,14 +32,22 @@ spec fn is_complete_edge(before: [Rect], after: [Rect], edge: Edge) -> Bool {
     })
 }
 
+// `found` is a complete edge that the units share. It's none only if there isn't one, so no
+// straight seam is called awkward.
+pub spec fn is_shared_edge(a: [Rect], b: [Rect], found: Edge?) -> Bool {
+  opaque
+
+  match found {
+    some(edge) => is_complete_edge(a, b, edge) or is_complete_edge(b, a, edge)
+    none => every edge: Edge {
+      not is_complete_edge(a, b, edge) and not is_complete_edge(b, a, edge)
+    }
+  }
+}
+
 // Returns the complete edge that the units share, if there is one.
 pub fn shared_edge(a: [Rect], b: [Rect]) -> Edge? {
-  claim if result is some(edge) { is_complete_edge(a, b, edge) or is_complete_edge(b, a, edge) }
-
-  // No straight seam is called awkward.
-  claim every edge: Edge {
-    if is_complete_edge(a, b, edge) or is_complete_edge(b, a, edge) { result is not none }
-  }
+  claim is_shared_edge(a, b, result)
 
   edge_between(a, b, :x)
     else edge_between(a, b, :y)
