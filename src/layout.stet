@@ -4,7 +4,7 @@ part proofs/layout
 import ./block { Block }
 import ./drawing { Patch }
 import ./geometry { Point, Rect }
-import ./outline { Outline, Place, Side, Unit, patches_in }
+import ./outline { Outline, Place, Side, Unit, patches_in, times_used, total_uses }
 import ./straight { Edge }
 
 // A position in `Layout.pieces`.
@@ -48,6 +48,49 @@ pub type Layout {
   claim every id, piece in @pieces {
     spans(piece, @rects, rects_in(@units[id], @block.drawing.patches))
   }
+  claim every id in 0..@pieces.size { has_its_parts(@pieces, id) }
+  claim every id in 0..@pieces.size {
+    is_in_its_parent(@pieces, id) or (@pieces[id].parent is none and @loose.has(id))
+  }
+  claim @piece_by_patch.size == @block.drawing.patches.size
+  claim every patch in 0..@piece_by_patch.size { @patch_order.has(patch) }
+  claim is_index(@piece_by_patch, @pieces, @units, @patch_order)
+
+// A unit's parts come after it, point back to it, and share out its patches.
+spec fn has_its_parts(pieces: [Piece], id: Int) -> Bool {
+  if pieces.get(id) is some(piece) and piece.kind is :sewn(seam) {
+    id < seam.first < seam.second < pieces.size
+      and pieces[seam.first].parent == id
+      and pieces[seam.second].parent == id
+      and pieces[seam.first].start == piece.start
+      and pieces[seam.first].end == pieces[seam.second].start
+      and pieces[seam.second].end == piece.end
+  }
+}
+
+spec fn is_in_its_parent(pieces: [Piece], id: Int) -> Bool {
+  pieces.get(id) is some(piece)
+    and piece.parent is some(parent)
+    and parent < id
+    and pieces[parent].kind is :sewn(seam)
+    and (seam.first == id or seam.second == id)
+}
+
+// `index` leads from each patch in `order` to the only piece that it is.
+spec fn is_index(index: [PieceId], pieces: [Piece], units: [Unit], order: [Size]) -> Bool {
+  (every at, patch in order {
+    patch < index.size
+      and index[patch] < pieces.size
+      and pieces[index[patch]].start == at
+      and index[patch] < units.size
+      and units[index[patch]] == :patch(patch)
+  })
+    and every id, unit in units {
+      if unit is :patch(patch) {
+        order.has(patch) and patch < index.size and index[patch] == id
+      }
+    }
+}
 
 // The piece has the unit's patch, or else its two parts and the side that the quilter chose.
 spec fn stands_for(piece: Piece, unit: Unit, units: [Unit]) -> Bool {
@@ -87,6 +130,19 @@ pub spec fn Layout.is_of(self, outline: Outline) -> Bool {
     and every at, id in @loose { id < @units.size and @units[id] == outline.loose[at] }
 }
 
+// Whether the outline has this patch in the piece.
+pub spec fn Layout.has(self, id: Int, patch: Size) -> Bool {
+  0 <= id < @units.size and patches_in(@units[id]).has(patch)
+}
+
+// Whether the unit has the patch `a` on this side of its seam, and `b` on the other.
+pub spec fn Layout.joins(self, id: Int, side: Side, a: Size, b: Size) -> Bool {
+  0 <= id < @pieces.size and @pieces[id].kind is :sewn(seam) and match side {
+    :first => @has(seam.first, a) and @has(seam.second, b)
+    :second => @has(seam.second, a) and @has(seam.first, b)
+  }
+}
+
 // A layout that's being built, and so doesn't meet its claims yet.
 type Draft {
   pieces: List<Piece> = [],
@@ -103,9 +159,24 @@ pub fn Layout.new(take block: Frozen<Block>, outline: Outline) -> Layout {
   var draft = Draft { piece_by_patch: List.filled(outline.patch_count, 0) }, loose = List<PieceId>()
   for done, unit in outline.loose {
     invariant draft.is_in_step() and loose.size == done
+    invariant draft.piece_by_patch.size == outline.patch_count
+    invariant every patch: Size {
+      draft.patch_order.count_of(patch) == total_uses(outline.loose[..done], patch)
+    }
+
+    invariant every id in 0..draft.pieces.size {
+      is_in_its_parent(draft.pieces, id) or (draft.pieces[id].parent is none and loose.has(id))
+    }
+
     invariant every id in 0..draft.pieces.size { draft.is_finished(id, block.drawing.patches) }
     invariant every at, id in loose {
       id < draft.units.size and draft.units[id] == outline.loose[at]
+    }
+
+    prove every patch: Size {
+      draft.patch_order.count_of(patch) + times_used(unit, patch) <= 1
+    } by {
+      uses_so_far(outline.loose, done, patch)
     }
 
     loose.push(draft.add(block.drawing.patches, unit, none, 0))
@@ -122,10 +193,14 @@ pub fn Layout.new(take block: Frozen<Block>, outline: Outline) -> Layout {
 
 fn Draft.add(edit self, drawn: [Patch], unit: Unit, parent: PieceId?, depth: Size) -> PieceId {
   proved require @is_in_step()
+  proved require every each: Size { @patch_order.count_of(each) + times_used(unit, each) <= 1 }
+  claim @patch_order == old @patch_order + patches_in(unit)
   claim @is_in_step() and @extends(old self)
   claim result == old @pieces.size and result < @pieces.size and @units[result] == unit
   claim @pieces[result].start == old @rects.size and @pieces[result].end == @rects.size
   claim every added in result..@pieces.size { @is_finished(added, drawn) }
+  claim @pieces[result].parent == parent
+  claim every added in result + 1..@pieces.size { is_in_its_parent(@pieces, added) }
 
   (id, start) = (@pieces.size, @rects.size)
 
@@ -203,6 +278,9 @@ pub fn Layout.rects_of(self, id: PieceId) -> [Rect] { @rects[@pieces[id].start..
 pub fn Layout.piece_of(self, patch: Size) -> PieceId { @piece_by_patch[patch] }
 
 pub fn Layout.holds(self, id: PieceId, patch: Size) -> Bool {
+  claim result == @has(id, patch)
+
+  proof has_by_position(self, id, patch)
   @pieces[id].start <= @pieces[@piece_by_patch[patch]].start < @pieces[id].end
 }
 
@@ -213,9 +291,28 @@ pub fn Layout.side_of(self, id: PieceId, patch: Size) -> Side {
 
 // Returns the unit whose seam brings two different patches together, if they're in one unit yet.
 pub fn Layout.seam_between(self, a: Size, b: Size) -> PieceId? {
+  claim if result is some(found) { @joins(found, :first, a, b) or @joins(found, :second, a, b) }
+  claim every unit: Size, side: Side {
+    if @joins(unit, side, a, b) { result == unit }
+  }
+
+  prove every unit: Size, side: Side {
+    if @joins(unit, side, a, b) {
+      a != b and a < @piece_by_patch.size and @first_with(@piece_by_patch[a], b) == unit
+    }
+  } by {
+    climbs_to_seam(self, unit, side, a, b)
+  }
+
   if a == b { return none }
   var id = @piece_by_patch[a]
-  while not @holds(id, b) { id = try @pieces[id].parent }
+  while not @holds(id, b) {
+    invariant @has(id, a) and @first_with(id, b) == @first_with(@piece_by_patch[a], b)
+    invariant if @has(id, b) { @joins(id, :first, a, b) or @joins(id, :second, a, b) }
+
+    id = try @pieces[id].parent
+  }
+
   id
 }
 

@@ -20,6 +20,8 @@ pub fn Unit.first_patch(self) -> Size {
 }
 
 pub spec fn times_used(unit: Unit, patch: Int) -> Int {
+  claim result >= 0
+
   match unit {
     :patch(own) => if own == patch { 1 } else { 0 }
     :sewn(first, second, _) => times_used(first, patch) + times_used(second, patch)

@@ -2,12 +2,15 @@
 part of layout
 
 spec fn Draft.is_in_step(self) -> Bool {
-  @units.size == @pieces.size and @rects.size == @patch_order.size
+  @units.size == @pieces.size
+    and @rects.size == @patch_order.size
+    and is_index(@piece_by_patch, @pieces, @units, @patch_order)
 }
 
 spec fn Draft.is_finished(self, id: Int, drawn: [Patch]) -> Bool {
   0 <= id < @pieces.size
     and id < @units.size
+    and has_its_parts(@pieces, id)
     and stands_for(@pieces[id], @units[id], @units)
     and is_as_drawn(@pieces[id], @units[id], drawn)
     and spans(@pieces[id], @patch_order, patches_in(@units[id]))
@@ -19,4 +22,70 @@ spec fn Draft.extends(self, earlier: Draft) -> Bool {
     and earlier.units.is_prefix_of(@units)
     and earlier.patch_order.is_prefix_of(@patch_order)
     and earlier.rects.is_prefix_of(@rects)
+    and earlier.piece_by_patch.size == @piece_by_patch.size
+}
+
+proof fn uses_so_far(units: [Unit], done: Int, patch: Int) {
+  require 0 <= done < units.size
+  claim total_uses(units[..done], patch) + times_used(units[done], patch)
+    <= total_uses(units, patch)
+}
+
+proof fn has_by_position(layout: Layout, id: Size, patch: Size) {
+  claim layout.has(id, patch)
+    == (id < layout.pieces.size
+      and patch < layout.piece_by_patch.size
+      and layout.pieces[id].start
+        <= layout.pieces[layout.piece_by_patch[patch]].start
+        < layout.pieces[id].end)
+}
+
+// Goes out from a piece through the units that hold it, and returns the first that has the patch.
+spec fn Layout.first_with(self, id: Size, patch: Size) -> Size? {
+  decreases id
+
+  if @has(id, patch) { return id }
+  if id < @pieces.size and @pieces[id].parent is some(parent) and parent < id {
+    @first_with(parent, patch)
+  } else {
+    none
+  }
+}
+
+// A unit has the patches of its two parts, and no patch is in both.
+pub proof fn parts_share_out(layout: Layout, id: Size, patch: Size) {
+  claim if id < layout.pieces.size and layout.pieces[id].kind is :sewn(seam) {
+    layout.has(id, patch) == (layout.has(seam.first, patch) or layout.has(seam.second, patch))
+      and not (layout.has(seam.first, patch) and layout.has(seam.second, patch))
+  }
+
+  if id < layout.pieces.size and layout.pieces[id].kind is :sewn(seam) {
+    has_by_position(layout, seam.first, patch)
+    has_by_position(layout, seam.second, patch)
+  }
+}
+
+// The way out from `a` goes through each piece that has `a` but not `b`.
+proof fn climbs_through(layout: Layout, id: Size, a: Size, b: Size) {
+  require layout.has(id, a) and not layout.has(id, b)
+  decreases layout.pieces.size - id
+  claim a < layout.piece_by_patch.size
+    and layout.first_with(layout.piece_by_patch[a], b) == layout.first_with(id, b)
+
+  if layout.pieces[id].kind is :sewn(seam) {
+    parts_share_out(layout, id, a)
+    parts_share_out(layout, id, b)
+    climbs_through(layout, if layout.has(seam.first, a) { seam.first } else { seam.second }, a, b)
+  }
+}
+
+proof fn climbs_to_seam(layout: Layout, id: Size, side: Side, a: Size, b: Size) {
+  require layout.joins(id, side, a, b)
+  claim a != b
+    and a < layout.piece_by_patch.size
+    and layout.first_with(layout.piece_by_patch[a], b) == id
+
+  parts_share_out(layout, id, a)
+  parts_share_out(layout, id, b)
+  if layout.pieces[id].kind is :sewn(seam) { climbs_through(layout, seam.part(side), a, b) }
 }
