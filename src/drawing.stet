@@ -29,11 +29,13 @@ pub type Drawing {
   claim every y, row in @patch_by_square { covers_row(@patches, row, y) }
   claim are_apart(@patches)
 
+spec fn is_inside(rect: Rect, x: Int, y: Int) -> Bool {
+  rect.left <= x < rect.right and rect.top <= y < rect.bottom
+}
+
 spec fn covers_row(patches: [Patch], row: [Size], y: Int) -> Bool {
   every x, index in row {
-    patches.get(index) is some(patch)
-      and patch.rect.left <= x < patch.rect.right
-      and patch.rect.top <= y < patch.rect.bottom
+    patches.get(index) is some(patch) and is_inside(patch.rect, x, y)
   }
 }
 
@@ -47,10 +49,15 @@ spec fn overlap(a: Rect, b: Rect) -> Bool {
   a.left < b.right and b.left < a.right and a.top < b.bottom and b.top < a.bottom
 }
 
+// The patch that's drawn over a square, found without the table of squares.
+pub spec fn Drawing.owner(self, x: Int, y: Int) -> Size {
+  @patches.find_where(patch => is_inside(patch.rect, x, y)) else @patches.size
+}
+
 // The square has to be inside the block.
 pub fn Drawing.patch_on(self, x: Size, y: Size) -> Size {
   // Just one patch has the square.
-  claim result < @patches.size
+  claim result < @patches.size and result == @owner(x, y)
   claim every index, patch in @patches { patch.rect.has(x, y) == (index == result) }
 
   @patch_by_square[y][x]

@@ -13,8 +13,12 @@ pub type Plan {
   // The loose pieces that can't be put together without an inside corner.
   pub readonly stuck: Set<PieceId>,
 }
+  claim @layout.is_of(@outline)
+  claim @pressing.marks_clashes(@layout) and @pressing.keeps_choices(@layout)
 
 pub fn Plan.new(take block: Frozen<Block>, take outline: Outline) -> Plan {
+  claim identical(result.layout.block, block) and result.outline == outline
+
   layout = Layout.new(block, outline)
   Plan { pressing: Pressing.new(layout), stuck: nesting.stuck_pieces(layout), layout, outline }
 }

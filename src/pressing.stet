@@ -27,19 +27,51 @@ spec fn lies_opposite(toward: [Side?], meeting: Meeting) -> Bool {
     != (toward.get(other.seam) == some(some(other.leading)))
 }
 
+// Four patches come together at the point, and one seam ends there just where another begins. The
+// two may run down the block or across it.
+pub spec fn is_meeting(layout: Layout, meeting: Meeting) -> Bool {
+  (x, y, one, other) = (meeting.point.x, meeting.point.y, meeting.one, meeting.other)
+  drawing = layout.block.drawing
+  (top_left, top_right) = (drawing.owner(x - 1, y - 1), drawing.owner(x, y - 1))
+  (bottom_left, bottom_right) = (drawing.owner(x - 1, y), drawing.owner(x, y))
+  run_down =
+    one.joins(layout, top_left, top_right) and other.joins(layout, bottom_left, bottom_right)
+  run_across =
+    one.joins(layout, top_left, bottom_left) and other.joins(layout, top_right, bottom_right)
+  0 < x < drawing.columns
+    and 0 < y < drawing.rows
+    and top_left != top_right
+    and top_right != bottom_right
+    and bottom_right != bottom_left
+    and bottom_left != top_left
+    and one.seam != other.seam
+    and (run_down or run_across)
+}
+
+spec fn SeamEnd.joins(self, layout: Layout, leading_patch: Size, trailing_patch: Size) -> Bool {
+  layout.joins(@seam, @leading, leading_patch, trailing_patch)
+}
+
+// Every meeting is found, and it's marked just when its seams are pressed the same way.
+pub spec fn Pressing.marks_clashes(self, layout: Layout) -> Bool {
+  every meeting: Meeting {
+    @meetings.has(meeting) == is_meeting(layout, meeting)
+      and @clashes.has(meeting)
+        == (is_meeting(layout, meeting) and not lies_opposite(@toward, meeting))
+  }
+}
+
+// Every seam is pressed, and to the quilter's side if she chose one.
+pub spec fn Pressing.keeps_choices(self, layout: Layout) -> Bool {
+  @toward.size == layout.pieces.size and every id, piece in layout.pieces {
+    if piece.kind is :sewn(seam) {
+      @toward[id] is not none and (seam.chosen is none or @toward[id] == seam.chosen)
+    }
+  }
+}
+
 pub fn Pressing.new(layout: Layout) -> Pressing {
-  // Meeting seams are marked just when they're pressed the same way.
-  claim every meeting in result.meetings {
-    result.clashes.has(meeting) == not lies_opposite(result.toward, meeting)
-  }
-
-  claim every clash in result.clashes { result.meetings.has(clash) }
-
-  // The quilter's own choices are kept.
-  claim result.toward.size == layout.pieces.size
-  claim every id, piece in layout.pieces {
-    if piece.kind is :sewn(seam) and seam.chosen is some(side) { result.toward[id] == side }
-  }
+  claim result.marks_clashes(layout) and result.keeps_choices(layout)
 
   meetings = find_meetings(layout)
   proposed = alternate(layout, meetings)
@@ -60,13 +92,26 @@ pub fn Pressing.side(self, seam: PieceId) -> Side {
 }
 
 pub fn Pressing.clash_count(self, seam: PieceId) -> Size {
+  claim (result > 0) == any clash in @clashes { clash.one.seam == seam or clash.other.seam == seam }
+
   @clashes.count(clash => clash.has(seam))
 }
 
 fn find_meetings(layout: Layout) -> List<Meeting> {
+  claim every meeting: Meeting { result.has(meeting) == is_meeting(layout, meeting) }
+
   var meetings = List<Meeting>()
   for y in 1..layout.block.drawing.rows {
+    invariant every meeting: Meeting {
+      meetings.has(meeting) == (is_meeting(layout, meeting) and meeting.point.y < y)
+    }
+
     for x in 1..layout.block.drawing.columns {
+      invariant every meeting: Meeting {
+        meetings.has(meeting)
+          == (is_meeting(layout, meeting) and (meeting.point.y, meeting.point.x) < (y, x))
+      }
+
       point = Point { x, y }
       around = layout.patches_around(point)
       if [0, 1, 2, 3].any(at => around[at] == around[(at + 1) % 4]) { continue }
@@ -88,11 +133,19 @@ fn find_meetings(layout: Layout) -> List<Meeting> {
 }
 
 fn seam_end(layout: Layout, leading_patch: Size, trailing_patch: Size) -> SeamEnd? {
+  claim every end: SeamEnd {
+    (result == end) == end.joins(layout, leading_patch, trailing_patch)
+  }
+
   seam = try layout.seam_between(leading_patch, trailing_patch)
+  proof layout.parts_share_out(seam, leading_patch)
   SeamEnd { seam, leading: layout.side_of(seam, leading_patch) }
 }
 
 fn alternate(layout: Layout, meetings: [Meeting]) -> List<Side?> {
+  claim result.size == layout.pieces.size
+  claim every id, piece in layout.pieces { piece.kind is :patch(_) or result[id] is not none }
+
   var links = List.filled(layout.pieces.size, List<(SeamEnd, SeamEnd)>())
   for meeting in meetings {
     links[meeting.one.seam].push((meeting.one, meeting.other))
@@ -133,6 +186,8 @@ fn spread(
   links: [List<(SeamEnd, SeamEnd)>],
   take reached: List<PieceId>,
 ) -> List<PieceId> {
+  claim every id, side in old toward { side is none or toward[id] == side }
+
   var next = 0
   while next < reached.size {
     for (own, other) in links[reached[next]] {

@@ -53,15 +53,15 @@ spec fn Layout.first_with(self, id: Size, patch: Size) -> Size? {
 }
 
 // A unit has the patches of its two parts, and no patch is in both.
-pub proof fn parts_share_out(layout: Layout, id: Size, patch: Size) {
-  claim if id < layout.pieces.size and layout.pieces[id].kind is :sewn(seam) {
-    layout.has(id, patch) == (layout.has(seam.first, patch) or layout.has(seam.second, patch))
-      and not (layout.has(seam.first, patch) and layout.has(seam.second, patch))
+pub proof fn Layout.parts_share_out(self, id: Size, patch: Size) {
+  claim if id < @pieces.size and @pieces[id].kind is :sewn(seam) {
+    @has(id, patch) == (@has(seam.first, patch) or @has(seam.second, patch))
+      and not (@has(seam.first, patch) and @has(seam.second, patch))
   }
 
-  if id < layout.pieces.size and layout.pieces[id].kind is :sewn(seam) {
-    has_by_position(layout, seam.first, patch)
-    has_by_position(layout, seam.second, patch)
+  if id < @pieces.size and @pieces[id].kind is :sewn(seam) {
+    has_by_position(self, seam.first, patch)
+    has_by_position(self, seam.second, patch)
   }
 }
 
@@ -73,8 +73,8 @@ proof fn climbs_through(layout: Layout, id: Size, a: Size, b: Size) {
     and layout.first_with(layout.piece_by_patch[a], b) == layout.first_with(id, b)
 
   if layout.pieces[id].kind is :sewn(seam) {
-    parts_share_out(layout, id, a)
-    parts_share_out(layout, id, b)
+    layout.parts_share_out(id, a)
+    layout.parts_share_out(id, b)
     climbs_through(layout, if layout.has(seam.first, a) { seam.first } else { seam.second }, a, b)
   }
 }
@@ -85,7 +85,7 @@ proof fn climbs_to_seam(layout: Layout, id: Size, side: Side, a: Size, b: Size) 
     and a < layout.piece_by_patch.size
     and layout.first_with(layout.piece_by_patch[a], b) == id
 
-  parts_share_out(layout, id, a)
-  parts_share_out(layout, id, b)
+  layout.parts_share_out(id, a)
+  layout.parts_share_out(id, b)
   if layout.pieces[id].kind is :sewn(seam) { climbs_through(layout, seam.part(side), a, b) }
 }
