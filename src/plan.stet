@@ -1,10 +1,10 @@
 // An outline together with all that follows from it. It's worked out afresh after each change.
 import ./block { Block }
-import ./geometry { Axis }
+import ./geometry { Axis, Rect }
 import ./layout { Layout, PieceId }
 import ./nesting
-import ./outline { Outline }
-import ./pressing { Pressing }
+import ./outline { Outline, Side }
+import ./pressing { Meeting, Pressing }
 
 pub type Plan {
   pub readonly outline: Outline,
@@ -29,6 +29,9 @@ pub fn Plan.awkward_count(self) -> Size {
 
 // The part of a unit that its seam is pressed toward.
 pub fn Plan.pressed_toward(self, id: PieceId) -> PieceId {
+  claim @layout.pieces[id].kind is :sewn(seam)
+    and result == if @pressing.toward[id] == :first { seam.first } else { seam.second }
+
   @layout.seam(id).part(@pressing.side(id))
 }
 
@@ -39,8 +42,35 @@ pub table Direction | word: Str | arrow: Str {
   down              | "down"    | "↓"
 }
 
+// Whether all of `to` lies this way from all of `from`.
+spec fn Direction.leads(self, from: Rect, to: Rect) -> Bool {
+  match self {
+    :left => to.right <= from.left
+    :right => to.left >= from.right
+    :up => to.bottom <= from.top
+    :down => to.top >= from.bottom
+  }
+}
+
 // Which way a straight seam is pressed, as the block is drawn.
 pub fn Plan.direction(self, id: PieceId) -> Direction? {
+  claim @layout.pieces[id].kind is :sewn(seam) and (result is none) == (seam.edge is none)
+
+  // It leads to each patch that the seam is pressed toward, from each on the other side.
+  claim if result is some(direction) and @pressing.toward[id] is some(side) {
+    every toward, to in @layout.block.drawing.patches {
+      every away, from in @layout.block.drawing.patches {
+        if @layout.joins(id, side, toward, away) { direction.leads(from.rect, to.rect) }
+      }
+    }
+  }
+
+  prove every side: Side, toward: Size, away: Size {
+    if @layout.joins(id, side, toward, away) { @layout.edge_parts(id, side, toward, away) }
+  } by {
+    @layout.straight_seam_parts(id, side, toward, away)
+  }
+
   edge = try @layout.seam(id).edge
   direction_of(edge.axis, @layout.pieces[@pressed_toward(id)].bounds.start(edge.axis) < edge.at)
 }
@@ -50,4 +80,13 @@ pub table direction_of(axis: Axis, is_leading: Bool) -> Direction {
   :x | false => :right
   :y | true  => :up
   :y | false => :down
+}
+
+// The quilter is never told to press two meeting seams the same way, unless they're marked.
+pub proof fn same_direction_is_marked(plan: Plan, meeting: Meeting) {
+  require pressing.is_meeting(plan.layout, meeting)
+  claim if plan.direction(meeting.one.seam) returns some(one)
+      and plan.direction(meeting.other.seam) returns some(other) {
+    (one == other) == plan.pressing.clashes.has(meeting)
+  }
 }

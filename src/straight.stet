@@ -55,6 +55,23 @@ pub fn shared_edge(a: [Rect], b: [Rect]) -> Edge? {
     else edge_between(b, a, :y)
 }
 
+pub spec fn lie_either_side(before: [Rect], after: [Rect], edge: Edge) -> Bool {
+  (every rect in before { rect.end(edge.axis) <= edge.at })
+    and (every rect in after { rect.start(edge.axis) >= edge.at })
+}
+
+// Sewing right along a straight seam's line never runs through a patch of either unit.
+pub proof fn edge_lies_between(a: [Rect], b: [Rect], edge: Edge) {
+  require is_shared_edge(a, b, edge)
+  claim lie_either_side(a, b, edge) or lie_either_side(b, a, edge)
+
+  if is_complete_edge(a, b, edge) {
+    patches_along_edge(a, b, edge)
+  } else {
+    patches_along_edge(b, a, edge)
+  }
+}
+
 fn edge_between(before: [Rect], after: [Rect], axis: Axis) -> Edge? {
   claim if result is some(edge) { is_complete_edge(before, after, edge) }
   claim every edge: Edge {

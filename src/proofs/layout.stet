@@ -89,3 +89,44 @@ proof fn climbs_to_seam(layout: Layout, id: Size, side: Side, a: Size, b: Size) 
   layout.parts_share_out(id, b)
   if layout.pieces[id].kind is :sewn(seam) { climbs_through(layout, seam.part(side), a, b) }
 }
+
+proof fn has_its_rect(unit: Unit, drawn: [Patch], patch: Size) {
+  require patches_in(unit).has(patch) and patch < drawn.size
+  claim rects_in(unit, drawn).has(drawn[patch].rect)
+}
+
+// If the seam is straight, its edge runs between these patches, and the bounds of the part that has
+// `a` show which of them comes first.
+pub spec fn Layout.edge_parts(self, id: Size, side: Side, a: Size, b: Size) -> Bool {
+  drawn = @block.drawing.patches
+  if id < @pieces.size and @pieces[id].kind is :sewn(seam) and seam.edge is some(edge) {
+    (before, after) = if @pieces[seam.part(side)].bounds.start(edge.axis) < edge.at {
+      (a, b)
+    } else {
+      (b, a)
+    }
+
+    a < drawn.size
+      and b < drawn.size
+      and drawn[before].rect.end(edge.axis) <= edge.at <= drawn[after].rect.start(edge.axis)
+  }
+}
+
+pub proof fn Layout.straight_seam_parts(self, id: Size, side: Side, a: Size, b: Size) {
+  require @joins(id, side, a, b)
+  claim @edge_parts(id, side, a, b)
+
+  drawn = @block.drawing.patches
+  if @pieces[id].kind is :sewn(seam) and seam.edge is some(edge) {
+    (own, other) = (seam.part(side), seam.part(side.other()))
+    has_by_position(self, own, a)
+    has_by_position(self, other, b)
+    has_its_rect(@units[own], drawn, a)
+    has_its_rect(@units[other], drawn, b)
+    straight.edge_lies_between(
+      rects_in(@units[seam.first], drawn),
+      rects_in(@units[seam.second], drawn),
+      edge,
+    )
+  }
+}
