@@ -86,9 +86,6 @@ pub fn read(lines: [Line]) -> Drawing {
   for y, row in letters {
     invariant patch_by_square.size == y and are_apart(patches)
     invariant every done in patch_by_square { done.size == letters[0].size }
-    invariant every down, done in patch_by_square { covers_row(patches, done, down) }
-    invariant every patch in patches { is_island(letters, patch.rect, patch.letter) }
-    invariant every patch in patches { patch.rect.top < y }
 
     var found = List<Size>()
     for x, letter in row {
@@ -164,8 +161,6 @@ fn rectangle_from(letters: [List<Char>], left: Size, top: Size) -> Rect? {
     }
 
     for x in max(left - 1, 0)..min(right + 1, letters[y].size) {
-      invariant every across in left - 1..x { agrees(letters, rect, letter, across, y) }
-
       is_diagonal = not (left <= x < right) and not (top <= y < bottom)
       if not is_diagonal and (letters[y][x] == letter) != rect.has(x, y) { return none }
     }

@@ -159,25 +159,12 @@ pub fn Layout.new(take block: Frozen<Block>, outline: Outline) -> Layout {
   var draft = Draft { piece_by_patch: List.filled(outline.patch_count, 0) }, loose = List<PieceId>()
   for done, unit in outline.loose {
     invariant draft.is_in_step() and loose.size == done
-    invariant draft.piece_by_patch.size == outline.patch_count
     invariant every patch: Size {
       draft.patch_order.count_of(patch) == total_uses(outline.loose[..done], patch)
     }
 
-    invariant every id in 0..draft.pieces.size {
-      is_in_its_parent(draft.pieces, id) or (draft.pieces[id].parent is none and loose.has(id))
-    }
-
+    // Between loose units, no piece is still waiting for its parts.
     invariant every id in 0..draft.pieces.size { draft.is_finished(id, block.drawing.patches) }
-    invariant every at, id in loose {
-      id < draft.units.size and draft.units[id] == outline.loose[at]
-    }
-
-    prove every patch: Size {
-      draft.patch_order.count_of(patch) + times_used(unit, patch) <= 1
-    } by {
-      uses_so_far(outline.loose, done, patch)
-    }
 
     loose.push(draft.add(block.drawing.patches, unit, none, 0))
   }

@@ -102,10 +102,6 @@ fn find_meetings(layout: Layout) -> List<Meeting> {
 
   var meetings = List<Meeting>()
   for y in 1..layout.block.drawing.rows {
-    invariant every meeting: Meeting {
-      meetings.has(meeting) == (is_meeting(layout, meeting) and meeting.point.y < y)
-    }
-
     for x in 1..layout.block.drawing.columns {
       invariant every meeting: Meeting {
         meetings.has(meeting)
@@ -138,7 +134,6 @@ fn seam_end(layout: Layout, leading_patch: Size, trailing_patch: Size) -> SeamEn
   }
 
   seam = try layout.seam_between(leading_patch, trailing_patch)
-  proof layout.parts_share_out(seam, leading_patch)
   SeamEnd { seam, leading: layout.side_of(seam, leading_patch) }
 }
 

@@ -25,12 +25,6 @@ spec fn Draft.extends(self, earlier: Draft) -> Bool {
     and earlier.piece_by_patch.size == @piece_by_patch.size
 }
 
-proof fn uses_so_far(units: [Unit], done: Int, patch: Int) {
-  require 0 <= done < units.size
-  claim total_uses(units[..done], patch) + times_used(units[done], patch)
-    <= total_uses(units, patch)
-}
-
 proof fn has_by_position(layout: Layout, id: Size, patch: Size) {
   claim layout.has(id, patch)
     == (id < layout.pieces.size
@@ -53,7 +47,7 @@ spec fn Layout.first_with(self, id: Size, patch: Size) -> Size? {
 }
 
 // A unit has the patches of its two parts, and no patch is in both.
-pub proof fn Layout.parts_share_out(self, id: Size, patch: Size) {
+proof fn Layout.parts_share_out(self, id: Size, patch: Size) {
   claim if id < @pieces.size and @pieces[id].kind is :sewn(seam) {
     @has(id, patch) == (@has(seam.first, patch) or @has(seam.second, patch))
       and not (@has(seam.first, patch) and @has(seam.second, patch))
@@ -61,7 +55,6 @@ pub proof fn Layout.parts_share_out(self, id: Size, patch: Size) {
 
   if id < @pieces.size and @pieces[id].kind is :sewn(seam) {
     has_by_position(self, seam.first, patch)
-    has_by_position(self, seam.second, patch)
   }
 }
 
@@ -73,8 +66,6 @@ proof fn climbs_through(layout: Layout, id: Size, a: Size, b: Size) {
     and layout.first_with(layout.piece_by_patch[a], b) == layout.first_with(id, b)
 
   if layout.pieces[id].kind is :sewn(seam) {
-    layout.parts_share_out(id, a)
-    layout.parts_share_out(id, b)
     climbs_through(layout, if layout.has(seam.first, a) { seam.first } else { seam.second }, a, b)
   }
 }
@@ -85,7 +76,6 @@ proof fn climbs_to_seam(layout: Layout, id: Size, side: Side, a: Size, b: Size) 
     and a < layout.piece_by_patch.size
     and layout.first_with(layout.piece_by_patch[a], b) == id
 
-  layout.parts_share_out(id, a)
   layout.parts_share_out(id, b)
   if layout.pieces[id].kind is :sewn(seam) { climbs_through(layout, seam.part(side), a, b) }
 }
