@@ -72,7 +72,9 @@ test "the steps are saved, and the next run carries on from them" {
 test "q doesn't ask about steps that were just loaded, but does once they're all unpicked" {
   run_as_written()
   expect run_with_keys(" \t\rsq") == 0
-  expect run_with_keys("q") == 0 and not Stdout.out.contains("before you quit")
+
+  // The n keeps this from waiting forever if the program does ask.
+  expect run_with_keys("qn") == 0 and not Stdout.out.contains("before you quit")
   expect run_with_keys("xqy") == 0 and text_of("four.steps.txt").ends_with("\nA1\nB1\nB2\nA2\n")
 }
 
