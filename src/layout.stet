@@ -41,9 +41,11 @@ pub type Layout {
   rects: List<Rect>,
   piece_by_patch: List<PieceId>,
 }
+  // Each piece is true to the outline and the drawing.
   claim @units.size == @pieces.size
   claim every id, piece in @pieces { stands_for(piece, @units[id], @units) }
   claim every id, piece in @pieces { is_as_drawn(piece, @units[id], @block.drawing.patches) }
+  // The ranges, links and index that make lookups quick agree with that.
   claim every id, piece in @pieces { spans(piece, @patch_order, patches_in(@units[id])) }
   claim every id, piece in @pieces {
     spans(piece, @rects, rects_in(@units[id], @block.drawing.patches))
@@ -55,42 +57,6 @@ pub type Layout {
   claim @piece_by_patch.size == @block.drawing.patches.size
   claim every patch in 0..@piece_by_patch.size { @patch_order.has(patch) }
   claim is_index(@piece_by_patch, @pieces, @units, @patch_order)
-
-// A unit's parts come after it, point back to it, and share out its patches.
-spec fn has_its_parts(pieces: [Piece], id: Int) -> Bool {
-  if pieces.get(id) is some(piece) and piece.kind is :sewn(seam) {
-    id < seam.first < seam.second < pieces.size
-      and pieces[seam.first].parent == id
-      and pieces[seam.second].parent == id
-      and pieces[seam.first].start == piece.start
-      and pieces[seam.first].end == pieces[seam.second].start
-      and pieces[seam.second].end == piece.end
-  }
-}
-
-spec fn is_in_its_parent(pieces: [Piece], id: Int) -> Bool {
-  pieces.get(id) is some(piece)
-    and piece.parent is some(parent)
-    and parent < id
-    and pieces[parent].kind is :sewn(seam)
-    and (seam.first == id or seam.second == id)
-}
-
-// `index` leads from each patch in `order` to the only piece that it is.
-spec fn is_index(index: [PieceId], pieces: [Piece], units: [Unit], order: [Size]) -> Bool {
-  (every at, patch in order {
-    patch < index.size
-      and index[patch] < pieces.size
-      and pieces[index[patch]].start == at
-      and index[patch] < units.size
-      and units[index[patch]] == :patch(patch)
-  })
-    and every id, unit in units {
-      if unit is :patch(patch) {
-        order.has(patch) and patch < index.size and index[patch] == id
-      }
-    }
-}
 
 // The piece has the unit's patch, or else its two parts and the side that the quilter chose.
 spec fn stands_for(piece: Piece, unit: Unit, units: [Unit]) -> Bool {
@@ -119,10 +85,6 @@ spec fn is_as_drawn(piece: Piece, unit: Unit, drawn: [Patch]) -> Bool {
     and if piece.kind is :sewn(seam) and unit is :sewn(first, second, _) {
       straight.is_shared_edge(rects_in(first, drawn), rects_in(second, drawn), seam.edge)
     }
-}
-
-spec fn spans<T: Exact>(piece: Piece, all: [T], own: [T]) -> Bool {
-  piece.start < piece.end <= all.size and identical(all[piece.start..piece.end], own)
 }
 
 pub spec fn Layout.is_of(self, outline: Outline) -> Bool {

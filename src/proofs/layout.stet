@@ -1,5 +1,45 @@
-// What's true of a layout while it's being built, and why its lookups are right.
+// How a layout's tables agree, both finished and in a draft, and why its lookups are right.
 part of layout
+
+spec fn spans<T: Exact>(piece: Piece, all: [T], own: [T]) -> Bool {
+  piece.start < piece.end <= all.size and identical(all[piece.start..piece.end], own)
+}
+
+// A unit's parts come after it, point back to it, and share out its patches.
+spec fn has_its_parts(pieces: [Piece], id: Int) -> Bool {
+  if pieces.get(id) is some(piece) and piece.kind is :sewn(seam) {
+    id < seam.first < seam.second < pieces.size
+      and pieces[seam.first].parent == id
+      and pieces[seam.second].parent == id
+      and pieces[seam.first].start == piece.start
+      and pieces[seam.first].end == pieces[seam.second].start
+      and pieces[seam.second].end == piece.end
+  }
+}
+
+spec fn is_in_its_parent(pieces: [Piece], id: Int) -> Bool {
+  pieces.get(id) is some(piece)
+    and piece.parent is some(parent)
+    and parent < id
+    and pieces[parent].kind is :sewn(seam)
+    and (seam.first == id or seam.second == id)
+}
+
+// `index` leads from each patch in `order` to the only piece that it is.
+spec fn is_index(index: [PieceId], pieces: [Piece], units: [Unit], order: [Size]) -> Bool {
+  (every at, patch in order {
+    patch < index.size
+      and index[patch] < pieces.size
+      and pieces[index[patch]].start == at
+      and index[patch] < units.size
+      and units[index[patch]] == :patch(patch)
+  })
+    and every id, unit in units {
+      if unit is :patch(patch) {
+        order.has(patch) and patch < index.size and index[patch] == id
+      }
+    }
+}
 
 spec fn Draft.is_in_step(self) -> Bool {
   @units.size == @pieces.size
