@@ -61,21 +61,38 @@ if no order of straight seams can put them together.
 
 ## What's proved, and what's only tested
 
-Proved:
-- An outline uses every patch exactly once, through any joining, unpicking and pressing. For one
-  that's loaded or nested by `a`, a proved check decides each time.
-- Given two units' patches, their join is called straight just when they share one complete edge.
-  Handing over the right patches is only tested.
-- A cutting size is the finished size with the allowance on all four sides, and two pieces sewn
-  side by side add up to the size of the larger unit. Reading and printing lengths is only tested.
-- Of the meetings that were found, just those whose seams are pressed the same way are listed as
-  clashes, and a seam that you pressed stays that way. Finding the meetings, and which side of each
-  seam is which, is only tested, and so is drawing the marks.
+The proofs are about the plan that the program works out, for any block and any outline. They don't
+rule out a panic, and they stop where the plan is put into words or drawn on the screen.
 
-Tested, mostly on generated blocks against plain models:
-- The patches that are read cover the grid exactly.
+Proved:
+- The patches of a block that's accepted cover each square of its grid just once. That they're the
+  ones your letters draw, and that a good drawing is accepted, is only tested.
+- An outline uses every patch exactly once, through any joining, unpicking and pressing.
+- A join is called straight just when the patches of its two units, as the outline nests them, share
+  one complete edge. That goes for each seam, and for a join that you haven't made yet. Finding the
+  inside corners is only tested.
+- A piece's finished size is that of the smallest rectangle around its patches. A cutting size is
+  that with the allowance on all four sides, and two pieces sewn side by side add up to the size of
+  the larger unit. Reading lengths, and printing the right one for each piece, is only tested.
+- Every place where two seams meet is found, and it's listed as a clash just when they're pressed
+  the same way. Turning that list into `✗` marks is only tested.
+- Every seam is pressed, and if the outline has your choice for it, to that side. That keys and
+  saving keep your choices in the outline is only tested.
+- A straight seam's direction (left, right, up or down) leads to the side that it's pressed toward.
+  Two straight seams that meet get the same direction just when they're listed as a clash. The word
+  or arrow that's shown, and the part that an awkward step names, are only tested.
+
+Checked on every call:
+- An outline that's loaded, or nested by `a`, goes through a proved check that it uses every patch
+  once. If it doesn't, the file is refused, or `a` panics and changes nothing.
+- A save looks at the file that it would replace, and stops unless that holds sewing steps.
+
+Only tested, mostly on generated blocks against plain models:
+- A model quilter cuts, turns, sews and presses as the steps say. She gets the planned blocks, at the
+  sizes given and with nothing missing or over, and finds a clash just where the steps mark one.
+- Pieces share a batch just when they're identical.
 - With straight seams and no pressing by hand, all seams that meet lie opposite.
 - Pieces are called stuck just when no straight order exists, and `a` adds only straight seams.
-- Pieces share a batch just when they're identical, and the steps leave nothing missing or over.
+- Each edit changes just its own seams, and undo puts them back.
 - What's saved comes back, a crash leaves the file whole, and no other kind of file is replaced.
-- The screen and its keys, and the built program on a block of 65,536 patches.
+- The screen's arrows, marks and sizes, its keys, and the built program on a block of 65,536 patches.
