@@ -128,6 +128,30 @@ test "a file that appears under the steps' name while the program runs isn't rep
   expect text_of("four.steps.txt") == "shopping list"
 }
 
+test "a save doesn't silently replace the steps of another block with the same file name" {
+  run_as_written()
+  Fs.write_file("four.txt", "name: Wedding quilt\nblocks: 30\nAB\nBA\n")
+  expect run_with_keys("apsq") == 0
+  wedding_steps = text_of("four.steps.txt")
+
+  Fs.files["baby/four.txt"] = copy "name: Baby quilt\nblocks: 4\nAB\nBA\n".bytes
+  with Env = FakeEnv { vars: Map(), arguments: ["baby/four.txt"] } {
+    Stdin.after(2s, "\x03")
+    expect run_with_keys("xs") == 130
+  }
+
+  expect text_of("four.steps.txt") == wedding_steps
+}
+
+test "a save doesn't silently replace steps that another window has saved since" {
+  var idle = saving.load("four.txt", "four.steps.txt")
+  var busy = saving.load("four.txt", "four.steps.txt")
+  busy.nest_the_rest()
+  expect saving.save(edit busy, "four.steps.txt")
+  expect not saving.save(edit idle, "four.steps.txt")
+  expect text_of("four.steps.txt") == steps_file.write(busy.plan)
+}
+
 test "after a crash or a failing disk, the steps file is the old one or the new one, whole" {
   var app = saving.load("four.txt", "four.steps.txt")
   expect saving.save(edit app, "four.steps.txt")
