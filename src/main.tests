@@ -1,4 +1,5 @@
 // These tests run the real main on a fake terminal. Time is simulated, so waiting takes no time.
+import random
 import sim
 import sockets { FakeSignals }
 import system { FakeDisk, FakeEnv, FakeLog, FakeStdin, FakeStdout }
@@ -167,4 +168,97 @@ test "after a crash or a failing disk, the steps file is the old one or the new 
   Disk.restart(Sim.below(9))
   expect text_of("four.steps.txt") == after
     or (text_of("four.steps.txt") == before and not was_saved)
+}
+
+// One run of the program. `own` is the steps that it may replace without asking.
+type Window { block: Text, app: App, session: ui.Session, own: Text? }
+
+// Returns the text on the screen after these keys.
+fn Window.press(edit self, keys: Str) -> Text {
+  @session.send_keys(keys)
+  frame = @session.render((edit provider) => with ui.View = edit provider {
+    view.show(edit @app)
+    save_if_asked(edit @app, "four.steps.txt")
+  })
+
+  frame.text()
+}
+
+// Windows that share one steps file. `author` is the block that it's for, until it's typed into.
+type Desk { windows: List<Window> = [], author: Text? = none, times_asked: Size = 0 }
+
+type Action = open | change | save_and_agree | save_and_refuse | type_a_note | delete
+
+data Move { action: Action, window: u8, choice: u8 }
+
+// The first three have the same patches, so each can load another's outline.
+const rival_blocks: List<Text> = ["AB\nBA", "blocks: 2\nAB\nBA", "square: 3\nAB\nBA", "ABC"]
+
+fn saved_steps() -> Text? { (try Fs.files.get("four.steps.txt")).utf8_lossy() }
+
+fn Desk.open(edit self, block: Str) {
+  Fs.write_file("four.txt", block)
+  app = saving.load("four.txt", "four.steps.txt") catch _ {
+    expect saved_steps() is not none and @author != block
+    return
+  }
+
+  own = if @author == block { saved_steps() } else { none }
+  expect (app.notice is some(:warning(_))) == (own != saved_steps())
+  @windows.push(Window { block, app, session: ui.Session.new((80, 24)), own })
+}
+
+fn Desk.save(edit self, at: Size, agrees: Bool) {
+  edit window = @windows[at]
+  (before, wanted) = (saved_steps(), steps_file.write(window.app.plan))
+  is_asked = window.press("s").contains("Replace")
+  expect is_asked == (before is not none and before != window.own and before != wanted)
+  if is_asked {
+    @times_asked += 1
+    window.own = none
+    expect saved_steps() == before
+    expect not window.press(if agrees { "r" } else { "\x1b" }).contains("Replace")
+  }
+
+  if is_asked and not agrees {
+    expect saved_steps() == before and window.app.has_unsaved_steps()
+  } else {
+    expect saved_steps() == wanted and not window.app.has_unsaved_steps()
+    (window.own, @author) = (wanted, window.block)
+  }
+}
+
+fn Desk.make(edit self, move: Move) {
+  if @windows.is_empty() { @open(rival_blocks[0]) }
+  at = move.window % @windows.size
+  match move.action {
+    :open => @open(rival_blocks[move.choice % rival_blocks.size])
+    :change => _ = @windows[at].press(["a", "p", "x"][move.choice % 3])
+    :save_and_agree => @save(at, true)
+    :save_and_refuse => @save(at, false)
+    :type_a_note => if saved_steps() is some(steps) {
+      Fs.write_file("four.steps.txt", "Buy thread.\n{steps}")
+      @author = none
+    }
+    :delete => io.remove("four.steps.txt")
+  }
+}
+
+test "a save asks first just when it would lose steps or notes that aren't its own" (
+  moves: [Move; 16],
+) {
+  run_as_written()
+  var desk = Desk {}
+  for move in moves { desk.make(move) }
+}
+
+test "busy windows lose none of each other's steps without asking" {
+  run_as_written()
+  var rng = random.new(1), desk = Desk {}
+  for draw in rng.bytes(900).chunks(3) {
+    action = Action.all[draw[0] % Action.all.size]
+    desk.make(Move { action, window: draw[1], choice: draw[2] })
+  }
+
+  expect desk.times_asked >= 20
 }
