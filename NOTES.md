@@ -20,6 +20,7 @@
 6. The steps make exactly my quilt: only identical units share a batch, and nothing is left over
    or missing.
 7. Saving never replaces my drawing or a file that isn't sewing steps, and what I saved comes back.
+   It asks before it replaces another block's steps, another window's, or notes that I typed in.
 
 ## Other rules
 - A complete edge is a unit's whole outermost side, in one unbroken line. So the end of an L's arm
@@ -39,7 +40,9 @@
 - No two fabrics have one name. A letter B with no `fabric` line is called "fabric B", so that name
   is then refused for any other.
 - An unfinished or awkward plan can be saved, and its steps begin with a warning.
-- Saving rewrites the whole steps file, so notes that were typed into it are lost.
+- Saving rewrites the whole steps file, with any notes in it. It asks first unless the file is as this
+  run last saved it, or as it was loaded and just what this block gives for that outline. So the
+  first save after the block is edited asks too.
 - The program won't start if the steps file holds something else, or an outline that doesn't fit
   the block's patches.
 - `q` asks first if the steps are unsaved or out of date. Ctrl-C leaves without saving.

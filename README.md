@@ -12,7 +12,8 @@ Press Space, Tab and Enter to join the first pair, `a` to nest the rest, `v` to 
 `s` to save them. There are more blocks to try in blocks/.
 
 The steps go to nine-patch.steps.txt in the working folder, or to the file that `--out` names. Open
-the block again, and you carry on from there.
+the block again, and you carry on from there. Two blocks with the same file name would share their
+steps, so give one of them `--out`.
 
 ## Drawing a block
 
@@ -85,7 +86,8 @@ Proved:
 Checked on every call:
 - An outline that's loaded, or nested by `a`, goes through a proved check that it uses every patch
   once. If it doesn't, the file is refused, or `a` panics and changes nothing.
-- A save looks at the file that it would replace, and stops unless that holds sewing steps.
+- A save looks at the file that it would replace, and stops unless that holds sewing steps. It asks
+  first if they're another block's or another window's, or have been edited.
 
 Only tested, mostly on generated blocks against plain models:
 - A model quilter cuts, turns, sews and presses as the steps say. She gets the planned blocks, at the

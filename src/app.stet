@@ -8,9 +8,18 @@ import ./steps_file
 
 pub type Notice = news(Text) | warning(Text)
 
-pub type Screen = outline | help | steps(Frozen<List<Text>>) | leaving
+pub type Screen =
+  | outline
+  | help
+  | steps(Frozen<List<Text>>)
+  | leaving
+  | replacing(first_line: Text, SaveRequest)
 
 pub type SaveRequest = then_stay | then_quit
+
+// What the steps file held when it was last read or written. A save may replace that if it's just
+// this block's own steps, or if the quilter has agreed to lose it.
+pub data Saved { contents: Frozen<List<u8>>, may_replace: Bool }
 
 type Earlier { outline: Frozen<Outline>, selected: PieceId }
 
@@ -24,8 +33,7 @@ pub type App {
   pub screen: Screen = :outline,
   pub notice: Notice? = none,
   pub save_request: SaveRequest? = none,
-  // What the steps file holds, if there is one.
-  pub saved: Frozen<List<u8>>? = none,
+  pub saved: Saved? = none,
   folded: Set<Size> = Set(),
   history: List<Earlier> = [],
 }
@@ -104,7 +112,7 @@ pub fn App.undo(edit self) {
   @show(earlier.selected)
 }
 
-fn App.warn(edit self, message: Str) { @notice = :warning(message) }
+pub fn App.warn(edit self, message: Str) { @notice = :warning(message) }
 
 pub fn App.toggle_pick(edit self) {
   @picked = if @picked == @selected_loose() { none } else { @selected_loose() }
@@ -216,6 +224,23 @@ pub fn App.open_steps(edit self) { @screen = :steps(Frozen.of(sheet.lines(@plan)
 
 // The steps are also out of date if the block's file has been changed since they were saved.
 pub fn App.has_unsaved_steps(self) -> Bool {
-  contents = @saved else return @plan.outline.loose.size < @plan.outline.patch_count
-  steps_file.write(@plan).bytes != contents[..]
+  saved = @saved else return @plan.outline.loose.size < @plan.outline.patch_count
+  steps_file.write(@plan).bytes != saved.contents[..]
+}
+
+pub fn App.may_replace(self, contents: [u8]) -> Bool {
+  @saved is some(saved) and saved.may_replace and saved.contents[..] == contents
+}
+
+pub fn App.ask_to_replace(edit self, take contents: List<u8>, request: SaveRequest) {
+  @screen = :replacing(contents.cut('\n').0.trim().utf8_lossy(), request)
+  @saved = Saved { contents: Frozen.of(contents), may_replace: false }
+}
+
+// This covers just the contents that she was asked about.
+pub fn App.agree_to_replace(edit self, request: SaveRequest) {
+  edit saved = @saved else panic("there's nothing to replace")
+  saved.may_replace = true
+  @screen = :outline
+  @save_request = request
 }

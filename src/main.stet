@@ -30,7 +30,7 @@ fn steps_path(options: Options) -> Path {
 
 fn save_if_asked(edit app: App, path: Path) {
   request = app.save_request.take() else return
-  if saving.save(edit app, path) and request is :then_quit { ui.quit() }
+  if saving.save(edit app, path, request) and request is :then_quit { ui.quit() }
 }
 
 // Takes over the terminal, runs the view until it ends, and then puts the terminal back.

@@ -3,6 +3,7 @@ import random
 import sim
 import sockets { FakeSignals }
 import system { FakeDisk, FakeEnv, FakeLog, FakeStdin, FakeStdout }
+import tasks
 import unix { FakeTerminal }
 import ./steps_file
 
@@ -96,7 +97,7 @@ test "quitting offers to bring the steps up to date with an edited block" {
   run_as_written()
   expect run_with_keys("asq") == 0 and text_of("four.steps.txt").contains("Make 2: pair")
   Fs.write_file("four.txt", "blocks: 10\nAB\nBA\n")
-  expect run_with_keys("qy") == 0 and text_of("four.steps.txt").contains("Make 20: pair")
+  expect run_with_keys("qyr") == 0 and text_of("four.steps.txt").contains("Make 20: pair")
 }
 
 test "a save that fails says so, doesn't quit, and leaves the old steps" {
@@ -125,7 +126,7 @@ test "steps for a different block are left alone" {
 test "a file that appears under the steps' name while the program runs isn't replaced" {
   var app = saving.load("four.txt", "four.steps.txt")
   Fs.write_file("four.steps.txt", "shopping list")
-  expect not saving.save(edit app, "four.steps.txt")
+  expect not saving.save(edit app, "four.steps.txt", :then_stay)
   expect text_of("four.steps.txt") == "shopping list"
 }
 
@@ -141,28 +142,28 @@ test "a save doesn't silently replace the steps of another block with the same f
     expect run_with_keys("xs") == 130
   }
 
-  expect text_of("four.steps.txt") == wedding_steps
+  expect text_of("four.steps.txt") == wedding_steps and Stdout.out.contains("Wedding quilt: 30")
 }
 
 test "a save doesn't silently replace steps that another window has saved since" {
   var idle = saving.load("four.txt", "four.steps.txt")
   var busy = saving.load("four.txt", "four.steps.txt")
   busy.nest_the_rest()
-  expect saving.save(edit busy, "four.steps.txt")
-  expect not saving.save(edit idle, "four.steps.txt")
+  expect saving.save(edit busy, "four.steps.txt", :then_stay)
+  expect not saving.save(edit idle, "four.steps.txt", :then_stay)
   expect text_of("four.steps.txt") == steps_file.write(busy.plan)
 }
 
 test "after a crash or a failing disk, the steps file is the old one or the new one, whole" {
   var app = saving.load("four.txt", "four.steps.txt")
-  expect saving.save(edit app, "four.steps.txt")
+  expect saving.save(edit app, "four.steps.txt", :then_stay)
   before = text_of("four.steps.txt")
   app.nest_the_rest()
   after = steps_file.write(app.plan)
 
   was_saved = simulate(() => sim.with_crashes(() => {
     var running = copy app
-    saving.save(edit running, "four.steps.txt")
+    saving.save(edit running, "four.steps.txt", :then_stay)
   }))
 
   Disk.restart(Sim.below(9))
@@ -241,6 +242,32 @@ fn Desk.make(edit self, move: Move) {
       @author = none
     }
     :delete => io.remove("four.steps.txt")
+  }
+}
+
+test "agreeing to replace some steps doesn't cover others that came while it was asking" {
+  var desk = Desk {}
+  for block in rival_blocks[..3] { desk.open(block) }
+  _ = desk.windows[0].press("s")
+  expect desk.windows[1].press("s").contains("1 block, finishing at 4 × 4 in")
+  _ = desk.windows[2].press("sr")
+  expect desk.windows[1].press("r").contains("1 block, finishing at 6 × 6 in")
+  expect saved_steps() == steps_file.write(desk.windows[2].app.plan)
+}
+
+test "windows that save at the same time don't both take the file" {
+  var apps = rival_blocks.map(block => {
+    Fs.write_file("four.txt", block)
+    saving.load("four.txt", "four.steps.txt")
+  })
+
+  outcomes = simulate(() => tasks.map(apps, app => {
+    var running = copy app
+    saving.save(edit running, "four.steps.txt", :then_stay)
+  }))
+
+  for at, was_saved in outcomes {
+    if was_saved { expect saved_steps() == steps_file.write(apps[at].plan) }
   }
 }
 

@@ -2,13 +2,16 @@
 // files.
 import io
 import system
-import ./app { App }
+import ./app { App, SaveRequest, Saved }
 import ./block
 import ./outline { Outline }
 import ./plan { Plan }
 import ./steps_file { Problem }
 
 pub data Failure { message: LogLine }
+
+// The file holds steps that a save can't replace without asking.
+type OtherSteps { contents: List<u8> }
 
 pub fn load(block_path: Path, steps_path: Path) -> App {
   text = io.read_text(block_path) catch e { fail Failure { message: "can't read the block: {e}" } }
@@ -28,31 +31,40 @@ pub fn load(block_path: Path, steps_path: Path) -> App {
   }
 
   var app = App.new(plan)
-  app.saved = Frozen.of(saved)
-  app.notice = :news("Carrying on from {steps_path.display()}.")
+  is_own = steps_file.write(app.plan).bytes == saved[..]
+  app.saved = Saved { contents: Frozen.of(saved), may_replace: is_own }
+  start = "Carrying on from {steps_path.display()}"
+  app.notice = if is_own {
+    :news("{start}.")
+  } else {
+    :warning("{start}, but it's for another block, or it or the block has been edited.")
+  }
+
   app
 }
 
-// Returns whether it worked, and tells the quilter either way.
-pub fn save(edit app: App, path: Path) -> Bool {
+// Returns whether it worked, and tells the quilter either way, or asks her if it may go ahead.
+pub fn save(edit app: App, path: Path, request: SaveRequest) -> Bool {
   contents = steps_file.write(app.plan).into_bytes()
   io.update(path, had => {
-    // Something else may have taken the name since the program started.
-    if had is some(old_contents) and not steps_file.is_steps(old_contents) {
-      fail Problem.not_steps
+    // The file may have been changed or replaced since it was last seen.
+    if had is some(found) and found != contents[..] and not app.may_replace(found) {
+      if not steps_file.is_steps(found) { fail Problem.not_steps }
+      fail OtherSteps { contents: found }
     }
 
     contents
   }) catch e {
-    app.notice = :warning(match e {
-      Problem(problem) => "Not saved over {path.display()}: {problem.message}."
-      io.Error(reason) => "Not saved: {reason.unquoted()}."
-    })
+    match e {
+      OtherSteps(other) => app.ask_to_replace(other.contents, request)
+      Problem(problem) => app.warn("Not saved over {path.display()}: {problem.message}.")
+      io.Error(reason) => app.warn("Not saved: {reason.unquoted()}.")
+    }
 
     return false
   }
 
-  app.saved = Frozen.of(contents)
+  app.saved = Saved { contents: Frozen.of(contents), may_replace: true }
   app.notice = :news("Saved the steps in {path.display()}.")
   true
 }

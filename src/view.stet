@@ -1,7 +1,7 @@
 // What the screen shows, and what each key does.
 import extra/term_ui as ui
 import extra/tui { Style }
-import ./app { App }
+import ./app { App, SaveRequest }
 import ./layout { Layout, PieceId, Seam }
 import ./picture { Focus }
 import ./plan { Plan }
@@ -46,6 +46,9 @@ pub fn show(edit app: App) {
 
   if app.screen is :help { help_dialog(edit app) }
   if app.screen is :leaving { leaving_dialog(edit app) }
+  if app.screen is :replacing(first_line, request) {
+    replacing_dialog(edit app, first_line, request)
+  }
 }
 
 fn steps_screen(edit app: App, lines: Frozen<List<Text>>) {
@@ -241,6 +244,22 @@ fn leaving_dialog(edit app: App) {
     if ui.is_pressed(:char('y'), help: "save") { app.save_request = :then_quit }
     if ui.is_pressed(:char('n'), help: "don't save") { ui.quit() }
     if ui.is_pressed(:escape, help: "go back") { app.screen = :outline }
+    ui.key_help()
+  })
+}
+
+// The key to agree isn't y, so that a double press in the dialog before this can't answer it.
+fn replacing_dialog(edit app: App, first_line: Str, request: SaveRequest) {
+  ui.dialog("replacing", "Replace what's in the steps file?", width: :fixed(64), () => {
+    ui.text("It's from another block or window, or it or the block has been edited. It begins:")
+    ui.label("  {first_line}", style: caution)
+    ui.text("To keep it, go back, move that file away, and save again.")
+    if ui.is_pressed(:char('r'), help: "replace it") { app.agree_to_replace(request) }
+    if ui.is_pressed(:escape, help: "go back") {
+      app.screen = :outline
+      app.warn("Not saved.")
+    }
+
     ui.key_help()
   })
 }
