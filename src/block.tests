@@ -64,3 +64,9 @@ test "a line of unusual spaces is blank, and not a row with no squares" {
   expect read(space) fails Mistake { line: 1, message: "there's no grid of letters" }
   expect read("{space}\nAB\n{space}").drawing.rows == 1
 }
+
+test "rows that end in a lone CR, or in a word processor's line break, aren't run together" {
+  end = each("\r", "\u{2028}")
+  expect read("AB{end}BA{end}").drawing.rows == 2
+  expect read("# Four patch{end}AB\nBA\n").drawing.rows == 2
+}
