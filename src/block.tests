@@ -1,3 +1,5 @@
+import extra/ucd/breaks
+
 test "comments, blank lines and Windows line endings are skipped" {
   expect read("\u{feff}# Four patch\r\n\r\n  AB\r\n  BA\r\n").drawing.patches.size == 4
 }
@@ -69,4 +71,33 @@ test "rows that end in a lone CR, or in a word processor's line break, aren't ru
   end = each("\r", "\u{2028}")
   expect read("AB{end}BA{end}").drawing.rows == 2
   expect read("# Four patch{end}AB\nBA\n").drawing.rows == 2
+}
+
+// Each character that a grid may skip, by whether Unicode's own rules end a line at it.
+fn spaces(ends_line: Bool) -> List<Text> {
+  List
+    .filled_by(0x10000, code => Char.of(u32(code)))
+    .filter_map(char => if char is some(found) and found.is_space() {
+      Text("{found}")
+    } else {
+      none
+    })
+    .filter(space => {
+      first = breaks.line_segments("A{space}B").first() else panic("there's some text")
+      (first.break_kind is :mandatory and not first.text.has('B')) == ends_line
+    })
+}
+
+test "a file is read the same with any line break, and with any other space in its rows" {
+  (ends, gaps) = (spaces(true) + ["\r\n"], spaces(false))
+  expect ends.size == 8 and gaps.size == 18
+
+  lines = "# Rails\nname: Rails\nblocks: 3\n\nfabric: A = navy\nAB\nCC\nBA\n"
+  for end in ends {
+    for gap in gaps {
+      text = lines.replace("AB", "A{gap}B").replace("\n", end)
+      expect read(text) == read(lines)
+      expect read("{text}ABC") fails Mistake { line: 9, .. }
+    }
+  }
 }
