@@ -35,6 +35,7 @@
   nests turned copies alike. It leaves a stuck group of pieces, and what has to be sewn to it, loose.
 - Unpicking a seam also takes out the later seams that hold it, with their pressing choices.
 - On a patch's row, `x`, `p` and `P` act on the first seam that the patch is sewn by.
+- Any kind of line break ends a line of the block's file, including a lone CR.
 - Lengths are exact to four decimal places, and any other, such as 1/3, is refused.
 - Letters with no `fabric` line count as lighter than those that have one.
 - No two fabrics have one name. A letter B with no `fabric` line is called "fabric B", so that name

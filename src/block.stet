@@ -22,7 +22,13 @@ pub fn Block.fabric_of(self, patch: Size) -> Size {
 
 type Key = name | units | square | allowance | blocks
 
-pub fn read(text: Str) -> Block {
+// A grid would skip these as spaces, and run its rows together. CR LF has to come before CR.
+const line_breaks: List<Text> = ["\r\n", "\r", "\x0b", "\x0c", "\u{85}", "\u{2028}", "\u{2029}"]
+
+pub fn read(contents: Str) -> Block {
+  var text = Text(contents)
+  for line_break in line_breaks { text = text.replace(line_break, "\n") }
+
   var rows = List<Line>(), fabric_lines = List<Line>(), settings = Map<Key, Line>()
   for index, whole_line in text.trim_prefix("\u{feff}").lines() {
     line = Line { number: index + 1, text: whole_line.trim() }
