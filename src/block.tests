@@ -1,5 +1,3 @@
-import extra/ucd/breaks
-
 test "comments, blank lines and Windows line endings are skipped" {
   expect read("\u{feff}# Four patch\r\n\r\n  AB\r\n  BA\r\n").drawing.patches.size == 4
 }
@@ -73,19 +71,16 @@ test "rows that end in a lone CR, or in a word processor's line break, aren't ru
   expect read("# Four patch{end}AB\nBA\n").drawing.rows == 2
 }
 
-// Each character that a grid may skip, by whether Unicode's own rules end a line at it.
+// Each character that a grid may skip, by whether Unicode's rules (UAX 14) end a line at it.
 fn spaces(ends_line: Bool) -> List<Text> {
-  List
-    .filled_by(0x10000, code => Char.of(u32(code)))
-    .filter_map(char => if char is some(found) and found.is_space() {
-      Text("{found}")
-    } else {
-      none
-    })
-    .filter(space => {
-      first = breaks.line_segments("A{space}B").first() else panic("there's some text")
-      (first.break_kind is :mandatory and not first.text.has('B')) == ends_line
-    })
+  var found = List<Text>()
+  for code in 0..0x10000 {
+    char = Char.of(u32(code)) else continue
+    is_break = code is 0x0a..=0x0d | 0x85 | 0x2028 | 0x2029
+    if char.is_space() and is_break == ends_line { found.push("{char}") }
+  }
+
+  found
 }
 
 test "a file is read the same with any line break, and with any other space in its rows" {
