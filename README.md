@@ -63,7 +63,8 @@ if no order of straight seams can put them together.
 ## What's proved, and what's only tested
 
 The proofs are about the plan that the program works out, for any block and any outline. They don't
-rule out a panic, and they stop where the plan is put into words or drawn on the screen.
+rule out a panic, and they stop where the plan is put into words or drawn on the screen. A plan
+covers one block, so nothing is checked or marked where one block is sewn to the next.
 
 Proved:
 - The patches of a block that's accepted cover each square of its grid just once. That they're the
@@ -73,8 +74,9 @@ Proved:
   one complete edge. That goes for each seam, and for a join that you haven't made yet. Finding the
   inside corners is only tested.
 - A piece's finished size is that of the smallest rectangle around its patches. A cutting size is
-  that with the allowance on all four sides, and two pieces sewn side by side add up to the size of
-  the larger unit. Reading lengths, and printing the right one for each piece, is only tested.
+  that with the allowance on all four sides. Two pieces sewn side by side, less what the seam takes,
+  add up to the larger unit. Reading lengths, and printing the right one for each piece, is only
+  tested.
 - Every place where two seams meet is found, and it's listed as a clash just when they're pressed
   the same way. Turning that list into `✗` marks is only tested.
 - Every seam is pressed, and if the outline has your choice for it, to that side. That keys and
@@ -87,7 +89,7 @@ Checked on every call:
 - An outline that's loaded, or nested by `a`, goes through a proved check that it uses every patch
   once. If it doesn't, the file is refused, or `a` panics and changes nothing.
 - A save looks at the file that it would replace, and stops unless that holds sewing steps. It asks
-  first if they're another block's or another window's, or have been edited.
+  first if they've changed since it last saw them.
 
 Only tested, mostly on generated blocks against plain models:
 - A model quilter cuts, turns, sews and presses as the steps say. She gets the planned blocks, at the
@@ -97,4 +99,5 @@ Only tested, mostly on generated blocks against plain models:
 - Pieces are called stuck just when no straight order exists, and `a` adds only straight seams.
 - Each edit changes just its own seams, and undo puts them back.
 - What's saved comes back, a crash leaves the file whole, and no other kind of file is replaced.
+- A save asks before it replaces another block's steps, another window's, or notes typed into them.
 - The screen's arrows, marks and sizes, its keys, and the built program on a block of 65,536 patches.
