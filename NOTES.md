@@ -1,46 +1,53 @@
 # Notes
 
 ## Open questions
-- **Is a letter a patch or a fabric?** Both drawings work. Touching squares of one letter are one
-  patch, and a letter that's used again elsewhere is another patch of the same fabric.
-- **Is an awkward join refused?** No, it's allowed and marked, since some blocks can't be made
-  without one. Only pieces that don't touch are refused.
-- **Does "a whole quilt" include sewing the blocks together?** It's taken as a number of copies of
-  one block. Seams between blocks, sashing and borders aren't planned or pressed. So two nine
-  patches that are set side by side meet with their seams lying the same way, and that isn't marked.
-- **Is a turned unit identical?** Yes, and a mirrored one isn't. So a one-way print needs a fabric
-  of its own for each direction, and the quilter has to watch which way up it lies.
-- **Should pressing be chosen to make batches larger?** It isn't. Where darkness and bulk both tie,
-  turned copies may be pressed differently, as the four patches in `ABXCA` over `CDXDB` are. They're
-  then sewn in separate steps, unless `p` makes them agree.
-- **Should `a` join what it can inside a stuck group?** It doesn't, so a pinwheel whose arms are
-  pieced is joined wholly by hand.
-- **Should a plan survive a change to the block's letters?** Only if the patches keep their names.
-  Otherwise the program won't start until the old steps are moved away.
-- **Should Ctrl-C ask about unsaved work?** It doesn't, and nor does closing the terminal.
-- **May the steps file be a symbolic link?** That isn't supported. One that leads out of the working
-  folder is refused at the start, and one inside it is loaded, but can be saved only if `--out`
-  names it.
+- **Do seams between blocks count while the block is unfinished?** Yes, as soon as both are sewn,
+  as they do inside a block. So an unfinished block can already have batches and clashes.
+- **Is a turned block or row identical?** Yes, like any unit. So two blocks that are pressed
+  differently share a batch if one is the other turned, and the map then shows a turn that `turn`
+  didn't ask for. A row that's another turned half around shares its batch too.
+- **Which way do seams go between blocks with no sashing?** To the right in odd rows and to the left
+  in even ones, and the long seams go down. The fabrics' darkness isn't looked at.
+- **What if a strip gives a color to a fabric that has one?** It's still that fabric, and keeps its
+  first color. One that had no color takes it.
+- **When does an awkward seam force a clash?** When the clash can't be taken away without making
+  another. With straight seams the count is the least possible. With awkward ones it may not be.
 
 ## Rules that must always hold
 1. Every patch is used exactly once, whatever I join, unpick, undo or load.
 2. A join is called straight only when the two units share one complete edge.
 3. Every cutting size has the seam allowance on every side, so the block finishes at its drawn size.
-4. Seams that meet and are pressed the same way are always marked, and no others are.
-5. A seam that I pressed myself stays that way. If I pressed none and every join is straight, all
-   seams that meet lie opposite.
-6. The steps make exactly my quilt: only identical units share a batch, and nothing is left over
-   or missing.
+4. Anywhere in the top, seams that meet and are pressed the same way are marked, and no others are.
+5. A seam that I pressed myself stays that way in every block, turning with it. If I pressed none
+   and every join is straight, all seams that meet lie opposite, anywhere in the top.
+6. The steps make exactly the top that I laid out, at its stated size: only identical units share a
+   batch, and nothing is left over or missing.
 7. Saving never replaces my drawing or a file that isn't sewing steps, and what I saved comes back.
    It asks before it replaces another block's steps, another window's, or notes that I typed in.
 
 ## Other rules
+- An awkward join is allowed and marked. Only pieces that don't touch are refused.
+- A turned unit is identical, and a mirrored one isn't. So a one-way print needs a fabric of its own
+  for each direction.
 - A complete edge is a unit's whole outermost side, in one unbroken line. So the end of an L's arm
   counts, and an edge that the unit reaches past elsewhere doesn't.
 - Seams meet where four patches come together and two different seams run end to end. That counts
   as soon as both are sewn, before the seam that crosses them is.
-- A chain of seams that's free to go either way is pressed mostly toward the darker fabric, and in
-  a tie, toward the side with fewer patches.
+- In the block's own pressing, a chain of seams that's free to go either way is pressed mostly
+  toward the darker fabric, and in a tie, toward the side with fewer patches. That isn't changed to
+  make larger batches of turned copies.
+- If the block's own pressing clashes nowhere in the quilt, every block keeps it. Otherwise blocks
+  depart from it to avoid clashes, and each shares an earlier block's pressing if it can. With
+  straight seams, no turns and no pressing by hand, there are two batches of blocks at most.
+- A clash is left only where my choices or an awkward seam force one.
+- Seams are pressed toward sashing, away from cornerstones, and toward the newest border. A long
+  seam is pressed toward its sashing row.
+- Strips are counted together with any patches of the same fabric and size, either way round.
+- While the block is unfinished, everything is cut, but the sewing stops short of the rows.
+- The outline and the block's picture show the top left block's pressing, as the block is drawn, and
+  `p` turns that over. The outline marks a seam that clashes in any block, and the count at the top
+  covers the whole quilt.
+- A turn of 1 or 3 is refused for a block that isn't square, even where the pattern is cut off.
 - Units that look alike but are sewn in a different order, or pressed differently, are separate
   batches.
 - `a` keeps the joins that are there, prefers lines that cross the whole block, and then rows, and
@@ -58,5 +65,7 @@
   this run last saved it, or is as it was loaded and held just this block's own steps. So the first
   save after the block is edited asks too.
 - The program won't start if the steps file holds something else, or an outline that doesn't fit
-  the block's patches.
-- `q` asks first if the steps are unsaved or out of date.
+  the block's patches by their names.
+- The steps file can't be a symbolic link. One that leads out of the working folder is refused at
+  the start, and one inside it is loaded, but can be saved only if `--out` names it.
+- `q` asks first if the steps are unsaved or out of date. Ctrl-C and closing the terminal don't.
