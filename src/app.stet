@@ -201,7 +201,7 @@ pub fn App.unpick(edit self) {
 // Presses the selected seam the other way, and keeps it so.
 pub fn App.flip_pressing(edit self) {
   id = @selected_seam() else return @warn("That patch has no seam to press yet.")
-  @press(id, @plan.pressing.side(id).other())
+  @press(id, @plan.pressing().side(id).other())
 }
 
 pub fn App.release_pressing(edit self) {

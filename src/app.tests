@@ -63,7 +63,7 @@ fn make(edit app: App, move: Move) -> Seams {
       app.unpick()
     }
     :flip => {
-      if app.selected_seam() is some(id) { expected[holders[0]] = plan.pressing.side(id).other() }
+      if app.selected_seam() is some(id) { expected[holders[0]] = plan.pressing().side(id).other() }
       app.flip_pressing()
     }
     :release => {

@@ -49,7 +49,7 @@ fn number_forms(plan: Plan) -> List<[Size; 4]> {
         :patch(patch) =>
           :patch(plan.layout.block.fabric_of(patch), piece.bounds.within(piece.bounds, turns))
         :sewn(seam) => {
-          side = plan.pressing.side(id)
+          side = plan.pressing().side(id)
           parts = [seam.part(side), seam.part(side.other())].map(part => {
             Part {
               form: forms[part][turns],

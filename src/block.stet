@@ -1,17 +1,21 @@
 // Reads a block's file: a grid of letters, and settings that each take a line.
 import codec
 import ./drawing { Drawing, Line, Mistake }
+import ./geometry { Turns }
+import ./quilt { Band, Count, Quilt, max_patches }
 import ./ruler { Length, Ruler, Units }
 
 pub data Fabric { name: Text, letters: List<Char>, color: (u8, u8, u8)? = none }
 
-// `fabrics` run from darkest to lightest, and have each letter of the drawing once.
+// `fabrics` run from darkest to lightest, and have each letter of the drawing once. After those
+// come any that are only for the quilt's strips, which have no letters.
 pub type Block {
   pub readonly name: Text,
   pub readonly drawing: Drawing,
   pub readonly ruler: Ruler,
   pub readonly copies: Int,
   pub readonly fabrics: List<Fabric>,
+  pub readonly quilt: Quilt?,
 }
 
 // Returns a position in `fabrics`, so a lower number is a darker fabric.
@@ -20,7 +24,7 @@ pub fn Block.fabric_of(self, patch: Size) -> Size {
   @fabrics.find_where(fabric => fabric.letters.has(letter)) else panic("a letter has no fabric")
 }
 
-type Key = name | units | square | allowance | blocks
+type Key = name | units | square | allowance | blocks | quilt | turn | sashing | cornerstones
 
 // A grid would skip these as spaces, and run its rows together. CR LF has to come before CR.
 const line_breaks: List<Text> = ["\r\n", "\r", "\x0b", "\x0c", "\u{85}", "\u{2028}", "\u{2029}"]
@@ -29,7 +33,8 @@ pub fn read(contents: Str) -> Block {
   var text = Text(contents)
   for line_break in line_breaks { text = text.replace(line_break, "\n") }
 
-  var rows = List<Line>(), fabric_lines = List<Line>(), settings = Map<Key, Line>()
+  var rows = List<Line>(), settings = Map<Key, Line>()
+  var fabric_lines = List<Line>(), border_lines = List<Line>()
   for index, whole_line in text.trim_prefix("\u{feff}").lines() {
     line = Line { number: index + 1, text: whole_line.trim() }
     if line.is_blank() or line.text.starts_with("#") { continue }
@@ -44,8 +49,15 @@ pub fn read(contents: Str) -> Block {
       continue
     }
 
-    key = Key.from_name(word.trim())
-      else fail line.mistake("the settings are name, units, square, allowance, blocks and fabric")
+    if word.trim() == "border" {
+      border_lines.push(value)
+      continue
+    }
+
+    key = Key.from_name(word.trim()) else fail line.mistake(
+      "the settings are {Key.all.map(each => each.name).join(", ")}, border and fabric"
+    )
+
     if settings.has(key) { fail line.mistake("{key.name} is set twice") }
     settings[key] = value
   }
@@ -55,13 +67,17 @@ pub fn read(contents: Str) -> Block {
   }
 
   drawn = drawing.read(rows)
-  Block {
+  var block = Block {
     name: settings.get(:name)?.text else "Quilt block",
     ruler: read_ruler(settings, max(drawn.columns, drawn.rows), rows[0]),
     copies: if settings.get(:blocks) is some(line) { read_copies(line, drawn) } else { 1 },
     fabrics: read_fabrics(fabric_lines, drawn),
     drawing: drawn,
+    quilt: none,
   }
+
+  block.read_quilt(settings, border_lines)
+  block
 }
 
 fn read_ruler(settings: Map<Key, Line>, longest_side: Size, first_row: Line) -> Ruler {
@@ -123,18 +139,11 @@ fn read_fabrics(lines: [Line], drawn: Drawing) -> List<Fabric> {
   fabrics
 }
 
-// Reads "A C = navy", which may end in a color for the screen, such as #1f3a5f.
+// Reads "A C = navy".
 fn read_fabric(line: Line) -> Fabric {
   (before, after) = line.text.cut('=')
-  var fabric = Fabric {
-    name: (after else "").trim(),
-    letters: before.char_list().filter(char => not char.is_space()),
-  }
-
-  if fabric.name.cut_last('#') is (name, some(hex)) and read_color(hex) is some(color) {
-    fabric = Fabric { ..fabric, name: name.trim(), color }
-  }
-
+  letters = before.char_list().filter(char => not char.is_space())
+  fabric = Fabric { ..read_name(after else ""), letters }
   if fabric.name.is_empty() or fabric.letters.is_empty() {
     fail line.mistake("expected letters and a name, as in fabric: A C = navy")
   }
@@ -142,7 +151,117 @@ fn read_fabric(line: Line) -> Fabric {
   fabric
 }
 
+// Reads a fabric's name, which may end in a color for the screen, such as #1f3a5f.
+fn read_name(text: Str) -> Fabric {
+  if text.trim().cut_last('#') is (name, some(hex)) and read_color(hex) is some(color) {
+    return Fabric { name: name.trim(), letters: [], color }
+  }
+
+  Fabric { name: text.trim(), letters: [] }
+}
+
 fn read_color(hex: Str) -> (u8, u8, u8)? {
   [red, green, blue] = try codec.from_hex(hex) else return none
   (red, green, blue)
+}
+
+fn Block.read_quilt(edit self, settings: Map<Key, Line>, border_lines: [Line]) {
+  size_line = settings.get(:quilt) else {
+    others = [Key.turn, Key.sashing, Key.cornerstones].filter_map(key => settings.get(key)?.number)
+    line = (others + border_lines.map(each => each.number)).min() else return
+    fail Mistake { line, message: "this needs a quilt, so add a line such as quilt: 3 x 4" }
+  }
+
+  var set_out = read_size(size_line.text) else fail size_line.mistake(
+    "expected the blocks across and down, from 1 to 30 each, as in quilt: 3 x 4"
+  )
+
+  count = set_out.block_count()
+  if @drawing.patches.size > max_patches / count {
+    fail size_line.mistake("a quilt's blocks can have {max_patches.with_commas()} patches at most")
+  }
+
+  if settings.get(:blocks) is some(line) and @copies != count {
+    fail line.mistake("the quilt has {count.with_noun("block", "blocks")}")
+  }
+
+  @check_size(set_out, size_line)
+  if settings.get(:turn) is some(line) { set_out.pattern = read_pattern(line, @drawing) }
+  if settings.get(:sashing) is some(line) {
+    set_out.sashing = @read_band(line)
+    @check_size(set_out, line)
+  }
+
+  if settings.get(:cornerstones) is some(line) {
+    if set_out.sashing is none { fail line.mistake("cornerstones need sashing") }
+    set_out.cornerstones = @strip_fabric(line, line.text)
+  }
+
+  for line in border_lines { set_out.borders.push(@read_band(line)) }
+  if set_out.borders.find_max_by(border => border.width) is some(widest) {
+    @check_size(set_out, border_lines[widest])
+  }
+
+  (@copies, @quilt) = (count, set_out)
+}
+
+fn Block.check_size(self, set_out: Quilt, line: Line) {
+  if not set_out.can_measure(@ruler, @drawing.bounds()) {
+    fail line.mistake("the quilt is too large to measure")
+  }
+}
+
+// Reads "3 x 4".
+fn read_size(text: Str) -> Quilt? {
+  (across, down) = text.lower_ascii().replace("×", "x").cut('x')
+  Quilt {
+    across: try Count.of(try across.trim().to_int()),
+    down: try Count.of(try (try down).trim().to_int()),
+  }
+}
+
+// Reads "0 1 / 3 2".
+fn read_pattern(line: Line, drawn: Drawing) -> List<List<Turns>> {
+  var pattern = List<List<Turns>>()
+  for text in line.text.split('/') {
+    row = text.words().filter_map(word => Turns.of(try word.to_int()))
+    if row.is_empty() or row.size != text.words().count() {
+      fail line.mistake("expected quarter turns from 0 to 3, as in turn: 0 1 / 3 2")
+    }
+
+    if pattern.first() is some(first) and first.size != row.size {
+      fail line.mistake("the rows of turns have to be equally long")
+    }
+
+    if drawn.columns != drawn.rows and row.any(turns => turns % 2 == 1) {
+      fail line.mistake("only a square block can be turned by 1 or 3")
+    }
+
+    pattern.push(row)
+  }
+
+  pattern
+}
+
+// Reads "1 1/2 = cream".
+fn Block.read_band(edit self, line: Line) -> Band {
+  (width, some(name)) =
+    line.text.cut('=') else fail line.mistake("expected a width and a fabric, such as 2 = navy")
+  Band {
+    width: read_length(Line { ..line, text: width.trim() }, @ruler.units),
+    fabric: @strip_fabric(line, name),
+  }
+}
+
+// Returns the position of the fabric that's named, and adds it if it's new.
+fn Block.strip_fabric(edit self, line: Line, name: Str) -> Size {
+  fabric = read_name(name)
+  if fabric.name.is_empty() { fail line.mistake("expected the name of a fabric") }
+  known = @fabrics.find_where(other => other.name == fabric.name) else {
+    @fabrics.push(fabric)
+    return @fabrics.size - 1
+  }
+
+  @fabrics[known].color = @fabrics[known].color else fabric.color
+  known
 }

@@ -96,3 +96,96 @@ test "a file is read the same with any line break, and with any other space in i
     }
   }
 }
+
+fn quilt_of(text: Str) -> Quilt { read(text).quilt else panic("there's no quilt") }
+
+test "a quilt gives the number of blocks, and a blocks line may agree with it" {
+  size = each("3 x 4", "3x4", "3 X 4", "3 × 4")
+  block = read("quilt: {size}\n{each("", "blocks: 12")}\nAB")
+  expect block.copies == 12 and block.quilt == Quilt { across: 3, down: 4 }
+  expect read("blocks: 12\nAB").quilt is none
+}
+
+test "the pattern of turns repeats from the top left, and is cut off at the edges" {
+  repeated = quilt_of("quilt: 3 x 3\nturn: 0 1 / 3 2\nA")
+  expect List.filled_by(9, block => repeated.turns_of(block)) == [0, 1, 0, 3, 2, 3, 0, 1, 0]
+  cut_off = quilt_of("quilt: 2 x 1\nturn: 1 2 3/0 0 0\nA")
+  expect [cut_off.turns_of(0), cut_off.turns_of(1)] == [1, 2]
+  expect quilt_of("quilt: 2 x 1\nturn: 0 2\nAB").turns_of(1) == 2
+}
+
+test "a strip's fabric is the block's if it has that name, and is otherwise new" {
+  block = read("""
+    border: 4 in = navy #000000
+    border: 1/2 = fabric B #ffffff
+    border: 1 = red
+    cornerstones: red #ff0000
+    sashing: 1 1/2 = white
+    quilt: 2 x 2
+    fabric: A = navy #27406b
+    AB
+    """)
+
+  expect block.fabrics.map(fabric => (fabric.name, fabric.color)) == [
+    ("navy", (0x27, 0x40, 0x6b)),
+    ("fabric B", (255, 255, 255)),
+    ("white", none),
+    ("red", (255, 0, 0)),
+  ]
+
+  expect block.quilt == Quilt {
+    across: 2,
+    down: 2,
+    sashing: Band { width: 1.5, fabric: 2 },
+    cornerstones: 3,
+    borders: [
+      Band { width: 4, fabric: 0 },
+      Band { width: 0.5, fabric: 1 },
+      Band { width: 1, fabric: 3 },
+    ],
+  }
+}
+
+test "a wrong setting for a quilt is refused" {
+  setting = each(
+    "blocks: 10",
+    "quilt: 3 x 4",
+    "turn: 0 1 / 2",
+    "turn: 4",
+    "turn: -1",
+    "turn: 0 x",
+    "turn: 0 /",
+    "turn:",
+    "cornerstones: navy",
+    "sashing: 2",
+    "sashing: 0 = navy",
+    "sashing: 2 cm = navy",
+    "sashing: 400000000000000 = navy",
+    "border: = navy",
+    "border: 2 =",
+    "border: 2 = #ffffff",
+    "border: 500000000000000 = navy",
+  )
+  expect read("quilt: 3 x 4\n{setting}\nborder: 1 = red\nAB\nBA") fails Mistake { line: 2, .. }
+}
+
+test "a quilt has from 1 to 30 blocks each way" {
+  size = each("0 x 4", "31 x 1", "1 x 31", "3", "3 x", "3 x 4 x 5", "1.5 x 2", "")
+  expect read("AB\nquilt: {size}") fails Mistake { line: 2, .. }
+  expect read("AB\nquilt: 30 x 30").copies == 900
+}
+
+test "the other settings for a quilt need one" {
+  setting = each("turn: 0", "sashing: 1 = navy", "cornerstones: navy", "border: 4 = navy")
+  expect read("AB\n{setting}\nborder: 1 = red") fails Mistake { line: 2, .. }
+}
+
+test "only a square block can have a quarter turn" {
+  expect read("quilt: 2 x 1\nturn: 0 {each(1, 3)}\nAB") fails Mistake { line: 2, .. }
+}
+
+test "a quilt's blocks have 65,536 patches at most, and its size can be worked out" {
+  expect read("quilt: 16 x 16\n{"AB".repeat(128)}").copies == 256
+  expect read("quilt: 16 x 16\n{"AB".repeat(128)}A") fails Mistake { line: 1, .. }
+  expect read("square: 90000000000000\nquilt: 30 x 1\nA") fails Mistake { line: 2, .. }
+}

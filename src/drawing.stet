@@ -1,7 +1,7 @@
 // Finds the patches in a grid of letters. Touching squares of one letter are one patch.
 part proofs/drawing
 
-import ./geometry { Rect }
+import ./geometry { Rect, Turns }
 
 // `name` is the letter, with a number after it if the letter draws more than one patch.
 pub data Patch { name: Text, letter: Char, rect: Rect }
@@ -54,6 +54,8 @@ pub spec fn Drawing.owner(self, x: Int, y: Int) -> Size {
   @patches.find_where(patch => is_inside(patch.rect, x, y)) else @patches.size
 }
 
+pub fn Drawing.bounds(self) -> Rect { Rect { left: 0, top: 0, right: @columns, bottom: @rows } }
+
 // The square has to be inside the block.
 pub fn Drawing.patch_on(self, x: Size, y: Size) -> Size {
   // Just one patch has the square.
@@ -61,6 +63,16 @@ pub fn Drawing.patch_on(self, x: Size, y: Size) -> Size {
   claim every index, patch in @patches { patch.rect.has(x, y) == (index == result) }
 
   @patch_by_square[y][x]
+}
+
+// Returns the patch on this square once the block has been given some quarter turns clockwise.
+pub fn Drawing.turned_patch(self, turns: Turns, x: Size, y: Size) -> Size {
+  match turns {
+    0 => @patch_on(x, y)
+    1 => @patch_on(y, @rows - 1 - x)
+    2 => @patch_on(@columns - 1 - x, @rows - 1 - y)
+    3 => @patch_on(@columns - 1 - y, x)
+  }
 }
 
 // Returns none outside the block.

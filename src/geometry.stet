@@ -10,6 +10,9 @@ pub fn Rect.height(self) -> Size { @bottom - @top }
 
 pub fn Rect.has(self, x: Int, y: Int) -> Bool { @left <= x < @right and @top <= y < @bottom }
 
+// Quarter turns clockwise.
+pub type Turns = Int where 0 <= it <= 3
+
 pub type Axis = x | y
 
 pub fn Axis.other(self) -> Axis {

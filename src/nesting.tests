@@ -93,8 +93,8 @@ test "with straight seams and none pressed by hand, all that meet lie opposite" 
     if next.awkward_count() == 0 { plan = next }
   }
 
-  expect plan.pressing.clashes.is_empty()
-  expect Plan.new(block, nest_the_rest(plan.layout, plan.outline)).pressing.clashes.is_empty()
+  expect plan.pressing().clashes.is_empty()
+  expect Plan.new(block, nest_the_rest(plan.layout, plan.outline)).pressing().clashes.is_empty()
 }
 
 // The places in the outline of each two loose pieces that would join straight.
@@ -118,10 +118,10 @@ test "seams lie opposite after each of a long run of straight joins, in any orde
       var outline = plan.outline
       outline.join(earlier, later)
       plan = Plan.new(block, outline)
-      expect plan.pressing.clashes.is_empty()
+      expect plan.pressing().clashes.is_empty()
     }
 
-    meeting_count += plan.pressing.meetings.size
+    meeting_count += plan.pressing().meetings.size
   }
 
   expect meeting_count >= 100

@@ -50,7 +50,7 @@ pub fn draw(edit frame: Frame, plan: Plan, focus: Focus) {
     for corner in seam.corners { draw_mark(edit frame, scale, corner, "!") }
   }
 
-  for clash in plan.pressing.clashes { draw_mark(edit frame, scale, clash.point, "✗") }
+  for clash in plan.pressing().clashes { draw_mark(edit frame, scale, clash.point, "✗") }
 }
 
 // The block is as large as will fit. If it can't fit with room for each name, the part around the

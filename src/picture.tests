@@ -71,7 +71,7 @@ fn arrows(plan: Plan, cells: [List<Char>]) -> Set<(Size, Size)> {
 fn check_picture(plan: Plan) {
   (layout, cells) = (plan.layout, large_picture(plan))
   expect Set.of(cells_with(cells, '✗'))
-    == Set.of(plan.pressing.clashes.map(clash => (clash.point.x * 8, clash.point.y * 4)))
+    == Set.of(plan.pressing().clashes.map(clash => (clash.point.x * 8, clash.point.y * 4)))
 
   // This looks at one cell on the left side of each square, and one on its top.
   var pressed = Set<(Size, Size)>()

@@ -5,23 +5,27 @@ import ./layout { Layout, PieceId }
 import ./nesting
 import ./outline { Outline, Side }
 import ./pressing { Meeting, Pressing }
+import ./top { Top }
 
 pub type Plan {
   pub readonly outline: Outline,
   pub readonly layout: Layout,
-  pub readonly pressing: Pressing,
+  pub readonly top: Top,
   // The loose pieces that can't be put together without an inside corner.
   pub readonly stuck: Set<PieceId>,
 }
   claim @layout.is_of(@outline)
-  claim @pressing.marks_clashes(@layout) and @pressing.keeps_choices(@layout)
+  claim every way in @top.ways { way.marks_clashes(@layout) and way.keeps_choices(@layout) }
 
 pub fn Plan.new(take block: Frozen<Block>, take outline: Outline) -> Plan {
   claim identical(result.layout.block, block) and result.outline == outline
 
   layout = Layout.new(block, outline)
-  Plan { pressing: Pressing.new(layout), stuck: nesting.stuck_pieces(layout), layout, outline }
+  Plan { top: Top.new(layout), stuck: nesting.stuck_pieces(layout), layout, outline }
 }
+
+// The top left block's pressing, which is the one that the outline shows.
+pub fn Plan.pressing(self) -> read Pressing { @top.ways[0] }
 
 pub fn Plan.awkward_count(self) -> Size {
   @layout.pieces.count(piece => piece.kind is :sewn(seam) and seam.edge is none)
@@ -30,9 +34,9 @@ pub fn Plan.awkward_count(self) -> Size {
 // The part of a unit that its seam is pressed toward.
 pub fn Plan.pressed_toward(self, id: PieceId) -> PieceId {
   claim @layout.pieces[id].kind is :sewn(seam)
-    and result == if @pressing.toward[id] == :first { seam.first } else { seam.second }
+    and result == if @pressing().toward[id] == :first { seam.first } else { seam.second }
 
-  @layout.seam(id).part(@pressing.side(id))
+  @layout.seam(id).part(@pressing().side(id))
 }
 
 pub table Direction | word: Str | arrow: Str {
@@ -57,7 +61,7 @@ pub fn Plan.direction(self, id: PieceId) -> Direction? {
   claim @layout.pieces[id].kind is :sewn(seam) and (result is none) == (seam.edge is none)
 
   // It leads to each patch that the seam is pressed toward, from each on the other side.
-  claim if result is some(direction) and @pressing.toward[id] is some(side) {
+  claim if result is some(direction) and @pressing().toward[id] is some(side) {
     every toward, to in @layout.block.drawing.patches {
       every away, from in @layout.block.drawing.patches {
         if @layout.joins(id, side, toward, away) { direction.leads(from.rect, to.rect) }
@@ -87,6 +91,6 @@ pub proof fn same_direction_is_marked(plan: Plan, meeting: Meeting) {
   require pressing.is_meeting(plan.layout, meeting)
   claim if plan.direction(meeting.one.seam) returns some(one)
       and plan.direction(meeting.other.seam) returns some(other) {
-    (one == other) == plan.pressing.clashes.has(meeting)
+    (one == other) == plan.pressing().clashes.has(meeting)
   }
 }

@@ -85,7 +85,7 @@ fn chosen_side(layout: Layout, id: PieceId) -> Side? {
 }
 
 // Whether the seam is pressed to the left here, or upward.
-fn SeamEnd.leads(self, toward: [Side?]) -> Bool { toward[@seam] == @leading }
+pub fn SeamEnd.leads(self, toward: [Side?]) -> Bool { toward[@seam] == @leading }
 
 pub fn Pressing.side(self, seam: PieceId) -> Side {
   @toward[seam] else panic("a patch has no seam")
@@ -128,7 +128,7 @@ fn find_meetings(layout: Layout) -> List<Meeting> {
   meetings
 }
 
-fn seam_end(layout: Layout, leading_patch: Size, trailing_patch: Size) -> SeamEnd? {
+pub fn seam_end(layout: Layout, leading_patch: Size, trailing_patch: Size) -> SeamEnd? {
   claim every end: SeamEnd {
     (result == end) == end.joins(layout, leading_patch, trailing_patch)
   }

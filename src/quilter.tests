@@ -76,7 +76,7 @@ fn as_planned(plan: Plan, id: PieceId) -> Cloth {
       Cloth.cut(fabric_name(layout.block, patch.letter), patch.rect.width(), patch.rect.height())
     }
     :sewn(seam) => Cloth.of([seam.first, seam.second].flat_map(part => {
-      is_toward = (part == seam.first) == (plan.pressing.toward[id] == :first)
+      is_toward = (part == seam.first) == (plan.pressing().toward[id] == :first)
       as_planned(plan, part).sewn_at(top_left(layout, part), Fold { step: 0, is_toward })
     }))
   }

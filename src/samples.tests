@@ -9,6 +9,20 @@ import ./plan { Plan }
 // The text has a / between its lines.
 pub fn drawn(text: Str) -> Frozen<Block> { Frozen.of(block.read(text.replace("/", "\n"))) }
 
+// The text has a ; between its lines, since a quilt's settings may have a /. It's nested with `a`.
+pub fn nested_quilt(text: Str) -> Plan {
+  sample = Frozen.of(block.read(text.replace(";", "\n")))
+  nested(Plan.new(sample, Outline.new(sample.drawing.patches.size)))
+}
+
+// Presses the seam that sews on the named piece toward it, by hand.
+pub fn with_choice(plan: Plan, name: Str) -> Plan {
+  var outline = plan.outline, place = plan.layout.place_of(piece_named(plan.layout, name))
+  side = place.path.pop() else panic("{name} is loose")
+  outline.press(place, side)
+  Plan.new(plan.layout.block, outline)
+}
+
 // `joins` is like "A+B A+C". Each one joins the loose units that hold those two patches.
 pub fn joined(block: Frozen<Block>, joins: Str) -> Outline {
   var outline = Outline.new(block.drawing.patches.size)

@@ -1,18 +1,29 @@
 // Writes the cutting list and the sewing steps for a whole quilt.
 import ./batches { Batch, Batches }
 import ./geometry { Rect }
+import ./junctions { Junction }
 import ./layout { Layout, PieceId }
 import ./plan { Plan }
+import ./quilt { Quilt }
 
 const page_width = 76
 const indent = "     "
 
-type Sheet { plan: read Plan, batches: Batches, cut_count: Size, lines: List<Text> = [] }
+// The batches that sew a clash's two seams, the patches around it, and words for its blocks.
+type Clash { one: Size, other: Size, patches: [Size; 4], place: Text }
+
+type Sheet {
+  plan: read Plan,
+  batches: Batches,
+  cut_count: Size,
+  clashes: List<Clash>,
+  lines: List<Text> = [],
+}
 
 pub fn lines(plan: Plan) -> List<Text> {
   batches = Batches.new(plan)
   cut_count = batches.all.count(batch => plan.layout.pieces[batch.pieces[0]].kind is :patch(_))
-  var sheet = Sheet { plan, batches, cut_count }
+  var sheet = Sheet { plan, clashes: list_clashes(plan, batches), batches, cut_count }
   sheet.add_heading()
   sheet.add_warnings()
   sheet.lines.extend(["", "CUT"])
@@ -20,6 +31,46 @@ pub fn lines(plan: Plan) -> List<Text> {
   if cut_count < sheet.batches.all.size { sheet.lines.extend(["", "SEW"]) }
   for batch in cut_count..sheet.batches.all.size { sheet.add_step(batch) }
   sheet.lines
+}
+
+fn list_clashes(plan: Plan, batches: Batches) -> List<Clash> {
+  (layout, top) = (plan.layout, plan.top)
+  var clashes = List<Clash>()
+  for block, way in top.way_of {
+    place = layout.block.quilt.map(quilt => inside_text(quilt, block)) else ""
+    for clash in top.ways[way].clashes {
+      clashes.push(Clash {
+        one: batches.sources[clash.one.seam].batch,
+        other: batches.sources[clash.other.seam].batch,
+        patches: layout.patches_around(clash.point),
+        place,
+      })
+    }
+  }
+
+  quilt = layout.block.quilt else return clashes
+  for clash in top.clashes {
+    clashes.push(Clash {
+      one: batches.sources[clash.one.end.seam].batch,
+      other: batches.sources[clash.other.end.seam].batch,
+      patches: clash.patches_around(layout, quilt),
+      place: between_text(quilt, clash),
+    })
+  }
+
+  clashes
+}
+
+fn inside_text(quilt: Quilt, block: Size) -> Text {
+  ", in row {quilt.row_of(block) + 1}, column {quilt.column_of(block) + 1}"
+}
+
+fn between_text(quilt: Quilt, junction: Junction) -> Text {
+  (row, column) = (quilt.row_of(junction.one.block) + 1, quilt.column_of(junction.one.block) + 1)
+  match junction.axis {
+    :x => ", between columns {column} and {column + 1} of row {row}"
+    :y => ", between rows {row} and {row + 1} of column {column}"
+  }
 }
 
 fn Sheet.add_heading(edit self) {
@@ -45,17 +96,14 @@ fn Sheet.add_warnings(edit self) {
     }
   }
 
-  for clash in @plan.pressing.clashes {
-    names =
-      layout.patches_around(clash.point).map(patch => layout.block.drawing.patches[patch].name)
-    (one, other) = (@step_of(clash.one.seam), @step_of(clash.other.seam))
-    steps = if one == other {
-      "step {one}"
-    } else {
-      "steps {min(one, other)} and {max(one, other)}"
-    }
-
-    warnings.push("  ✗ Seams from {steps} are pressed the same way where {names.join(" ")} meet.")
+  for clash in @clashes {
+    (one, other) =
+      (@step_number(min(clash.one, clash.other)), @step_number(max(clash.one, clash.other)))
+    steps = if one == other { "step {one}" } else { "steps {one} and {other}" }
+    names = clash.patches.map(patch => layout.block.drawing.patches[patch].name).join(" ")
+    warnings.push(
+      "  ✗ Seams from {steps} are pressed the same way where {names} meet{clash.place}."
+    )
   }
 
   if warnings.is_empty() { return }
@@ -65,7 +113,9 @@ fn Sheet.add_warnings(edit self) {
 
 fn Sheet.example(self, batch: Size) -> PieceId { @batches.all[batch].pieces[0] }
 
-fn Sheet.step_of(self, unit: PieceId) -> Int { @batches.sources[unit].batch - @cut_count + 1 }
+fn Sheet.step_number(self, batch: Size) -> Int { batch - @cut_count + 1 }
+
+fn Sheet.step_of(self, unit: PieceId) -> Int { @step_number(@batches.sources[unit].batch) }
 
 fn Sheet.total(self, batch: Size) -> Int {
   @batches.all[batch].pieces.size * @plan.layout.block.copies
@@ -120,7 +170,7 @@ fn Sheet.add_step(edit self, batch: Size) {
     @lines.push("{indent}Press it toward {layout.name_of(@plan.pressed_toward(id))}.")
   }
 
-  if @batches.all[batch].pieces.any(piece => @plan.pressing.clash_count(piece) > 0) {
+  if @clashes.any(clash => clash.one == batch or clash.other == batch) {
     @lines.push("{indent}✗ It meets a seam that's pressed the same way.")
   }
 

@@ -2,7 +2,10 @@ import ./block
 import ./nesting
 import ./outline { Outline, Place }
 import ./quilter
-import ./samples { AnyBlock, AnyPlan, busy_plans, drawn, joined, joined_anyhow, nested, planned }
+import ./samples {
+  nested_quilt, with_choice, AnyBlock, AnyPlan, busy_plans, drawn, joined, joined_anyhow, nested,
+  planned,
+}
 
 fn steps(text: Str, joins: Str, pressed_toward: Str = "") -> Text {
   lines(planned(text, joins, pressed_toward)).join("\n")
@@ -191,4 +194,29 @@ test "the sample blocks can be sewn from their steps" {
     sample = Frozen.of(block.read(contents.utf8_lossy()))
     check_by_sewing(nested(Plan.new(sample, Outline.new(sample.drawing.patches.size))))
   }
+}
+
+fn marks(plan: Plan) -> List<Text> { lines(plan).filter(line => line.starts_with("  ✗")) }
+
+test "a clash between blocks names their rows and columns" {
+  start = "  ✗ Seams from step 1 are pressed the same way where"
+  expect marks(with_choice(nested_quilt("quilt: 3 x 1;A;B"), "B")) == [
+    "{start} A A B B meet, between columns 1 and 2 of row 1.",
+    "{start} A A B B meet, between columns 2 and 3 of row 1.",
+  ]
+
+  expect marks(with_choice(nested_quilt("quilt: 1 x 2;AB"), "B"))
+    == ["{start} A B B A meet, between rows 1 and 2 of column 1."]
+}
+
+test "a seam pressed by hand turns with its block, and meets nothing across sashing" {
+  setting = each("turn: 0 2", "sashing: 1 = white")
+  expect marks(with_choice(nested_quilt("quilt: 3 x 1;{setting};A;B"), "B")).is_empty()
+}
+
+test "a clash inside the block is marked in each row and column" {
+  plan = with_choice(with_choice(nested_quilt("quilt: 1 x 2;sashing: 1 = white;AB;CD"), "A"), "C")
+  start = "  ✗ Seams from steps 1 and 2 are pressed the same way where A B D C meet, in row"
+  expect marks(plan) == ["{start} 1, column 1.", "{start} 2, column 1."]
+  expect plan.top.clash_total() == 2
 }

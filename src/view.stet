@@ -99,7 +99,7 @@ fn heading(plan: Plan) {
       ui.label("! {plan.awkward_count()} not straight", style: bad)
     }
 
-    clashes = plan.pressing.clashes.size
+    clashes = plan.top.clash_total()
     if clashes > 0 { ui.label("✗ {clashes} pressed the same way", style: bad) }
     if plan.layout.loose.size > 1 {
       ui.label("{plan.layout.loose.size} loose pieces")
@@ -137,7 +137,7 @@ fn outline_row(app: App, id: PieceId) {
     }
 
     if piece.kind is :sewn(seam) {
-      if app.plan.pressing.clash_count(id) > 0 { ui.label("✗", style: bad) }
+      if app.plan.top.clash_count(id) > 0 { ui.label("✗", style: bad) }
       ui.label(
         "{if seam.chosen is none { "" } else { "*" }}{app.plan.direction(id)?.arrow else " "}"
       )
@@ -182,13 +182,18 @@ fn pressing_verdict(plan: Plan, id: PieceId) {
   toward = plan.layout.name_of(plan.pressed_toward(id))
   press =
     "Press toward {toward}{if plan.layout.seam(id).chosen is none { "" } else { ", your choice" }}."
-  clashes = plan.pressing.clash_count(id)
-  meetings = plan.pressing.meetings.count(meeting => meeting.has(id))
-  if clashes > 0 {
+  clashes = plan.top.clash_count(id)
+  meetings = plan.pressing().meetings.count(meeting => meeting.has(id))
+  if clashes > 0 and plan.layout.block.quilt is not none {
+    places = clashes.with_noun("place", "places")
+    ui.label("✗ {press} It clashes in {places} in the quilt.", style: bad)
+  } else if clashes > 0 {
     ui.label(
       "✗ {press} It meets {clashes.with_noun("seam", "seams")} pressed the same way.",
       style: bad,
     )
+  } else if plan.top.junctions.any(junction => junction.has(id)) {
+    ui.label("  {press} It lies opposite each seam it meets in the quilt.")
   } else if meetings > 0 {
     ui.label("  {press} It lies opposite the {meetings.with_noun("seam", "seams")} it meets.")
   } else {

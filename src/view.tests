@@ -128,8 +128,8 @@ test "p turns a seam over each time" {
 // The end of a unit's row. The arrow is worked out from where its two parts lie.
 fn row_marks(plan: Plan, id: PieceId, has_clash: Bool) -> Text {
   seam = plan.layout.seam(id)
-  to = plan.layout.pieces[seam.part(plan.pressing.side(id))].bounds
-  from = plan.layout.pieces[seam.part(plan.pressing.side(id).other())].bounds
+  to = plan.layout.pieces[seam.part(plan.pressing().side(id))].bounds
+  from = plan.layout.pieces[seam.part(plan.pressing().side(id).other())].bounds
   is_straight = seam.edge is not none
   marks = [
     ("✗", has_clash),
@@ -154,12 +154,12 @@ fn check_screen(plan: Plan, id: PieceId, screen: Str) {
     return
   }
 
-  has_clash = plan.pressing.clashes.any(clash => [clash.one.seam, clash.other.seam].has(id))
+  has_clash = plan.pressing().clashes.any(clash => [clash.one.seam, clash.other.seam].has(id))
   row = screen.lines()[id + 2].split_text("│").list()[1]
   expect row.char_list().filter(mark => "✗*←→↑↓✓!".char_list().has(mark))
     == row_marks(plan, id, has_clash).char_list()
 
-  toward = plan.layout.name_of(seam.part(plan.pressing.side(id)))
+  toward = plan.layout.name_of(seam.part(plan.pressing().side(id)))
   choice = if seam.chosen is none { "" } else { ", your choice" }
   expect screen.contains("{if has_clash { "✗" } else { " " }} Press toward {toward}{choice}.")
   expect screen.contains("one straight seam. Measures {size}.") == (seam.edge is not none)
@@ -170,7 +170,7 @@ test "each row of a busy block has its own size, arrow and marks, and the headin
   for plan in busy_plans(20) + [ring("A+B")] {
     var desk = Desk.with_plan(plan, (200, plan.layout.pieces.size + 6))
     heading = desk.press("").lines()[0]
-    clashes = plan.pressing.clashes.size
+    clashes = plan.pressing().clashes.size
     awkward = plan.layout.pieces.count(piece => piece.kind is :sewn(Seam { edge: none, .. }))
     expect heading.contains("✗ {clashes} pressed the same way") == (clashes > 0)
     expect heading.contains("! {awkward} not straight") == (awkward > 0)
@@ -262,4 +262,11 @@ test "? lists the keys" {
   screen = desk.press("?")
   expect Shortcut.all.all(shortcut => screen.contains(shortcut.meaning))
   expect not desk.press("\x1b").contains("unpick this seam")
+}
+
+test "the outline marks a seam that clashes only between blocks, and the heading counts them all" {
+  var desk = Desk.new("quilt: 3 x 1/A/B")
+  screen = desk.press("ap")
+  expect screen.contains("✗ 2 pressed the same way") and screen.contains("✗ *↓ ✓")
+  expect screen.contains("✗ Press toward B, your choice. It clashes in 2 places in the quilt.")
 }
