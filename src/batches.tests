@@ -1,7 +1,8 @@
 import ./samples { AnyBlock, joined_anyhow, nested, planned }
 
 fn listed(plan: Plan) -> List<Text> {
-  Batches.new(plan).all.map(batch => batch.pieces.map(id => plan.layout.name_of(id)).join(" "))
+  Batches.new(plan).all
+    .map(batch => batch.members.map(each => plan.layout.name_of(each.id)).join(" "))
 }
 
 test "a nine patch starts with one batch of pairs" {
@@ -54,19 +55,19 @@ test "pieces share a batch just when they're identical" (sample: AnyBlock, choic
   block = sample.block()
   plan = nested(Plan.new(block, joined_anyhow(block, choices)))
   batches = Batches.new(plan)
-  expect batches.all.flat_map(batch => batch.pieces.map(id => Int(id))).sorted()
+  expect batches.all.flat_map(batch => batch.members.map(each => Int(each.id))).sorted()
     == List.filled_by(plan.layout.pieces.size, id => id)
 
   var seen = Set<List<(Int, Int, Text)>>()
   for number, batch in batches.all {
-    example = batch.pieces[0]
+    example = batch.members[0].id
     expect not seen.has(appearance(plan, example, 0))
     for turns in 0..4 { seen.add(appearance(plan, example, turns)) }
-    for id in batch.pieces {
-      expect batches.sources[id].batch == number
-      expect appearance(plan, example, batches.sources[id].turns) == appearance(plan, id, 0)
+    for id in batch.members.map(each => each.id) {
+      expect batches.sources[0][id].batch == number
+      expect appearance(plan, example, batches.sources[0][id].turns) == appearance(plan, id, 0)
       if plan.layout.pieces[id].kind is :sewn(seam) {
-        expect [seam.first, seam.second].all(part => batches.sources[part].batch < number)
+        expect [seam.first, seam.second].all(part => batches.sources[0][part].batch < number)
       }
     }
   }

@@ -32,11 +32,11 @@ pub fn Plan.awkward_count(self) -> Size {
 }
 
 // The part of a unit that its seam is pressed toward.
-pub fn Plan.pressed_toward(self, id: PieceId) -> PieceId {
+pub fn Plan.pressed_toward(self, id: PieceId, way: Size = 0) -> PieceId {
   claim @layout.pieces[id].kind is :sewn(seam)
-    and result == if @pressing().toward[id] == :first { seam.first } else { seam.second }
+    and result == if @top.ways[way].toward[id] == :first { seam.first } else { seam.second }
 
-  @layout.seam(id).part(@pressing().side(id))
+  @layout.seam(id).part(@top.ways[way].side(id))
 }
 
 pub table Direction | word: Str | arrow: Str {
@@ -57,11 +57,11 @@ spec fn Direction.leads(self, from: Rect, to: Rect) -> Bool {
 }
 
 // Which way a straight seam is pressed, as the block is drawn.
-pub fn Plan.direction(self, id: PieceId) -> Direction? {
+pub fn Plan.direction(self, id: PieceId, way: Size = 0) -> Direction? {
   claim @layout.pieces[id].kind is :sewn(seam) and (result is none) == (seam.edge is none)
 
   // It leads to each patch that the seam is pressed toward, from each on the other side.
-  claim if result is some(direction) and @pressing().toward[id] is some(side) {
+  claim if result is some(direction) and @top.ways[way].toward[id] is some(side) {
     every toward, to in @layout.block.drawing.patches {
       every away, from in @layout.block.drawing.patches {
         if @layout.joins(id, side, toward, away) { direction.leads(from.rect, to.rect) }
@@ -76,7 +76,10 @@ pub fn Plan.direction(self, id: PieceId) -> Direction? {
   }
 
   edge = try @layout.seam(id).edge
-  direction_of(edge.axis, @layout.pieces[@pressed_toward(id)].bounds.start(edge.axis) < edge.at)
+  direction_of(
+    edge.axis,
+    @layout.pieces[@pressed_toward(id, way)].bounds.start(edge.axis) < edge.at,
+  )
 }
 
 pub table direction_of(axis: Axis, is_leading: Bool) -> Direction {
@@ -87,10 +90,10 @@ pub table direction_of(axis: Axis, is_leading: Bool) -> Direction {
 }
 
 // The quilter is never told to press two meeting seams the same way, unless they're marked.
-pub proof fn same_direction_is_marked(plan: Plan, meeting: Meeting) {
+pub proof fn same_direction_is_marked(plan: Plan, way: Size, meeting: Meeting) {
   require pressing.is_meeting(plan.layout, meeting)
-  claim if plan.direction(meeting.one.seam) returns some(one)
-      and plan.direction(meeting.other.seam) returns some(other) {
-    (one == other) == plan.pressing().clashes.has(meeting)
+  claim if plan.direction(meeting.one.seam, way) returns some(one)
+      and plan.direction(meeting.other.seam, way) returns some(other) {
+    (one == other) == plan.top.ways[way].clashes.has(meeting)
   }
 }

@@ -1,10 +1,10 @@
 // Writes the cutting list and the sewing steps for a whole quilt.
-import ./batches { Batch, Batches }
-import ./geometry { Rect }
+import ./batches { Batches, Member }
 import ./junctions { Junction }
 import ./layout { Layout, PieceId }
 import ./plan { Plan }
 import ./quilt { Quilt }
+import ./top_map
 
 const page_width = 76
 const indent = "     "
@@ -17,19 +17,32 @@ type Sheet {
   batches: Batches,
   cut_count: Size,
   clashes: List<Clash>,
+  // How many blocks are pressed each way.
+  copies: List<Int>,
   lines: List<Text> = [],
 }
 
 pub fn lines(plan: Plan) -> List<Text> {
   batches = Batches.new(plan)
-  cut_count = batches.all.count(batch => plan.layout.pieces[batch.pieces[0]].kind is :patch(_))
-  var sheet = Sheet { plan, clashes: list_clashes(plan, batches), batches, cut_count }
+  cut_count = batches.all.count(batch => plan.layout.pieces[batch.members[0].id].kind is :patch(_))
+  var copies = List.filled(plan.top.ways.size, 0)
+  for way in plan.top.way_of {
+    copies[way] += plan.layout.block.copies / plan.top.way_of.size
+  }
+
+  var sheet = Sheet { plan, clashes: list_clashes(plan, batches), batches, cut_count, copies }
   sheet.add_heading()
   sheet.add_warnings()
   sheet.lines.extend(["", "CUT"])
   for batch in 0..cut_count { sheet.add_cut(batch) }
   if cut_count < sheet.batches.all.size { sheet.lines.extend(["", "SEW"]) }
-  for batch in cut_count..sheet.batches.all.size { sheet.add_step(batch) }
+  clashing = Set.of(sheet.clashes.flat_map(clash => [clash.one, clash.other]))
+  for batch in cut_count..sheet.batches.all.size { sheet.add_step(batch, clashing.has(batch)) }
+  if plan.layout.block.quilt is some(quilt) {
+    sheet.lines.extend(["", "MAP"])
+    sheet.lines.append(top_map.lines(quilt, sheet.batches))
+  }
+
   sheet.lines
 }
 
@@ -40,8 +53,8 @@ fn list_clashes(plan: Plan, batches: Batches) -> List<Clash> {
     place = layout.block.quilt.map(quilt => inside_text(quilt, block)) else ""
     for clash in top.ways[way].clashes {
       clashes.push(Clash {
-        one: batches.sources[clash.one.seam].batch,
-        other: batches.sources[clash.other.seam].batch,
+        one: batches.sources[way][clash.one.seam].batch,
+        other: batches.sources[way][clash.other.seam].batch,
         patches: layout.patches_around(clash.point),
         place,
       })
@@ -51,8 +64,8 @@ fn list_clashes(plan: Plan, batches: Batches) -> List<Clash> {
   quilt = layout.block.quilt else return clashes
   for clash in top.clashes {
     clashes.push(Clash {
-      one: batches.sources[clash.one.end.seam].batch,
-      other: batches.sources[clash.other.end.seam].batch,
+      one: batches.sources[top.way_of[clash.one.block]][clash.one.end.seam].batch,
+      other: batches.sources[top.way_of[clash.other.block]][clash.other.end.seam].batch,
       patches: clash.patches_around(layout, quilt),
       place: between_text(quilt, clash),
     })
@@ -75,10 +88,17 @@ fn between_text(quilt: Quilt, junction: Junction) -> Text {
 
 fn Sheet.add_heading(edit self) {
   block = @plan.layout.block
-  whole = Rect { left: 0, top: 0, right: block.drawing.columns, bottom: block.drawing.rows }
-  finished = block.ruler.size_text(block.ruler.finished_size(whole))
+  size = block.ruler.finished_size(block.drawing.bounds())
   allowance = block.ruler.length_text(block.ruler.allowance)
-  @lines.push("{block.name}: {block.copies.with_noun("block", "blocks")}, finishing at {finished}")
+  title = "{block.name}: {block.copies.with_noun("block", "blocks")}"
+  if block.quilt is some(quilt) {
+    finished = block.ruler.size_text(quilt.finished_size(size))
+    @lines.push("{title}, {quilt.across} across and {quilt.down} down, finishing at {finished}")
+    @lines.push("Each block finishes at {block.ruler.size_text(size)}.")
+  } else {
+    @lines.push("{title}, finishing at {block.ruler.size_text(size)}")
+  }
+
   @lines.push("Sizes below are width × height, with the {allowance} allowance on every side.")
 }
 
@@ -90,9 +110,8 @@ fn Sheet.add_warnings(edit self) {
   }
 
   for batch in @cut_count..@batches.all.size {
-    id = @example(batch)
-    if layout.seam(id).edge is none {
-      warnings.push("  ! Step {@step_of(id)} isn't a straight seam.")
+    if layout.seam(@example(batch).id).edge is none {
+      warnings.push("  ! Step {@step_number(batch)} isn't a straight seam.")
     }
   }
 
@@ -111,14 +130,12 @@ fn Sheet.add_warnings(edit self) {
   @lines.append(warnings)
 }
 
-fn Sheet.example(self, batch: Size) -> PieceId { @batches.all[batch].pieces[0] }
+fn Sheet.example(self, batch: Size) -> Member { @batches.all[batch].members[0] }
 
 fn Sheet.step_number(self, batch: Size) -> Int { batch - @cut_count + 1 }
 
-fn Sheet.step_of(self, unit: PieceId) -> Int { @step_number(@batches.sources[unit].batch) }
-
 fn Sheet.total(self, batch: Size) -> Int {
-  @batches.all[batch].pieces.size * @plan.layout.block.copies
+  @batches.all[batch].members.sum(member => @copies[member.way])
 }
 
 fn Sheet.size_of(self, id: PieceId) -> Text {
@@ -127,11 +144,11 @@ fn Sheet.size_of(self, id: PieceId) -> Text {
 }
 
 // Says what to pick up for a piece: a cut patch, or what an earlier step made.
-fn Sheet.supply(self, id: PieceId) -> Text {
-  block = @plan.layout.block
+fn Sheet.supply(self, way: Size, id: PieceId) -> Text {
+  (block, source) = (@plan.layout.block, @batches.sources[way][id])
   match @plan.layout.pieces[id].kind {
     :patch(patch) => "{block.fabrics[block.fabric_of(patch)].name}, {@size_of(id)}"
-    :sewn(_) => "from step {@step_of(id)}{turn_text(@batches.sources[id].turns)}"
+    :sewn(_) => "from step {@step_number(source.batch)}{turn_text(source.turns)}"
   }
 }
 
@@ -143,22 +160,26 @@ table turn_text(turns: Size) -> Str {
 }
 
 fn Sheet.add_cut(edit self, batch: Size) {
-  @lines.push("  Cut {@total(batch)}: {@supply(@example(batch))}")
+  @lines.push("  Cut {@total(batch)}: {@supply(0, @example(batch).id)}")
   @add_places(batch)
 }
 
-fn Sheet.add_step(edit self, batch: Size) {
+fn Sheet.add_step(edit self, batch: Size, has_clash: Bool) {
   layout = @plan.layout
-  id = @example(batch)
+  Member { way, id } = @example(batch)
   seam = layout.seam(id)
-  @lines.push("")
-  @lines.push("{"{@step_of(id)}.".pad_start(4)} Make {@total(batch)}: {layout.noun(id)}")
-  for row in diagram(layout, id) { @lines.push("{indent}    {row}") }
-  for part in [seam.first, seam.second] {
-    @lines.push("{indent}{position(layout, id, part)}: {@supply(part)}")
+  var noun = layout.noun(id)
+  if layout.block.quilt is not none and layout.loose == [id] {
+    noun.add(", batch {(@batches.block_ways.find(way) else panic("a block has no batch")) + 1}")
   }
 
-  if @plan.direction(id) is some(direction) {
+  @lines.extend(["", "{"{@step_number(batch)}.".pad_start(4)} Make {@total(batch)}: {noun}"])
+  for row in diagram(layout, id) { @lines.push("{indent}    {row}") }
+  for part in [seam.first, seam.second] {
+    @lines.push("{indent}{position(layout, id, part)}: {@supply(way, part)}")
+  }
+
+  if @plan.direction(id, way) is some(direction) {
     @lines.push("{indent}Sew one straight seam, and press it {direction.word}.")
   } else {
     @lines.push("{indent}! Not straight: the two don't share one complete edge.")
@@ -167,10 +188,10 @@ fn Sheet.add_step(edit self, batch: Size) {
       @lines.push("{indent}! Stop or pivot {allowance} from the raw edge at each inside corner.")
     }
 
-    @lines.push("{indent}Press it toward {layout.name_of(@plan.pressed_toward(id))}.")
+    @lines.push("{indent}Press it toward {layout.name_of(@plan.pressed_toward(id, way))}.")
   }
 
-  if @clashes.any(clash => clash.one == batch or clash.other == batch) {
+  if has_clash {
     @lines.push("{indent}✗ It meets a seam that's pressed the same way.")
   }
 
@@ -187,17 +208,37 @@ fn position(layout: Layout, unit: PieceId, part: PieceId) -> Text {
   }
 }
 
-// Lists where in each block a batch goes.
+// Lists where in each block a batch goes, and in which batches of blocks unless they're all alike.
 fn Sheet.add_places(edit self, batch: Size) {
-  var line = Text("{indent}For")
-  pieces = @batches.all[batch].pieces
-  for at, id in pieces {
-    name = "{@plan.layout.name_of(id)}{if at + 1 < pieces.size { "," } else { "." }}"
-    if line.char_count() + 1 + name.char_count() > page_width {
+  var pieces_by_way = Map<Size, List<PieceId>>(), users = Map<List<PieceId>, List<Text>>()
+  for member in @batches.all[batch].members {
+    pieces_by_way.get_or_insert(member.way, []).push(member.id)
+  }
+
+  for way, pieces in pieces_by_way {
+    if @batches.block_ways.find(way) is some(at) {
+      users.get_or_insert(pieces, []).push("{at + 1}")
+    }
+  }
+
+  for pieces, numbers in users {
+    var places = pieces.map(id => @plan.layout.name_of(id)).join(", ")
+    if numbers.size < @batches.block_ways.size {
+      places.add(" in {if numbers.size == 1 { "batch" } else { "batches" }} {numbers.join(", ")}")
+    }
+
+    @add_wrapped("For {places}.")
+  }
+}
+
+fn Sheet.add_wrapped(edit self, sentence: Str) {
+  var line = Text(indent[1..])
+  for word in sentence.words() {
+    if line.char_count() + 1 + word.char_count() > page_width {
       @lines.push(replace(edit line, "{indent}   "))
     }
 
-    line.add(" {name}")
+    line.add(" {word}")
   }
 
   @lines.push(line)

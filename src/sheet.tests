@@ -220,3 +220,25 @@ test "a clash inside the block is marked in each row and column" {
   expect marks(plan) == ["{start} 1, column 1.", "{start} 2, column 1."]
   expect plan.top.clash_total() == 2
 }
+
+fn quilt_steps(text: Str) -> Text { lines(nested_quilt(text)).join("\n") + "\n" }
+
+test "blocks that are turned are one batch, and the map says how each lies" {
+  sheet = quilt_steps("quilt: 4 x 4;turn: 0 1 / 1 0;AAA;BBB;CCC")
+  expect sheet.starts_with("Quilt block: 16 blocks, 4 across and 4 down, finishing at 24 × 24 in\n")
+  expect ["A", "B", "C"].all(letter => sheet.contains("Cut 16: fabric {letter}, 6 1/2 × 2 1/2 in"))
+  expect sheet.contains("Make 16: block, batch 1") and not sheet.contains("✗")
+  expect sheet.contains("""
+      Column    1    2    3    4
+      Row 1    1↑   1→   1↑   1→
+      Row 2    1→   1↑   1→   1↑
+      Row 3    1↑   1→   1↑   1→
+      Row 4    1→   1↑   1→   1↑
+    """)
+}
+
+test "a wide map is split to fit the page" {
+  sheet = quilt_steps("quilt: 14 x 1;turn: 0 2;AB")
+  expect sheet.contains("   12\n  Row 1")
+    and sheet.contains("Column   13   14\n  Row 1    1↑   1↓\n")
+}
