@@ -21,9 +21,8 @@ pub fn Junction.has(self, seam: PieceId) -> Bool {
 // Which edge of a block: its left or top, or its right or bottom.
 type End = near | far
 
-pub fn find(layout: Layout) -> List<Junction> {
+pub fn find(layout: Layout, quilt: Quilt) -> List<Junction> {
   var found = List<Junction>()
-  quilt = layout.block.quilt else return found
   if quilt.sashing is not none { return found }
   for block in 0..quilt.block_count() {
     for axis in Axis.all { found.append(along_edge(layout, quilt, block, axis)) }

@@ -74,7 +74,15 @@ pub fn Pressing.new(layout: Layout) -> Pressing {
   claim result.marks_clashes(layout) and result.keeps_choices(layout)
 
   meetings = find_meetings(layout)
-  proposed = alternate(layout, meetings)
+  Pressing.of(layout, meetings, alternate(layout, meetings))
+}
+
+// The same seams, pressed as proposed except where the quilter has chosen.
+pub fn Pressing.redone(self, layout: Layout, proposed: [Side?]) -> Pressing {
+  Pressing.of(layout, @meetings, proposed)
+}
+
+fn Pressing.of(layout: Layout, take meetings: List<Meeting>, proposed: [Side?]) -> Pressing {
   toward = List.filled_by(layout.pieces.size, id => chosen_side(layout, id) else proposed[id])
   clashes = meetings.filter(meeting => meeting.one.leads(toward) == meeting.other.leads(toward))
   Pressing { toward, meetings, clashes }

@@ -75,7 +75,9 @@ pub type Extent = Int where 1 <= it <= 6
 // sizes and fabrics.
 pub data AnyBlock { columns: Extent, rows: Extent, choices: [u8; 36] }
 
-pub fn AnyBlock.block(self) -> Frozen<Block> {
+pub fn AnyBlock.block(self) -> Frozen<Block> { @with_settings("blocks: 7") }
+
+pub fn AnyBlock.with_settings(self, settings: Str) -> Frozen<Block> {
   letters = "ABCDEFGHIJKLMNOPQRSTUVWXYZabcdefghij".bytes
   var grid = List.filled(@rows, List.filled(@columns, u8('.'))), fabrics = Map<Int, Text>()
   for at in 0..@rows * @columns {
@@ -90,7 +92,8 @@ pub fn AnyBlock.block(self) -> Frozen<Block> {
   }
 
   lines = fabrics.map((number, used) => "fabric: {used} = print {number}")
-  drawn("blocks: 7/{(lines + grid.map(row => row.utf8_lossy())).join("/")}")
+  text = (lines + grid.map(row => row.utf8_lossy())).join("\n")
+  Frozen.of(block.read("{settings}\n{text}"))
 }
 
 // Makes a join for each choice, among all the pairs of loose units that touch, straight or not.
@@ -116,8 +119,9 @@ pub fn joined_anyhow(block: Frozen<Block>, choices: [u8]) -> Outline {
 // A block with any joins, which may then be nested the rest of the way, and any pressing by hand.
 pub data AnyPlan { sample: AnyBlock, joins: List<u8>, is_left_loose: Bool, by_hand: [Side?; 12] }
 
-pub fn AnyPlan.plan(self) -> Plan {
-  block = @sample.block()
+pub fn AnyPlan.plan(self) -> Plan { @plan_for(@sample.block()) }
+
+fn AnyPlan.plan_for(self, block: Frozen<Block>) -> Plan {
   begun = Plan.new(block, joined_anyhow(block, @joins))
   plan = if @is_left_loose { begun } else { nested(begun) }
   var outline = plan.outline
@@ -143,4 +147,89 @@ pub fn busy_plans(count: Size) -> List<Plan> {
   }
 
   plans
+}
+
+pub type BlockCount = Int where 1 <= it <= 4
+
+// A strip that's one grid square wide or two, in one of the block's fabrics or in another.
+pub data AnyBand { is_wide: Bool, fabric: u8 }
+
+pub fn AnyBand.squares(self) -> Int {
+  if @is_wide { 2 } else { 1 }
+}
+
+pub fn AnyBand.name(self) -> Text { "print {@fabric % 5}" }
+
+// `turns` has a pattern of up to 3 by 3, of which this many rows and columns are used.
+pub data AnyQuilt {
+  piecing: AnyPlan,
+  across: BlockCount,
+  down: BlockCount,
+  turns: [u8; 9],
+  pattern_size: (u8, u8),
+  sashing: AnyBand?,
+  cornerstones: AnyBand?,
+  borders: [AnyBand?; 2],
+}
+
+pub fn AnyQuilt.pattern(self) -> List<List<Int>> {
+  is_square = @piecing.sample.columns == @piecing.sample.rows
+  List.filled_by(@pattern_size.0 % 3 + 1, row => List.filled_by(@pattern_size.1 % 3 + 1, column => {
+    turns = Int(@turns[row * 3 + column])
+    if is_square { turns % 4 } else { turns % 2 * 2 }
+  }))
+}
+
+pub fn AnyQuilt.plan(self) -> Plan {
+  rows = @pattern().map(row => row.map(turns => "{turns}").join(" "))
+  var settings = "quilt: {@across} x {@down}\nturn: {rows.join(" / ")}"
+  if @sashing is some(band) {
+    settings.add("\nsashing: {band.squares() * 2} = {band.name()}")
+    if @cornerstones is some(corner) { settings.add("\ncornerstones: {corner.name()}") }
+  }
+
+  for band in @borders.filter_map(each => each) {
+    settings.add("\nborder: {band.squares() * 2} = {band.name()}")
+  }
+
+  @piecing.plan_for(@piecing.sample.with_settings(settings))
+}
+
+fn any_band(edit rng: random.Rng, chance: F64) -> AnyBand? {
+  if not rng.chance(chance) { return none }
+  AnyBand { is_wide: rng.chance(0.5), fabric: u8(rng.below(5)) }
+}
+
+// Like `busy_plans`, with many square blocks, so that they can have any turn.
+pub fn busy_quilts(count: Size) -> List<AnyQuilt> {
+  var rng = random.new(2), quilts = List<AnyQuilt>()
+  for _ in 0..count {
+    var sample = AnyBlock { columns: rng.between(1, 4), rows: rng.between(1, 4), choices: [0; 36] }
+    if rng.chance(0.5) { sample.rows = sample.columns }
+    variety = [1, 2, 3, 48][rng.below(4)]
+    for edit choice in sample.choices { choice = u8(rng.below(variety)) }
+
+    var by_hand: [Side?; 12] = [none; 12], turns: [u8; 9] = [0; 9]
+    if rng.chance(0.5) {
+      for edit side in by_hand { side = Side.all.get(rng.below(8)) }
+    }
+
+    if rng.chance(0.6) {
+      for edit each in turns { each = u8(rng.below(4)) }
+    }
+
+    joins = rng.bytes([0, 0, 2, 30][rng.below(4)])
+    quilts.push(AnyQuilt {
+      piecing: AnyPlan { sample, joins, is_left_loose: rng.chance(0.2), by_hand },
+      across: rng.between(1, 4),
+      down: rng.between(1, 4),
+      turns,
+      pattern_size: (u8(rng.below(3)), u8(rng.below(3))),
+      sashing: any_band(edit rng, 0.3),
+      cornerstones: any_band(edit rng, 0.5),
+      borders: [any_band(edit rng, 0.3), any_band(edit rng, 0.3)],
+    })
+  }
+
+  quilts
 }

@@ -3,6 +3,7 @@
 import ./junctions { BlockEnd, Junction }
 import ./layout { Layout, PieceId }
 import ./pressing { Pressing }
+import ./top_pressing
 
 pub type Top {
   // The different ways that blocks are pressed, as the block is drawn. The first is the top left's.
@@ -15,9 +16,12 @@ pub type Top {
 }
 
 pub fn Top.new(layout: Layout) -> Top {
-  ways: List<Pressing> = [Pressing.new(layout)]
-  way_of = List.filled(layout.block.quilt.map(quilt => quilt.block_count()) else 1, Size(0))
-  found = junctions.find(layout)
+  own = Pressing.new(layout)
+  quilt = layout.block.quilt
+    else return Top { ways: [own], way_of: [0], junctions: [], clashes: [] }
+  found = junctions.find(layout, quilt)
+  proposal = top_pressing.propose(layout, own, quilt.block_count(), found)
+  (ways, way_of) = (proposal.ways.map(toward => own.redone(layout, toward)), proposal.way_of)
   clashes = found.filter(each => leads(ways, way_of, each.one) == leads(ways, way_of, each.other))
   Top { ways, way_of, junctions: found, clashes }
 }

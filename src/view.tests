@@ -269,4 +269,14 @@ test "the outline marks a seam that clashes only between blocks, and the heading
   screen = desk.press("ap")
   expect screen.contains("✗ 2 pressed the same way") and screen.contains("✗ *↓ ✓")
   expect screen.contains("✗ Press toward B, your choice. It clashes in 2 places in the quilt.")
+  released = desk.press("P")
+  expect not released.contains("✗")
+    and released.contains("opposite each seam it meets in the quilt")
+}
+
+test "the outline and the picture show the top left block's pressing, as the block is drawn" {
+  var desk = Desk.new("quilt: 3 x 1/turn: 2/ACD/BCE")
+  screen = desk.press("a")
+  expect screen.count("↑ ✓") == 1 and screen.count("↓ ✓") == 1
+  expect screen.count("─↑─") == 1 and screen.count("─↓─") == 1
 }

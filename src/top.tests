@@ -1,0 +1,100 @@
+import ./batches { Batches }
+import ./outline { Side }
+import ./plan { Plan }
+import ./samples { AnyQuilt, busy_quilts, nested_quilt, with_choice }
+
+fn block_batches(plan: Plan) -> List<Size> { Batches.new(plan).blocks.map(block => block.batch) }
+
+test "nine patches are two batches, set like a checkerboard" {
+  plan = nested_quilt("quilt: 3 x 4;ABA;BAB;ABA")
+  expect block_batches(plan) == [0, 1, 0, 1, 0, 1, 0, 1, 0, 1, 0, 1] and plan.top.clash_total() == 0
+  expect plan.pressing() == Pressing.new(plan.layout)
+}
+
+test "the middle block of three is pressed the other way, unless the quilter chooses" {
+  plan = nested_quilt("quilt: 3 x 1;A;B")
+  expect plan.top.way_of.map(way => plan.direction(0, way)) == [:up, :down, :up]
+  expect plan.top.clash_total() == 0
+
+  chosen = with_choice(plan, "B")
+  expect chosen.top.way_of.map(way => chosen.direction(0, way)) == [:down, :down, :down]
+  expect block_batches(chosen) == [0, 0, 0] and chosen.top.clash_total() == 2
+}
+
+test "blocks stay in one batch if turning a seam over in all of them will do" {
+  plan = nested_quilt("quilt: 3 x 1;ACD;BCE")
+  expect block_batches(plan) == [0, 0, 0] and plan.top.clash_total() == 0
+  expect plan.pressing() != Pressing.new(plan.layout)
+}
+
+test "a block that's pressed like another one turned is in its batch" {
+  plan = nested_quilt("quilt: 2 x 1;AB;BA")
+  expect plan.top.ways.size == 2 and plan.top.clash_total() == 0
+  expect Batches.new(plan).blocks.map(block => (block.batch, block.turns)) == [(0, 0), (0, 2)]
+}
+
+// Each meeting in the top, by the block and the seam on each of its sides.
+fn all_meetings(plan: Plan) -> List<(BlockEnd, BlockEnd)> {
+  var found = plan.top.junctions.map(junction => (junction.one, junction.other))
+  for block in 0..plan.top.way_of.size {
+    for meeting in plan.pressing().meetings {
+      found.push((BlockEnd { block, end: meeting.one }, BlockEnd { block, end: meeting.other }))
+    }
+  }
+
+  found
+}
+
+fn is_clash(pressed: [List<Side?>], meeting: (BlockEnd, BlockEnd)) -> Bool {
+  (one, other) = meeting
+  one.end.leads(pressed[one.block]) == other.end.leads(pressed[other.block])
+}
+
+// A clash could be mended for free if one of its seams could be turned over, along with all that
+// lie opposite to those, without reaching its other seam or one that the quilter chose.
+fn is_forced(plan: Plan, opposite: [(BlockEnd, BlockEnd)], own: BlockEnd, other: BlockEnd) -> Bool {
+  var reached = Set.of([(own.block, own.end.seam)]), size = 0
+  while reached.size > size {
+    size = reached.size
+    for (a, b) in opposite {
+      pair = [(a.block, a.end.seam), (b.block, b.end.seam)]
+      if pair.any(seam => reached.has(seam)) { reached.extend(pair) }
+    }
+  }
+
+  reached.has((other.block, other.end.seam))
+    or reached.any(((_, seam)) => plan.layout.seam(seam).chosen is not none)
+}
+
+fn check_pressing(sample: AnyQuilt) {
+  plan = sample.plan()
+  (top, own, meetings) = (plan.top, Pressing.new(plan.layout), all_meetings(plan))
+  pressed = top.way_of.map(way => top.ways[way].toward)
+  opposite = meetings.filter(meeting => not is_clash(pressed, meeting))
+  for (one, other) in meetings.filter(meeting => is_clash(pressed, meeting)) {
+    expect is_forced(plan, opposite, one, other) and is_forced(plan, opposite, other, one)
+  }
+
+  as_own = pressed.map(_ => own.toward)
+  own_clashes = meetings.count(meeting => is_clash(as_own, meeting))
+  expect top.clash_total() == meetings.size - opposite.size and top.clash_total() <= own_clashes
+  if own_clashes == 0 { expect pressed == as_own }
+
+  is_plain = plan.layout.pieces.all(piece => {
+    piece.kind is not :sewn(seam) or (seam.edge is not none and seam.chosen is none)
+  })
+
+  if not is_plain { return }
+  expect top.clash_total() == 0
+  if sample.pattern().all(row => row.all(turns => turns == 0)) { expect top.ways.size <= 2 }
+}
+
+test "a clash is left only if it's forced, and blocks differ only if they have to" (
+  sample: AnyQuilt,
+) {
+  check_pressing(sample)
+}
+
+test "busy quilts have only forced clashes, and few batches" {
+  for sample in busy_quilts(400) { check_pressing(sample) }
+}
