@@ -28,7 +28,13 @@ pub fn Ruler.cut_size(self, rect: Rect) -> Measurements {
   claim result.width == @allowance + @square * (rect.right - rect.left) + @allowance
   claim result.height == @allowance + @square * (rect.bottom - rect.top) + @allowance
 
-  finished = @finished_size(rect)
+  @with_allowance(@finished_size(rect))
+}
+
+pub fn Ruler.with_allowance(self, finished: Measurements) -> Measurements {
+  claim result.width == @allowance + finished.width + @allowance
+  claim result.height == @allowance + finished.height + @allowance
+
   Measurements { width: finished.width + @allowance * 2, height: finished.height + @allowance * 2 }
 }
 

@@ -1,9 +1,13 @@
 // Writes the cutting list and the sewing steps for a whole quilt.
+part sheet_top
+
+import ./assembly { Assembly, Job, Part, Purpose, Step, Supply }
 import ./batches { Batches, Member }
 import ./junctions { Junction }
 import ./layout { Layout, PieceId }
 import ./plan { Plan }
 import ./quilt { Quilt }
+import ./ruler { Measurements }
 import ./top_map
 
 const page_width = 76
@@ -11,6 +15,14 @@ const indent = "     "
 
 // The batches that sew a clash's two seams, the patches around it, and words for its blocks.
 type Clash { one: Size, other: Size, patches: [Size; 4], place: Text }
+
+// All that's cut to one size from one fabric: a batch of patches, or strips, or both.
+type Cut {
+  fabric: Size,
+  size: Measurements,
+  batch: Size? = none,
+  strips: Map<Purpose, Int> = Map(),
+}
 
 type Sheet {
   plan: read Plan,
@@ -31,18 +43,17 @@ pub fn lines(plan: Plan) -> List<Text> {
   }
 
   var sheet = Sheet { plan, clashes: list_clashes(plan, batches), batches, cut_count, copies }
+  block = plan.layout.block
+  assembly =
+    block.quilt.map(quilt => Assembly.new(block, quilt, sheet.batches.blocks)) else Assembly.empty()
   sheet.add_heading()
   sheet.add_warnings()
   sheet.lines.extend(["", "CUT"])
-  for batch in 0..cut_count { sheet.add_cut(batch) }
+  for cut in sheet.cuts(assembly) { sheet.add_cut(cut) }
   if cut_count < sheet.batches.all.size { sheet.lines.extend(["", "SEW"]) }
   clashing = Set.of(sheet.clashes.flat_map(clash => [clash.one, clash.other]))
   for batch in cut_count..sheet.batches.all.size { sheet.add_step(batch, clashing.has(batch)) }
-  if plan.layout.block.quilt is some(quilt) {
-    sheet.lines.extend(["", "MAP"])
-    sheet.lines.append(top_map.lines(quilt, sheet.batches))
-  }
-
+  if block.quilt is some(quilt) { sheet.add_top(quilt, assembly) }
   sheet.lines
 }
 
@@ -107,6 +118,9 @@ fn Sheet.add_warnings(edit self) {
   var warnings = List<Text>()
   if layout.loose.size > 1 {
     warnings.push("  ! Not finished: the steps leave each block in {layout.loose.size} pieces.")
+    if layout.block.quilt is not none {
+      warnings.push("  ! Everything is cut, but the sewing stops short of the rows.")
+    }
   }
 
   for batch in @cut_count..@batches.all.size {
@@ -132,6 +146,7 @@ fn Sheet.add_warnings(edit self) {
 
 fn Sheet.example(self, batch: Size) -> Member { @batches.all[batch].members[0] }
 
+// The steps for the top follow on, as if they were more batches.
 fn Sheet.step_number(self, batch: Size) -> Int { batch - @cut_count + 1 }
 
 fn Sheet.total(self, batch: Size) -> Int {
@@ -145,11 +160,20 @@ fn Sheet.size_of(self, id: PieceId) -> Text {
 
 // Says what to pick up for a piece: a cut patch, or what an earlier step made.
 fn Sheet.supply(self, way: Size, id: PieceId) -> Text {
-  (block, source) = (@plan.layout.block, @batches.sources[way][id])
-  match @plan.layout.pieces[id].kind {
-    :patch(patch) => "{block.fabrics[block.fabric_of(patch)].name}, {@size_of(id)}"
-    :sewn(_) => "from step {@step_number(source.batch)}{turn_text(source.turns)}"
+  (block, piece, source) = (@plan.layout.block, @plan.layout.pieces[id], @batches.sources[way][id])
+  match piece.kind {
+    :patch(patch) => @cut_text(block.fabric_of(patch), block.ruler.finished_size(piece.bounds))
+    :sewn(_) => @step_text(source.batch, source.turns)
   }
+}
+
+fn Sheet.cut_text(self, fabric: Size, finished: Measurements) -> Text {
+  block = @plan.layout.block
+  "{block.fabrics[fabric].name}, {block.ruler.size_text(block.ruler.with_allowance(finished))}"
+}
+
+fn Sheet.step_text(self, batch: Size, turns: Size) -> Text {
+  "from step {@step_number(batch)}{turn_text(turns)}"
 }
 
 table turn_text(turns: Size) -> Str {
@@ -159,9 +183,41 @@ table turn_text(turns: Size) -> Str {
   else => ""
 }
 
-fn Sheet.add_cut(edit self, batch: Size) {
-  @lines.push("  Cut {@total(batch)}: {@supply(0, @example(batch).id)}")
-  @add_places(batch)
+// A size is the same either way round.
+fn cut_key(fabric: Size, size: Measurements) -> (Size, Int, Int) {
+  (fabric, min(size.width, size.height).units, max(size.width, size.height).units)
+}
+
+fn Sheet.cuts(self, assembly: Assembly) -> List<Cut> {
+  layout = @plan.layout
+  var cuts = Map<(Size, Int, Int), Cut>()
+  for batch in 0..@cut_count {
+    id = @example(batch).id
+    fabric = layout.block.fabric_of(layout.patches(id)[0])
+    size = layout.block.ruler.finished_size(layout.pieces[id].bounds)
+    cuts[cut_key(fabric, size)] = Cut { fabric, size, batch }
+  }
+
+  for step in assembly.steps {
+    for Part { supply, size } in step.parts {
+      :strip(fabric, purpose) = supply else continue
+      edit cut = cuts.get_or_insert(cut_key(fabric, size), Cut { fabric, size })
+      cut.strips.get_or_insert(purpose, 0) += step.count
+    }
+  }
+
+  cuts.values().sorted_by(cut => cut.fabric)
+}
+
+fn Sheet.add_cut(edit self, cut: Cut) {
+  count = (cut.batch.map(batch => @total(batch)) else 0) + cut.strips.values().sum()
+  @lines.push("  Cut {count}: {@cut_text(cut.fabric, cut.size)}")
+  if cut.batch is some(batch) { @add_places(batch) }
+  for purpose, strips in cut.strips { @lines.push("{indent}For {strips_text(purpose, strips)}.") }
+}
+
+fn Sheet.add_title(edit self, batch: Size, count: Int, noun: Str) {
+  @lines.extend(["", "{"{@step_number(batch)}.".pad_start(4)} Make {count}: {noun}"])
 }
 
 fn Sheet.add_step(edit self, batch: Size, has_clash: Bool) {
@@ -173,7 +229,7 @@ fn Sheet.add_step(edit self, batch: Size, has_clash: Bool) {
     noun.add(", batch {(@batches.block_ways.find(way) else panic("a block has no batch")) + 1}")
   }
 
-  @lines.extend(["", "{"{@step_number(batch)}.".pad_start(4)} Make {@total(batch)}: {noun}"])
+  @add_title(batch, @total(batch), noun)
   for row in diagram(layout, id) { @lines.push("{indent}    {row}") }
   for part in [seam.first, seam.second] {
     @lines.push("{indent}{position(layout, id, part)}: {@supply(way, part)}")

@@ -242,3 +242,116 @@ test "a wide map is split to fit the page" {
   expect sheet.contains("   12\n  Row 1")
     and sheet.contains("Column   13   14\n  Row 1    1↑   1↓\n")
 }
+
+const nine_patch = "name: Nine Patch;fabric: A = navy #27406b;fabric: B = cream #f1e8d0;ABA;BAB;ABA"
+
+fn cut_lines(sheet: Str) -> List<Text> {
+  sheet.lines().filter_map(line => Text(try line.strip_prefix("  Cut ")))
+}
+
+fn last_size(sheet: Str) -> Text {
+  sheet.lines().last_where(line => line.contains("It should measure"))?.trim() else ""
+}
+
+test "twelve nine patches are sewn in two batches, and then in two batches of rows" {
+  sheet = quilt_steps("quilt: 3 x 4;{nine_patch}")
+  expect sheet.lines()[0].ends_with("finishing at 18 × 24 in") and not sheet.contains("✗")
+  expect cut_lines(sheet) == ["60: navy, 2 1/2 × 2 1/2 in", "48: cream, 2 1/2 × 2 1/2 in"]
+  expect sheet.contains("Make 6: block, batch 1") and sheet.contains("Make 6: block, batch 2")
+  expect sheet.contains("Row 1    1↑   2↑   1↑\n  Row 2    2↑   1↑   2↑\n  Row 3    1↑")
+  expect sheet.count("Make 2: row of blocks") == 2
+  expect last_size(sheet) == "It should measure 18 1/2 × 24 1/2 in."
+}
+
+test "sashing and a border are cut, sewn and pressed" {
+  sheet = quilt_steps("quilt: 3 x 4;sashing: 1 1/2 = cream;border: 4 = navy;{nine_patch}")
+  expect sheet.lines()[0].ends_with("finishing at 29 × 36 1/2 in")
+  expect cut_lines(sheet) == [
+    "60: navy, 2 1/2 × 2 1/2 in",
+    "2: navy, 4 1/2 × 29 in",
+    "2: navy, 29 1/2 × 4 1/2 in",
+    "48: cream, 2 1/2 × 2 1/2 in",
+    "8: cream, 2 × 6 1/2 in",
+    "3: cream, 21 1/2 × 2 in",
+  ]
+
+  expect sheet.contains("5. Make 12: block, batch 1") and sheet.ends_with("""
+    SEW THE TOP
+
+      6. Make 4: row of blocks
+         From left to right:
+           Block of batch 1: from step 5
+           Sashing: cream, 2 × 6 1/2 in
+           Block of batch 1: from step 5
+           Sashing: cream, 2 × 6 1/2 in
+           Block of batch 1: from step 5
+         Sew 4 straight seams, and press them toward the sashing.
+         It should measure 21 1/2 × 6 1/2 in.
+         For rows 1, 2, 3, 4.
+
+      7. Make 1: all the rows
+         From top to bottom:
+           Row 1: from step 6
+           Sashing: cream, 21 1/2 × 2 in
+           Row 2: from step 6
+           Sashing: cream, 21 1/2 × 2 in
+           Row 3: from step 6
+           Sashing: cream, 21 1/2 × 2 in
+           Row 4: from step 6
+         Sew 6 straight seams, and press them toward the sashing.
+         It should measure 21 1/2 × 29 in.
+
+      8. Make 1: side borders
+         From left to right:
+           Border: navy, 4 1/2 × 29 in
+           Center: from step 7
+           Border: navy, 4 1/2 × 29 in
+         Sew 2 straight seams, and press them toward the new border.
+         It should measure 29 1/2 × 29 in.
+
+      9. Make 1: top and bottom borders
+         From top to bottom:
+           Border: navy, 29 1/2 × 4 1/2 in
+           Center: from step 8
+           Border: navy, 29 1/2 × 4 1/2 in
+         Sew 2 straight seams, and press them toward the new border.
+         It should measure 29 1/2 × 37 in.
+
+    """)
+}
+
+test "a cornerstone is counted with the patches of its fabric and size" {
+  sheet = quilt_steps("quilt: 2 x 2;sashing: 2 = white;cornerstones: navy;{nine_patch}")
+  expect sheet.lines()[0].ends_with("finishing at 14 × 14 in") and not sheet.contains("✗")
+  expect cut_lines(sheet)
+    == ["21: navy, 2 1/2 × 2 1/2 in", "16: cream, 2 1/2 × 2 1/2 in", "4: white, 2 1/2 × 6 1/2 in"]
+  expect sheet.contains("For A1, A2, A3, A4, A5.\n     For 1 cornerstone.\n")
+  expect sheet.contains("Sew 2 straight seams, and press them away from the cornerstones.")
+}
+
+test "a single block has no sashing, and its borders go on innermost first" {
+  borders = "border: 2 = red;border: 5 = blue"
+  sheet = quilt_steps("units: cm;square: 5;quilt: 1 x 1;sashing: 3 = white;{borders};AB;BA")
+  expect sheet.lines()[0].ends_with("finishing at 24 × 24 cm") and not sheet.contains("white")
+  expect cut_lines(sheet)[2..] == [
+    "2: red, 3.5 × 11.5 cm",
+    "2: red, 15.5 × 3.5 cm",
+    "2: blue, 6.5 × 15.5 cm",
+    "2: blue, 25.5 × 6.5 cm",
+  ]
+
+  expect last_size(sheet) == "It should measure 25.5 × 25.5 cm."
+}
+
+test "while the block is unfinished, everything is cut, but no row is sewn" {
+  settings = "quilt: 2 x 2/sashing: 1 = white/cornerstones: red/border: 2 = red"
+  (begun, finished) = (steps("{settings}/ABC", "A+B"), steps("{settings}/ABC", "A+B A+C"))
+  expect cut_lines(begun) == cut_lines(finished) and cut_lines(begun).size == 8
+  expect begun.count(". Make ") == 1 and begun.contains("the sewing stops short of the rows")
+}
+
+test "a row that's another turned half around is in its batch" {
+  sheet = quilt_steps("quilt: 2 x 2;turn: 0 1 / 3 2;AA;BC")
+  expect sheet.contains("Make 2: row of blocks") and sheet.contains("For rows 1, 2.")
+  expect sheet.contains("Row 1: from step 3\n       Row 2: from step 3, turned half around")
+}
