@@ -1,6 +1,7 @@
 // A model of the quilter, who cuts, turns, sews and presses cloth just as the words of the steps
 // say. She looks at the plan only to see where a named piece lies, and to compare what she's made.
 import ./block { Block }
+import ./design { Design }
 import ./layout { Layout, PieceId }
 import ./plan { Plan }
 import ./ruler
@@ -68,7 +69,7 @@ fn fabric_name(block: Block, letter: Char) -> Text {
   block.fabrics.first_where(fabric => fabric.letters.has(letter))?.name else panic("no {letter}")
 }
 
-fn as_planned(plan: Plan, id: PieceId) -> Cloth {
+fn as_planned(plan: Plan, id: PieceId, way: Size = 0) -> Cloth {
   layout = plan.layout
   match layout.pieces[id].kind {
     :patch(index) => {
@@ -76,8 +77,8 @@ fn as_planned(plan: Plan, id: PieceId) -> Cloth {
       Cloth.cut(fabric_name(layout.block, patch.letter), patch.rect.width(), patch.rect.height())
     }
     :sewn(seam) => Cloth.of([seam.first, seam.second].flat_map(part => {
-      is_toward = (part == seam.first) == (plan.pressing().toward[id] == :first)
-      as_planned(plan, part).sewn_at(top_left(layout, part), Fold { step: 0, is_toward })
+      is_toward = (part == seam.first) == (plan.top.ways[way].toward[id] == :first)
+      as_planned(plan, part, way).sewn_at(top_left(layout, part), Fold { step: 0, is_toward })
     }))
   }
 }
@@ -129,7 +130,10 @@ pub fn paragraphs(sheet: [Text]) -> List<Paragraph> {
 // `step` is none for cut patches. `places` names the pieces that the pile is said to be for.
 type Pile { step: Int?, cloth: Cloth, count: Int, places: List<Text> }
 
-type Table { layout: read Layout, piles: List<Pile> = [] }
+// A step of the top: each part, and whether the seam after it is pressed back toward it.
+type Run { parts: List<Cloth>, goes_back: List<Bool> }
+
+type Table { layout: read Layout, piles: List<Pile> = [], runs: List<Run> = [] }
 
 fn number(text: Str) -> Int {
   text.trim_suffix(".").to_int() else panic("{text} isn't a number")
@@ -257,19 +261,25 @@ fn check_step(block: Block, words: Paragraph, made: Cloth) {
   expect (sides.size == 1) == words.has("Sew one straight seam")
 }
 
-fn Table.follow(edit self, words: Paragraph) {
+fn Table.make(edit self, words: Paragraph) -> Pile {
   (head, some(rest)) = words.lines[0].cut_text(": ") else panic("can't follow {words.lines[0]}")
-  places = words.places()
-  pile = match head.words().list() {
-    ["Cut", count] => Pile { step: none, cloth: @patch(rest), count: number(count), places }
+  match head.words().list() {
+    ["Cut", count] => Pile { step: none, cloth: @patch(rest), count: number(count), places: [] }
+    [step, "Make", count] if words.has("From ") => {
+      cloth = @sew_run(words, number(step), number(count))
+      Pile { step: number(step), cloth, count: number(count), places: [] }
+    }
     [step, "Make", count] => {
       cloth = @sew_step(words, number(step), number(count))
       check_step(@layout.block, words, cloth)
-      Pile { step: number(step), cloth, count: number(count), places }
+      Pile { step: number(step), cloth, count: number(count), places: [] }
     }
     else => panic("can't follow {head}")
   }
+}
 
+fn Table.follow(edit self, words: Paragraph) {
+  pile = Pile { ..@make(words), places: words.places() }
   expect pile.count == pile.places.size * @layout.block.copies
   @piles.push(pile)
 }
@@ -334,4 +344,196 @@ pub fn SewnBlock.clashes(self) -> List<Clash> {
   }
 
   found
+}
+
+// Whether the seam between two parts with these labels is pressed toward the first.
+fn goes_back(pressing: Str, first: Str, second: Str) -> Bool {
+  start = match pressing {
+    "left" | "up" => return true
+    "right" | "down" => return false
+    "toward the sashing" | "away from the cornerstones" => "Sashing"
+    "toward the new border" => "Border"
+    else => panic("can't press {pressing}")
+  }
+
+  expect first.starts_with(start) != second.starts_with(start)
+  first.starts_with(start)
+}
+
+fn Run.is_like(self, other: Run) -> Bool {
+  turned = Run {
+    parts: @parts.reversed().map(part => part.turned_clockwise(2)),
+    goes_back: @goes_back.reversed().map(each => not each),
+  }
+
+  [self, turned].any(run => {
+    run.goes_back == other.goes_back
+      and run.parts.map(part => part.look()) == other.parts.map(part => part.look())
+  })
+}
+
+// Sews a line of parts together, each to one with an edge of the same length.
+fn Table.sew_run(edit self, words: Paragraph, step: Int, count: Int) -> Cloth {
+  is_across = words.has("From left to right:")
+  expect is_across != words.has("From top to bottom:")
+  var labels = List<Text>(), run = Run { parts: [], goes_back: [] }
+  for line in words.lines[2..] {
+    (label, some(supply)) = line.cut_text(": ") else continue
+    labels.push(label)
+    run.parts.push(@pick_up(supply, count))
+  }
+
+  pressing = words.after("Sew one straight seam, and press it ")
+    else words.after("Sew {labels.size - 1} straight seams, and press them ")
+    else panic("it has the wrong number of seams")
+  var sewn = run.parts[0]
+  for at in 1..labels.size {
+    is_toward = goes_back(pressing, labels[at - 1], labels[at])
+    run.goes_back.push(is_toward)
+    ((width, height), next) = (sewn.size(), run.parts[at])
+    expect if is_across { next.size().1 == height } else { next.size().0 == width }
+    place = if is_across { (width, 0) } else { (0, height) }
+    sewn = Cloth.of(
+      sewn.sewn_at((0, 0), Fold { step, is_toward })
+        + next.sewn_at(place, Fold { step, is_toward: not is_toward })
+    )
+  }
+
+  size = words.after("It should measure ") else panic("it has no size")
+  expect finished_squares(@layout.block, size) == sewn.size()
+  if is_across {
+    expect not @runs.any(earlier => earlier.is_like(run))
+    @runs.push(run)
+  }
+
+  sewn
+}
+
+// Returns each block's batch and its quarter turns, in reading order. The map mustn't be split.
+pub fn read_map(sheet: [Text]) -> List<(Int, Int)> {
+  var places = List<(Int, Int)>()
+  for line in sheet.filter(each => each.starts_with("  Row ")) {
+    for label in line.words().list()[2..] {
+      var batch = Text(label)
+      arrow = batch.pop() else panic("it's empty")
+      places.push((number(batch), ['↑', '→', '↓', '←'].find(arrow) else panic("no arrow")))
+    }
+  }
+
+  places
+}
+
+// The pieces that a paragraph says it's for, in one batch of blocks.
+fn Paragraph.places_in(self, batch: Int) -> List<Text> {
+  start = @lines.find_where(line => line.starts_with("For ")) else return []
+  var names = List<Text>()
+  for sentence in @lines[start..].join(" ").split_text("For ") {
+    if sentence.is_blank() or sentence[0].is_digit() or sentence.starts_with("row") { continue }
+    (pieces, batches) = sentence.trim().trim_suffix(".").cut_text(" in batch")
+    if batches is none
+        or (batches is some(listed) and listed.replace(",", "").words().has("{batch}")) {
+      names += pieces.split_text(", ").map(name => Text(name))
+    }
+  }
+
+  names
+}
+
+// Finds the pile for each piece of a block in this batch, and returns the loose ones as they're
+// drawn.
+fn Table.find_pieces(
+  self,
+  plan: Plan,
+  steps: [Paragraph],
+  batch: Int,
+  way: Size,
+) -> List<(Size, Cloth)> {
+  places = steps.map(words => words.places_in(batch))
+  expect places.sum(names => names.size) == @layout.pieces.size
+  var loose = List<(Size, Cloth)>()
+  for id in 0..@layout.pieces.size {
+    name = @layout.name_of(id)
+    pile = places.find_where(names => names.has(name)) else panic("nothing is for {name}")
+    made = @piles[pile].cloth.matched_to(as_planned(plan, id, way))
+      else panic("{name} didn't come out as planned")
+    (left, top) = top_left(@layout, id)
+    if @layout.loose.has(id) {
+      loose.push((pile, Cloth { squares: moved(made.squares, left, top) }))
+    }
+  }
+
+  loose
+}
+
+// Follows a quilt's sheet, and expects it to make the top that's wanted with nothing left over. If
+// the block is unfinished, she lays its pieces out by the map, with the strips around them.
+pub fn sew_top(plan: Plan, sheet: [Text], wanted: Design) -> SewnBlock {
+  (layout, map) = (plan.layout, read_map(sheet))
+  map_start = sheet.find("MAP") else panic("there's no map")
+  steps = paragraphs(sheet[..map_start]) + paragraphs(sheet[map_start..])
+  var table = Table { layout }, top = SewnBlock {}
+  for words in steps {
+    pile = table.make(words)
+    expect table.piles.all(earlier => earlier.cloth.matched_to(pile.cloth) is none)
+    table.piles.push(pile)
+  }
+
+  is_sewn = steps.any(words => words.has("From "))
+  expect is_sewn == (layout.loose.size == 1 and (map.size > 1 or not wanted.strips.is_empty()))
+  for place, (batch, turns) in map {
+    way = plan.top.way_of[map.find_where(each => each.0 == batch) else panic("it's there")]
+    for (pile, piece) in table.find_pieces(plan, steps, batch, way) {
+      if not is_sewn { table.use_up(pile, 1) }
+      if layout.loose.size == 1 and layout.pieces.size > 1 {
+        expect steps[pile].lines[0].ends_with(", batch {batch}")
+      }
+
+      id = top.squares.size
+      for square in piece.squares {
+        at = wanted.locate(place, turns, square.x, square.y)
+        expect wanted.spots[at].fabric == square.fabric
+        top.squares[at] = (id, square.folds)
+      }
+    }
+  }
+
+  if is_sewn {
+    top = table.take_top(wanted, top)
+  } else {
+    for strip in wanted.strips {
+      cloth = Cloth.cut(strip.fabric, strip.width, strip.height)
+      pile = table.piles.find_where(each => each.cloth.matched_to(cloth) is not none)
+      table.use_up(pile else panic("a strip wasn't cut"), 1)
+      id = top.squares.size
+      for square in moved(cloth.squares, strip.left, strip.top) {
+        top.squares[(square.x, square.y)] = (id, [])
+      }
+    }
+  }
+
+  expect table.piles.all(pile => pile.count == 0) and top.squares.size == wanted.spots.size
+  top
+}
+
+// Takes what the last step made, and expects it to have each block just as the map does.
+fn Table.take_top(edit self, wanted: Design, by_map: SewnBlock) -> SewnBlock {
+  @use_up(@piles.size - 1, 1)
+  var top = SewnBlock {}
+  for square in @piles[@piles.size - 1].cloth.squares {
+    expect wanted.spots.get((square.x, square.y))?.fabric == square.fabric
+    top.squares[(square.x, square.y)] = (0, square.folds)
+    (_, in_block) = by_map.squares.get((square.x, square.y)) else continue
+    expect square.folds.last_items(in_block.size) == in_block
+  }
+
+  top
+}
+
+// Whether the seam between two squares is pressed toward the first, or none if they aren't sewn.
+pub fn SewnBlock.lies_toward(self, a: (Int, Int), b: (Int, Int)) -> Bool? {
+  @stitch(a, b)?.fold.is_toward
+}
+
+pub fn SewnBlock.is_one_patch(self, a: (Int, Int), b: (Int, Int)) -> Bool {
+  @squares[a] == @squares[b]
 }

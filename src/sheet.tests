@@ -1,10 +1,11 @@
 import ./block
+import ./design { Design }
 import ./nesting
 import ./outline { Outline, Place }
 import ./quilter
 import ./samples {
-  nested_quilt, with_choice, AnyBlock, AnyPlan, busy_plans, drawn, joined, joined_anyhow, nested,
-  planned,
+  AnyQuilt, busy_quilts, nested_quilt, with_choice, AnyBlock, AnyPlan, busy_plans, drawn, joined,
+  joined_anyhow, nested, planned,
 }
 
 fn steps(text: Str, joins: Str, pressed_toward: Str = "") -> Text {
@@ -354,4 +355,100 @@ test "a row that's another turned half around is in its batch" {
   sheet = quilt_steps("quilt: 2 x 2;turn: 0 1 / 3 2;AA;BC")
   expect sheet.contains("Make 2: row of blocks") and sheet.contains("For rows 1, 2.")
   expect sheet.contains("Row 1: from step 3\n       Row 2: from step 3, turned half around")
+}
+
+// Expects the cloth to be cut where the design is, and each seam to be pressed as it should be.
+fn check_seams(plan: Plan, design: Design, top: quilter.SewnBlock) {
+  layout = plan.layout
+  for a, spot in design.spots {
+    for b in [(a.0 + 1, a.1), (a.0, a.1 + 1)] {
+      other = design.spots.get(b) else continue
+      expect top.is_one_patch(a, b) == (spot.owner == other.owner)
+      is_toward = top.lies_toward(a, b) else continue
+      if design.rank(a) != design.rank(b) { expect is_toward == (design.rank(a) > design.rank(b)) }
+
+      (:patch(block, patch), :patch(other_block, neighbor)) =
+        (spot.owner, other.owner) else continue
+      if block != other_block { continue }
+      id = layout.seam_between(patch, neighbor) else panic("they aren't joined")
+      side = layout.seam(id).chosen else plan.top.ways[plan.top.way_of[block]].side(id)
+      expect is_toward == (layout.side_of(id, patch) == side)
+    }
+  }
+}
+
+// A warning with its patches' names sorted, since a block may be turned.
+fn top_warning(steps: Str, names: [Text], place: Str) -> Text {
+  "{steps} where {names.sorted().join(" ")} meet{place}"
+}
+
+fn felt_warning(sample: AnyQuilt, plan: Plan, design: Design, clash: quilter.Clash) -> Text {
+  around = design.around(clash.x, clash.y)
+  (first, last) = (around[0].0, around[2].0)
+  (row, column) = (first / sample.across + 1, first % sample.across + 1)
+  place = if first == last {
+    ", in row {row}, column {column}."
+  } else if first / sample.across == last / sample.across {
+    ", between columns {column} and {column + 1} of row {row}."
+  } else {
+    ", between rows {row} and {row + 1} of column {column}."
+  }
+
+  noun = if clash.steps.size == 1 { "step" } else { "steps" }
+  numbers = clash.steps.map(step => "{step}").join(" and ")
+  names = around.map(((_, patch)) => plan.layout.block.drawing.patches[patch].name)
+  top_warning("  ✗ Seams from {noun} {numbers} are pressed the same way", names, place)
+}
+
+fn check_by_sewing_top(sample: AnyQuilt) {
+  plan = sample.plan()
+  (sheet, design) = (lines(plan), Design.of(sample, plan.layout.block))
+  expect sheet[0].ends_with("finishing at {design.size.0 * 2} × {design.size.1 * 2} in")
+  top = quilter.sew_top(plan, sheet, design)
+  check_seams(plan, design, top)
+
+  clashes = top.clashes()
+  marked = sheet.filter(line => line.starts_with("  ✗")).map(line => {
+    (steps, rest) = line.cut_text(" where ")
+    (names, place) = (rest else "").cut_text(" meet")
+    top_warning(steps, names.words().map(name => Text(name)), place else "")
+  })
+
+  expect marked.sorted() == clashes.map(clash => felt_warning(sample, plan, design, clash)).sorted()
+  expect plan.top.clash_total() == clashes.size
+  sewing_steps = quilter.paragraphs(sheet).filter(words => not words.lines[0].starts_with("Cut"))
+  for at, words in sewing_steps {
+    expect words.has("✗") == clashes.any(clash => clash.steps.has(at + 1))
+  }
+}
+
+test "sewing what the steps say makes the top that's laid out, with each clash marked" (
+  sample: AnyQuilt,
+) {
+  set_time_limit(120s)
+  check_by_sewing_top(sample)
+}
+
+test "busy quilts can be sewn from their steps, with each clash marked" {
+  set_time_limit(120s)
+  quilts = busy_quilts(1000)
+  for sample in quilts { check_by_sewing_top(sample) }
+
+  // These quilts have to go on reaching each thing that the top's steps can say.
+  said = quilts.flat_map(sample => lines(sample.plan())).join("\n")
+  for words in [
+    "between rows",
+    "between columns",
+    "meet, in row",
+    "in batches",
+    "block, batch 3",
+    "them left",
+    "them down",
+    "from the cornerstones",
+    "border 2",
+    "stops short",
+    "Block: ",
+  ] {
+    expect said.count(words) >= 3
+  }
 }
