@@ -1,4 +1,5 @@
 // The state of the interface, and what the quilter can do to it. There are no ports here.
+import ./batches { Batches, Source }
 import ./layout { PieceId }
 import ./nesting
 import ./outline { Outline, Side }
@@ -12,6 +13,7 @@ pub type Screen =
   | outline
   | help
   | steps(Frozen<List<Text>>)
+  | top(blocks: Frozen<List<Source>>, scroll: (Int, Int))
   | leaving
   | replacing(first_line: Text, SaveRequest)
 
@@ -221,6 +223,14 @@ fn App.press(edit self, id: PieceId, side: Side?) {
 }
 
 pub fn App.open_steps(edit self) { @screen = :steps(Frozen.of(sheet.lines(@plan))) }
+
+pub fn App.open_top(edit self) {
+  if @plan.layout.block.quilt is none {
+    return @warn("To see the whole top, add a line such as quilt: 3 x 4 to the block's file.")
+  }
+
+  @screen = :top(Frozen.of(Batches.new(@plan).blocks), (0, 0))
+}
 
 // The steps are also out of date if the block's file has been changed since they were saved.
 pub fn App.has_unsaved_steps(self) -> Bool {

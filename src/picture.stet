@@ -108,7 +108,7 @@ fn draw_cell(edit frame: Frame, layout: Layout, focus: Focus, scale: Scale, colu
 
   strongest = arms.filter_map(arm => arm).sorted_by(arm => Int(arm)).last() else {
     patch = top_left else panic("a cell with no stroke is inside a patch")
-    return frame.put(column, row, " ", fabric_style(layout.block, patch))
+    return frame.put(column, row, " ", patch_style(layout.block, patch))
   }
 
   var mask = 0, style = strongest.style
@@ -146,7 +146,7 @@ fn draw_name(edit frame: Frame, layout: Layout, focus: Focus, scale: Scale, inde
     scale.left + ((patch.rect.left + patch.rect.right) * scale.across + 1 - patch.name.size) / 2
   row = scale.top + (patch.rect.top + patch.rect.bottom) * scale.down / 2
   is_in_focus = focus.has(layout, index)
-  style = Style { ..fabric_style(layout.block, index), bold: is_in_focus, underline: is_in_focus }
+  style = Style { ..patch_style(layout.block, index), bold: is_in_focus, underline: is_in_focus }
   frame.put(column, row, patch.name, style)
 }
 
@@ -168,9 +168,10 @@ fn draw_arrows(edit frame: Frame, plan: Plan, scale: Scale, patch: Size) {
   }
 }
 
+pub const mark_style = Style { color: :red, bold: true, reverse: true }
+
 fn draw_mark(edit frame: Frame, scale: Scale, point: Point, mark: Str) {
-  style = Style { color: :red, bold: true, reverse: true }
-  frame.put(scale.left + point.x * scale.across, scale.top + point.y * scale.down, mark, style)
+  frame.put(scale.left + point.x * scale.across, scale.top + point.y * scale.down, mark, mark_style)
 }
 
 // From darkest to lightest, for fabrics that weren't given a color.
@@ -185,8 +186,9 @@ const palette: List<(u8, u8, u8)> = [
   (241, 232, 208),
 ]
 
-fn fabric_style(block: Block, patch: Size) -> Style {
-  fabric = block.fabric_of(patch)
+fn patch_style(block: Block, patch: Size) -> Style { fabric_style(block, block.fabric_of(patch)) }
+
+pub fn fabric_style(block: Block, fabric: Size) -> Style {
   spacing = max((palette.size - 1) / max(block.fabrics.size - 1, 1), 1)
   (red, green, blue) = block.fabrics[fabric].color else palette[fabric * spacing % palette.size]
   is_dark = 3 * Int(red) + 6 * Int(green) + Int(blue) < 1400

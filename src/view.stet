@@ -2,9 +2,11 @@
 import extra/term_ui as ui
 import extra/tui { Style }
 import ./app { App, SaveRequest }
+import ./batches { Source }
 import ./layout { Layout, PieceId, Seam }
 import ./picture { Focus }
 import ./plan { Plan }
+import ./top_picture { TopPicture }
 
 const good = Style { color: :green }
 const bad = Style { color: :red, bold: true }
@@ -26,6 +28,7 @@ table Shortcut | keys: Str | meaning: Str {
   release      | "P"       | "let the program choose this seam's pressing"
   undo         | "u"       | "undo"
   steps        | "v"       | "view the cutting list and sewing steps"
+  top          | "w"       | "see the whole quilt top"
   save         | "s"       | "save the steps"
   quit         | "q"       | "quit"
 }
@@ -38,7 +41,12 @@ pub fn show(edit app: App) {
   })
 
   heading(app.plan)
-  if app.screen is :steps(lines) { steps_screen(edit app, lines) } else { outline_screen(edit app) }
+  match app.screen {
+    :steps(lines) => steps_screen(edit app, lines)
+    :top(blocks, scroll) => top_screen(edit app, blocks, scroll)
+    else => outline_screen(edit app)
+  }
+
   if ui.is_pressed(:char('s')) { app.save_request = :then_stay }
   if ui.is_pressed(:char('q')) {
     if app.has_unsaved_steps() { app.screen = :leaving } else { ui.quit() }
@@ -62,6 +70,42 @@ fn steps_screen(edit app: App, lines: Frozen<List<Text>>) {
   if ui.is_pressed(:char('v')) or ui.is_pressed(:escape) { app.screen = :outline }
 }
 
+fn top_screen(edit app: App, blocks: Frozen<List<Source>>, scroll: (Int, Int)) {
+  plan = app.plan
+  block = plan.layout.block
+  quilt = block.quilt else panic("there's no top without a quilt")
+  size = quilt.finished_size(block.ruler.finished_size(block.drawing.bounds()))
+  ui.panel("Whole top, {block.ruler.size_text(size)}", () => ui.with_size((columns, rows) => {
+    top = TopPicture.new(plan, quilt, blocks, (columns, rows))
+    most = (max(top.size().0 - columns, 0), max(top.size().1 - rows, 0))
+
+    // The terminal may have grown since the last key.
+    shown = (min(scroll.0, most.0), min(scroll.1, most.1))
+    ui.canvas((edit frame) => top.draw(edit frame, shown))
+    if scroll_keys(shown, most, rows) is some((column, row)) {
+      app.screen = :top(blocks, (column.clamp(0, most.0), row.clamp(0, most.1)))
+    }
+  }))
+
+  ui.label("1↑ is a block's batch, and where its top points. ✗ is a clash.")
+  status_line(app, "↑ ↓ ← → PgUp PgDn Home End scroll  Esc back  s save  q quit")
+  if ui.is_pressed(:char('w')) or ui.is_pressed(:escape) { app.screen = :outline }
+}
+
+// Returns where a key asks to scroll to, which may be past an edge.
+fn scroll_keys(from: (Int, Int), most: (Int, Int), page: Int) -> (Int, Int)? {
+  (column, row) = from
+  if ui.is_pressed(:left) { return (column - 2, row) }
+  if ui.is_pressed(:right) { return (column + 2, row) }
+  if ui.is_pressed(:up) { return (column, row - 1) }
+  if ui.is_pressed(:down) { return (column, row + 1) }
+  if ui.is_pressed(:page_up) { return (column, row - page) }
+  if ui.is_pressed(:page_down) { return (column, row + page) }
+  if ui.is_pressed(:home) { return (0, 0) }
+  if ui.is_pressed(:end) { return most }
+  none
+}
+
 fn outline_screen(edit app: App) {
   ui.row(() => {
     ui.panel("Outline", width: :percent(42), () => outline_list(edit app))
@@ -72,7 +116,13 @@ fn outline_screen(edit app: App) {
   })
 
   ui.column(height: :fixed(2), () => details(app))
-  status_line(app, "Space pick  Enter join  a auto  p press  v steps  s save  ? all keys  q quit")
+  more = if app.plan.layout.block.quilt is none {
+    "s save  ? all keys"
+  } else {
+    "w top  s save  ? keys"
+  }
+
+  status_line(app, "Space pick  Enter join  a auto  p press  v steps  {more}  q quit")
   outline_keys(edit app)
 }
 
@@ -89,6 +139,7 @@ fn outline_keys(edit app: App) {
   if ui.is_pressed(:char('P')) { app.release_pressing() }
   if ui.is_pressed(:char('u')) { app.undo() }
   if ui.is_pressed(:char('v')) { app.open_steps() }
+  if ui.is_pressed(:char('w')) { app.open_top() }
   if ui.is_pressed(:char('?')) { app.screen = :help }
 }
 

@@ -1,6 +1,6 @@
 import ./block { Block }
 import ./outline { Outline }
-import ./samples { AnyBlock, busy_plans, drawn, ring }
+import ./samples { AnyBlock, AnyQuilt, busy_plans, drawn, ring }
 
 const down = "\x1b[B"
 const right = "\x1b[C"
@@ -217,6 +217,7 @@ table Press    | keys: Str {
   release      | "P"
   undo         | "u"
   steps        | "v"
+  top          | "w"
   help         | "?"
   escape       | "\x1b"
 }
@@ -279,4 +280,49 @@ test "the outline and the picture show the top left block's pressing, as the blo
   screen = desk.press("a")
   expect screen.count("↑ ✓") == 1 and screen.count("↓ ✓") == 1
   expect screen.count("─↑─") == 1 and screen.count("─↓─") == 1
+}
+
+test "w says how to set a quilt if there's none" {
+  var desk = Desk.new("AB")
+  screen = desk.press("w")
+  expect screen.contains("add a line such as quilt: 3 x 4") and screen.contains("Outline")
+}
+
+test "w shows the whole top with its size, batches and clashes, and Escape goes back" {
+  var desk = Desk.new("quilt: 3 x 1/A/B")
+  screen = desk.press("aw")
+  expect screen.contains("Whole top, 6 × 4 in") and screen.contains("1↑")
+  expect screen.count("2↑") == 1 and not screen.contains("Outline")
+
+  // The key to the picture has a mark and a label too, and the heading has a mark.
+  expect desk.press("\x1b").contains("Outline")
+  marked = desk.press("pw")
+  expect marked.count("1↑") == 3 + 1 and marked.count("✗") == 2 + 2
+}
+
+test "a top that doesn't fit scrolls each way, and stops at its edges" {
+  var desk = Desk.new("quilt: 30 x 30/turn: {"0 ".repeat(29)}2/AB/CD")
+  start = desk.press("w")
+  expect not start.contains("1↓") and desk.press("{left}\x1b[A\x1b[5~") == start
+  expect desk.press(right.repeat(21)).count("1↓") == 10 and desk.press(left) != desk.press(right)
+
+  // It has 120 by 60 cells, and there's room for 78 by 19.
+  _ = desk.press("\x1b[6~\x1b[6~{down}")
+  expect desk.app.screen is :top(_, (42, 39))
+  end = desk.press("\x1b[6~")
+  expect desk.app.screen is :top(_, (42, 41)) and desk.press("{right}{down}") == end
+  expect desk.press("\x1b[H") == start and desk.press("\x1b[F") == end
+}
+
+test "whatever is pressed in a quilt, on any screen, the heading counts all of its clashes" (
+  sample: AnyQuilt,
+  presses: [Press; 10],
+  columns: u8,
+  rows: u8,
+) {
+  var desk = Desk.with_plan(sample.plan(), (columns % 100, rows % 30))
+  for press in presses { _ = desk.press(press.keys) }
+  desk.session.resize((120, 30))
+  clashes = desk.app.plan.top.clash_total()
+  expect desk.press("").lines()[0].contains("✗ {clashes} pressed") == (clashes > 0)
 }
