@@ -11,7 +11,8 @@
 - **What if a strip gives a color to a fabric that has one?** It's still that fabric, and keeps its
   first color. One that had no color takes it.
 - **When does an awkward seam force a clash?** When the clash can't be taken away without making
-  another. With straight seams the count is the least possible. With awkward ones it may not be.
+  another, and turning over any one seam wouldn't lower the count. With straight seams that's the
+  least count possible. Where awkward seams meet each other, turning several at once may do better.
 
 ## Rules that must always hold
 1. Every patch is used exactly once, whatever I join, unpick, undo or load.

@@ -75,6 +75,20 @@ fn check_pressing(sample: AnyQuilt) {
     expect is_forced(plan, opposite, one, other) and is_forced(plan, opposite, other, one)
   }
 
+  // Turning over any one seam would make at least as many clashes as it mended.
+  var gains = Map<(Size, PieceId), Int>()
+  for (one, other) in meetings {
+    for at in [one, other].filter(each => plan.layout.seam(each.end.seam).chosen is none) {
+      gains.get_or_insert((at.block, at.end.seam), 0) += if is_clash(pressed, (one, other)) {
+        1
+      } else {
+        -1
+      }
+    }
+  }
+
+  expect gains.all((_, gain) => gain <= 0)
+
   as_own = pressed.map(_ => own.toward)
   own_clashes = meetings.count(meeting => is_clash(as_own, meeting))
   expect top.clash_total() == meetings.size - opposite.size and top.clash_total() <= own_clashes
@@ -96,5 +110,5 @@ test "a clash is left only if it's forced, and blocks differ only if they have t
 }
 
 test "busy quilts have only forced clashes, and few batches" {
-  for sample in busy_quilts(400) { check_pressing(sample) }
+  for sample in busy_quilts(3000) { check_pressing(sample) }
 }

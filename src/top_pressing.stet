@@ -4,7 +4,7 @@
 // are granted in order, each unless those before it rule it out: the quilter's choices, then seams
 // that lie opposite, then blocks that are pressed alike, and last the block's own pressing.
 import ./junctions { Junction }
-import ./layout { Layout, PieceId }
+import ./layout { Layout, PieceId, Seam }
 import ./outline { Side }
 import ./pressing { Pressing, SeamEnd }
 import ./ties { Tie, Ties }
@@ -19,22 +19,22 @@ fn switch(layout: Layout, block: Size, seam: PieceId) -> Size {
   1 + block * layout.pieces.size + seam
 }
 
+fn seam_of(layout: Layout, number: Size) -> read Seam {
+  layout.seam((number - 1) % layout.pieces.size)
+}
+
 pub fn propose(layout: Layout, own: Pressing, blocks: Size, junctions: [Junction]) -> Proposal {
   seams = List
     .filled_by(layout.pieces.size, id => PieceId(id))
     .filter(id => layout.pieces[id].kind is :sewn(_))
-  var ties = Ties.new(switch(layout, blocks, 0))
+  var chosen = Ties.new(switch(layout, blocks, 0))
   for block in 0..blocks {
     for id in seams {
-      if layout.seam(id).chosen is not none { _ = ties.add(keep_own(layout, block, id)) }
+      if layout.seam(id).chosen is not none { _ = chosen.add(keep_own(layout, block, id)) }
     }
   }
 
-  // Those that already lie opposite go first, so no clash is made in mending another.
-  for tie in meeting_ties(layout, own, blocks, junctions).sorted_by(each => each.differ) {
-    _ = ties.add(tie)
-  }
-
+  var ties = with_meetings(layout, chosen, meeting_ties(layout, own, blocks, junctions))
   var examples = List<Size>(), way_of = List<Size>()
   for block in 0..blocks {
     way = first_alike(edit ties, layout, seams, examples, block) else examples.size
@@ -53,6 +53,52 @@ pub fn propose(layout: Layout, own: Pressing, blocks: Size, junctions: [Junction
   }
 
   Proposal { ways, way_of }
+}
+
+// Adds as many of the meetings' ties as it can. Those that lie opposite already go first, so that
+// no clash is made in mending another. Each round has fewer clashes than the one before.
+fn with_meetings(layout: Layout, chosen: Ties, meetings: [Tie]) -> Ties {
+  var is_clash = meetings.map(meeting => meeting.differ)
+  loop {
+    var ties = chosen
+    for at in List.filled_by(meetings.size, at => at).sorted_by(at => is_clash[at]) {
+      is_clash[at] = not ties.add(meetings[at])
+    }
+
+    if not trade_clashes(layout, meetings, edit is_clash) { return ties }
+  }
+}
+
+// An awkward seam can meet many others. This turns one over, with the chains of straight seams that
+// lead from it, if that mends more clashes than it makes. Returns whether it turned any.
+fn trade_clashes(layout: Layout, meetings: [Tie], edit is_clash: [Bool]) -> Bool {
+  var links = Map<Size, List<(Size, Size)>>(), has_traded = false
+  for at, meeting in meetings {
+    links.get_or_insert(meeting.one, []).push((at, meeting.other))
+    links.get_or_insert(meeting.other, []).push((at, meeting.one))
+  }
+
+  for start, _ in links {
+    if seam_of(layout, start) is not Seam { edge: none, chosen: none, .. } { continue }
+    var turned = Set.of([start]), waiting: List<Size> = [start]
+    while waiting.pop() is some(next) {
+      for (at, other) in links[next] {
+        is_free = seam_of(layout, other) is Seam { edge: some(_), chosen: none, .. }
+        if is_free and not is_clash[at] and not turned.has(other) {
+          turned.add(other)
+          waiting.push(other)
+        }
+      }
+    }
+
+    changed = turned.keys().flat_map(each => links[each].filter(link => not turned.has(link.1)))
+    if changed.count(link => is_clash[link.0]) * 2 > changed.size {
+      for (at, _) in changed { is_clash[at] = not is_clash[at] }
+      has_traded = true
+    }
+  }
+
+  has_traded
 }
 
 fn keep_own(layout: Layout, block: Size, seam: PieceId) -> Tie {
