@@ -65,8 +65,21 @@ pub fn Drawing.patch_on(self, x: Size, y: Size) -> Size {
   @patch_by_square[y][x]
 }
 
+// A quarter turn clockwise takes the left column to the top row, and the top row to the right.
+pub spec fn Drawing.turned_owner(self, turns: Int, x: Int, y: Int) -> Size {
+  match turns {
+    1 => @owner(y, @rows - 1 - x)
+    2 => @owner(@columns - 1 - x, @rows - 1 - y)
+    3 => @owner(@columns - 1 - y, x)
+    else => @owner(x, y)
+  }
+}
+
 // Returns the patch on this square once the block has been given some quarter turns clockwise.
 pub fn Drawing.turned_patch(self, turns: Turns, x: Size, y: Size) -> Size {
+  claim result == @turned_owner(turns, x, y)
+  claim @patches[result].rect.within(@bounds(), turns).has(x, y)
+
   match turns {
     0 => @patch_on(x, y)
     1 => @patch_on(y, @rows - 1 - x)

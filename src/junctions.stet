@@ -21,11 +21,54 @@ pub fn Junction.has(self, seam: PieceId) -> Bool {
 // Which edge of a block: its left or top, or its right or bottom.
 type End = near | far
 
+// Two blocks touch, and each has a seam that comes to their shared edge at the same point.
+pub spec fn is_junction(layout: Layout, quilt: Quilt, junction: Junction) -> Bool {
+  Junction { axis, along, one, other } = junction
+  drawing = layout.block.drawing
+  (depth, length) = if axis is :x {
+    (drawing.columns, drawing.rows)
+  } else {
+    (drawing.rows, drawing.columns)
+  }
+
+  quilt.sashing is none
+    and one.block < quilt.across * quilt.down
+    and quilt.is_next(one.block, axis, other.block)
+    and 0 < along < length
+    and one.parts_squares(layout, quilt, axis, depth - 1, along)
+    and other.parts_squares(layout, quilt, axis, 0, along)
+}
+
+// The seam runs between the squares before and after `along`, in this column or row of its block.
+spec fn BlockEnd.parts_squares(
+  self,
+  layout: Layout,
+  quilt: Quilt,
+  axis: Axis,
+  at: Int,
+  along: Int,
+) -> Bool {
+  (drawing, turns) = (layout.block.drawing, quilt.turns_of(@block))
+  (before, after) = match axis {
+    :x => (drawing.turned_owner(turns, at, along - 1), drawing.turned_owner(turns, at, along))
+    :y => (drawing.turned_owner(turns, along - 1, at), drawing.turned_owner(turns, along, at))
+  }
+
+  @end.joins(layout, before, after)
+}
+
 pub fn find(layout: Layout, quilt: Quilt) -> List<Junction> {
+  claim every junction: Junction { result.has(junction) == is_junction(layout, quilt, junction) }
+
   var found = List<Junction>()
   if quilt.sashing is not none { return found }
   for block in 0..quilt.block_count() {
-    for axis in Axis.all { found.append(along_edge(layout, quilt, block, axis)) }
+    invariant every junction: Junction {
+      found.has(junction) == (is_junction(layout, quilt, junction) and junction.one.block < block)
+    }
+
+    found.append(along_edge(layout, quilt, block, :x))
+    found.append(along_edge(layout, quilt, block, :y))
   }
 
   found
@@ -33,9 +76,25 @@ pub fn find(layout: Layout, quilt: Quilt) -> List<Junction> {
 
 // Returns those on the block's right edge, or its bottom one.
 fn along_edge(layout: Layout, quilt: Quilt, block: Size, axis: Axis) -> List<Junction> {
+  proved require quilt.sashing is none and block < quilt.across * quilt.down
+  claim every junction: Junction {
+    result.has(junction)
+      == (is_junction(layout, quilt, junction)
+        and junction.one.block == block
+        and junction.axis == axis)
+  }
+
   var found = List<Junction>()
   next = quilt.next_block(block, axis) else return found
   for along in 1..layout.block.drawing.bounds().end(axis.other()) {
+    invariant every junction: Junction {
+      found.has(junction)
+        == (is_junction(layout, quilt, junction)
+          and junction.one.block == block
+          and junction.axis == axis
+          and junction.along < along)
+    }
+
     (one_before, one_after) = edge_patches(layout, quilt, block, axis, :far, along)
     (other_before, other_after) = edge_patches(layout, quilt, next, axis, :near, along)
     one = seam_end(layout, one_before, one_after) else continue

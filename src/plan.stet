@@ -15,7 +15,7 @@ pub type Plan {
   pub readonly stuck: Set<PieceId>,
 }
   claim @layout.is_of(@outline)
-  claim every way in @top.ways { way.marks_clashes(@layout) and way.keeps_choices(@layout) }
+  claim @top.presses_blocks(@layout) and @top.marks_junctions(@layout)
 
 pub fn Plan.new(take block: Frozen<Block>, take outline: Outline) -> Plan {
   claim identical(result.layout.block, block) and result.outline == outline

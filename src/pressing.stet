@@ -21,10 +21,12 @@ pub type Pressing {
   pub readonly clashes: List<Meeting>,
 }
 
+pub spec fn SeamEnd.goes_to_leading(self, toward: [Side?]) -> Bool {
+  toward.get(@seam) == some(some(@leading))
+}
+
 spec fn lies_opposite(toward: [Side?], meeting: Meeting) -> Bool {
-  (one, other) = (meeting.one, meeting.other)
-  (toward.get(one.seam) == some(some(one.leading)))
-    != (toward.get(other.seam) == some(some(other.leading)))
+  meeting.one.goes_to_leading(toward) != meeting.other.goes_to_leading(toward)
 }
 
 // Four patches come together at the point, and one seam ends there just where another begins. The
@@ -48,7 +50,7 @@ pub spec fn is_meeting(layout: Layout, meeting: Meeting) -> Bool {
     and (run_down or run_across)
 }
 
-spec fn SeamEnd.joins(self, layout: Layout, leading_patch: Size, trailing_patch: Size) -> Bool {
+pub spec fn SeamEnd.joins(self, layout: Layout, leading_patch: Size, trailing_patch: Size) -> Bool {
   layout.joins(@seam, @leading, leading_patch, trailing_patch)
 }
 
@@ -77,8 +79,13 @@ pub fn Pressing.new(layout: Layout) -> Pressing {
   Pressing.of(layout, meetings, alternate(layout, meetings))
 }
 
-// The same seams, pressed as proposed except where the quilter has chosen.
-pub fn Pressing.redone(self, layout: Layout, proposed: [Side?]) -> Pressing {
+// The same pressing with some seams turned over, but never one that the quilter has chosen.
+pub fn Pressing.turned_over(self, layout: Layout, is_over: [Bool]) -> Pressing {
+  proved require @marks_clashes(layout) and @keeps_choices(layout)
+  claim result.marks_clashes(layout) and result.keeps_choices(layout)
+
+  proposed =
+    List.filled_by(@toward.size, id => if is_over[id] { @side(id).other() } else { @toward[id] })
   Pressing.of(layout, @meetings, proposed)
 }
 

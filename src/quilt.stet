@@ -18,7 +18,7 @@ pub data Quilt {
   sashing: Band? = none,
   cornerstones: Size? = none,
   borders: List<Band> = [],
-}
+} where pattern.size > 0 and pattern.all(row => row.size > 0)
 
 pub fn Quilt.block_count(self) -> Size { @across * @down }
 
@@ -26,8 +26,17 @@ pub fn Quilt.row_of(self, block: Size) -> Size { block / @across }
 
 pub fn Quilt.column_of(self, block: Size) -> Size { block % @across }
 
+pub spec fn Quilt.is_next(self, block: Int, axis: Axis, other: Int) -> Bool {
+  match axis {
+    :x => block % @across < @across - 1 and other == block + 1
+    :y => block / @across < @down - 1 and other == block + @across
+  }
+}
+
 // Returns the block to the right of this one, or the one below it.
 pub fn Quilt.next_block(self, block: Size, axis: Axis) -> Size? {
+  claim every other: Size { (result == other) == @is_next(block, axis, other) }
+
   match axis {
     :x => if @column_of(block) + 1 < @across { block + 1 } else { none }
     :y => if @row_of(block) + 1 < @down { block + @across } else { none }

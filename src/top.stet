@@ -15,13 +15,38 @@ pub type Top {
   pub readonly clashes: List<Junction>,
 }
 
+// Each block of the quilt has a pressing, which keeps the quilter's choices and marks its clashes.
+pub spec fn Top.presses_blocks(self, layout: Layout) -> Bool {
+  @way_of.size == (if layout.block.quilt is some(quilt) { quilt.across * quilt.down } else { 1 })
+    and (every way in @way_of { way < @ways.size })
+    and every way in @ways { way.marks_clashes(layout) and way.keeps_choices(layout) }
+}
+
+// Every meeting between blocks is marked just when its seams are pressed the same way.
+pub spec fn Top.marks_junctions(self, layout: Layout) -> Bool {
+  every junction: Junction {
+    @clashes.has(junction)
+      == (layout.block.quilt is some(quilt)
+        and junctions.is_junction(layout, quilt, junction)
+        and @goes_to_leading(junction.one) == @goes_to_leading(junction.other))
+  }
+}
+
+spec fn Top.goes_to_leading(self, at: BlockEnd) -> Bool {
+  @way_of.get(at.block) is some(way)
+    and @ways.get(way) is some(pressed)
+    and at.end.goes_to_leading(pressed.toward)
+}
+
 pub fn Top.new(layout: Layout) -> Top {
+  claim result.presses_blocks(layout) and result.marks_junctions(layout)
+
   own = Pressing.new(layout)
   quilt = layout.block.quilt
     else return Top { ways: [own], way_of: [0], junctions: [], clashes: [] }
   found = junctions.find(layout, quilt)
   proposal = top_pressing.propose(layout, own, quilt.block_count(), found)
-  (ways, way_of) = (proposal.ways.map(toward => own.redone(layout, toward)), proposal.way_of)
+  (ways, way_of) = (proposal.ways.map(is_over => own.turned_over(layout, is_over)), proposal.way_of)
   clashes = found.filter(each => leads(ways, way_of, each.one) == leads(ways, way_of, each.other))
   Top { ways, way_of, junctions: found, clashes }
 }

@@ -5,12 +5,11 @@
 // that lie opposite, then blocks that are pressed alike, and last the block's own pressing.
 import ./junctions { Junction }
 import ./layout { Layout, PieceId, Seam }
-import ./outline { Side }
 import ./pressing { Pressing, SeamEnd }
 import ./ties { Tie, Ties }
 
-// Each way has the side that each piece's seam is pressed to. `way_of` has a way for each block.
-pub data Proposal { ways: List<List<Side?>>, way_of: List<Size> }
+// Each way says whether each piece's seam is turned over. `way_of` has a way for each block.
+pub data Proposal { ways: List<List<Bool>>, way_of: List<Size> }
 
 // The switch that's always off.
 const as_own = 0
@@ -24,6 +23,8 @@ fn seam_of(layout: Layout, number: Size) -> read Seam {
 }
 
 pub fn propose(layout: Layout, own: Pressing, blocks: Size, junctions: [Junction]) -> Proposal {
+  claim result.way_of.size == blocks and every way in result.way_of { way < result.ways.size }
+
   seams = List
     .filled_by(layout.pieces.size, id => PieceId(id))
     .filter(id => layout.pieces[id].kind is :sewn(_))
@@ -42,14 +43,11 @@ pub fn propose(layout: Layout, own: Pressing, blocks: Size, junctions: [Junction
     way_of.push(way)
   }
 
-  var ways = List<List<Side?>>()
+  var ways = List<List<Bool>>()
   for block in examples {
-    var toward = own.toward
-    for id in seams {
-      if not ties.add(keep_own(layout, block, id)) { toward[id] = own.side(id).other() }
-    }
-
-    ways.push(toward)
+    var is_over = List.filled(layout.pieces.size, false)
+    for id in seams { is_over[id] = not ties.add(keep_own(layout, block, id)) }
+    ways.push(is_over)
   }
 
   Proposal { ways, way_of }
@@ -144,6 +142,8 @@ fn first_alike(
   examples: [Size],
   block: Size,
 ) -> Size? {
+  claim if result is some(way) { way < examples.size }
+
   for way, example in examples {
     is_alike = ties.add_all(seams.size, at => Tie {
       one: switch(layout, example, seams[at]),
