@@ -48,7 +48,8 @@ pub fn Quilt.turns_of(self, block: Size) -> Turns {
   row[@column_of(block) % row.size]
 }
 
-fn Quilt.gap(self) -> Length { @sashing?.width else 0 }
+// The finished width between two blocks.
+pub fn Quilt.gap(self) -> Length { @sashing?.width else 0 }
 
 pub fn Quilt.finished_size(self, block: Measurements) -> Measurements {
   borders = @borders.sum(border => border.width) * 2
