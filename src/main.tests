@@ -289,3 +289,38 @@ test "busy windows lose none of each other's steps without asking" {
 
   expect desk.times_asked >= 20
 }
+
+test "clashes between blocks are still marked after saving and opening, until P takes them away" {
+  run_as_written()
+  Fs.write_file("four.txt", "quilt: 3 x 1\nA\nB\n")
+  expect run_with_keys("apsq") == 0
+  steps = text_of("four.steps.txt")
+  expect steps.contains("columns 1 and 2 of row 1.") and steps.contains("columns 2 and 3 of row 1.")
+
+  app = saving.load("four.txt", "four.steps.txt")
+  expect app.plan.top.clash_total() == 2 and steps_file.write(app.plan) == steps
+  expect run_with_keys("Psq") == 0 and not text_of("four.steps.txt").contains("✗")
+}
+
+const log_cabin: [u8] = embed "../blocks/log-cabin.txt"
+
+test "a saved plan carries over to a quilt, with its pressing by hand in every block" {
+  run_as_written()
+  Fs.write_file("four.txt", log_cabin)
+  expect run_with_keys("a\x1b[B\x1b[Bpsq") == 0
+  before = saving.load("four.txt", "four.steps.txt").plan
+
+  Fs.write_file("four.txt", "{log_cabin.utf8_lossy()}quilt: 4 x 5\nturn: 0 1 / 3 2\n")
+  plan = saving.load("four.txt", "four.steps.txt").plan
+  expect plan.outline == before.outline and plan.top.way_of.size == 20
+  id = plan.layout.pieces.find_where(piece => piece.kind is :sewn(seam) and seam.chosen is not none)
+    else panic("the choice was lost")
+  expect plan.top.ways.all(way => way.side(id) == before.pressing().side(id))
+  expect run_with_keys("srq") == 0
+    and text_of("four.steps.txt").lines()[0].ends_with("finishing at 48 × 60 in")
+}
+
+test "a mistake in the quilt is reported with its line" {
+  Fs.write_file("four.txt", "quilt: 3 x 4\nblocks: 10\nAB\n")
+  expect main() == 1 and Log.lines == ["quilt: four.txt, line 2: the quilt has 12 blocks"]
+}

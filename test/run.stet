@@ -59,4 +59,25 @@ fn main() {
   run_and_quit([("", "all joined")])
   check_saved("Make 32768: pair")
   check_saved("16. Make 1: block")
+
+  // The most blocks, with nearly the most patches. Each has a seam that runs from side to side.
+  io.remove("block.steps.txt")
+  io.save("block.txt", "quilt: 30 x 30\nborder: 4 = red\n{"ABABABABA\nBABABABAB\n".repeat(4)}")
+  run_and_quit([
+    ("a", "all joined"),
+    ("p", "✗ 870 pressed the same way"),
+    ("w", "Whole top, 548 × 488 in"),
+    ("s", "Saved the steps"),
+  ])
+  check_saved("Cut 32400: fabric A")
+  check_saved("between columns 29 and 30 of row 30.")
+  check_saved("It should measure 548 1/2 × 488 1/2 in.")
+
+  // The most patches, in blocks that are turned.
+  io.remove("block.steps.txt")
+  grid = "{"AB".repeat(8)}\n{"BA".repeat(8)}\n".repeat(8)
+  io.save("block.txt", "quilt: 16 x 16\nturn: 0 1 3 / 2 0 1\n{grid}")
+  run_and_quit([("a", "all joined"), ("w", "Whole top, 512 × 512 in"), ("s", "Saved the steps")])
+  check_saved("Cut 32768: fabric A")
+  check_saved("It should measure 512 1/2 × 512 1/2 in.")
 }
