@@ -3,7 +3,8 @@
 A full-screen terminal program that plans how to piece a quilt block. You nest the block's patches
 into pairs, strips and larger units. It highlights each seam, catches inside corners, and presses
 seams so that they lie opposite where they meet. Then it saves a cutting list and sewing steps, with
-identical units batched for the whole quilt.
+identical units batched for the whole quilt. Given the quilt's layout, it goes on to the rows,
+sashing and borders.
 
     stet build
     tmp/main blocks/nine-patch.txt
@@ -40,6 +41,31 @@ are lines that begin with #.
 | `blocks` | how many of this block the quilt has | 1 |
 | `fabric` | its letters, its name and, if you like, a color. List the darkest first | each letter is a fabric, and A is darkest |
 
+## Laying out the quilt
+
+    quilt: 3 x 4
+    turn: 0 1 / 3 2
+    sashing: 1 1/2 = cream
+    cornerstones: navy
+    border: 4 = red #b5332e
+
+Add `quilt` to the block's file to plan the whole top. The other four settings need it. `blocks` may
+then be left out, and otherwise has to agree.
+
+| Setting | Meaning |
+|-|-|
+| `quilt` | blocks across and down, from 1 to 30 each way, with at most 65,536 patches in all its blocks |
+| `turn` | each block's quarter turns clockwise, 0 to 3, in equally long rows parted by `/`. The pattern repeats from the top left. Only a square block may have 1 or 3 |
+| `sashing` | a finished width and a fabric. A short strip goes between neighbors in a row, and a long one between rows |
+| `cornerstones` | a fabric for a square wherever sashing crosses. It needs `sashing` |
+| `border` | a finished width and a fabric. Repeat it for more, innermost first. Its sides go on first, and then its top and bottom |
+
+A fabric that's named as one of the block's is that fabric. Any other is new, and may have a color.
+
+Blocks may have to be pressed differently for their seams to lie opposite, and are then sewn in
+numbered batches. The map in the steps, and `w`, show each block's batch with an arrow to where its
+top goes, so `2→` is a block of batch 2, turned a quarter clockwise.
+
 ## Keys
 
 | Key | What it does |
@@ -54,17 +80,18 @@ are lines that begin with #.
 | p, P | Press this seam the other way and keep it so, or hand it back to the program |
 | u | Undo |
 | v, s | View the steps, or save them |
+| w | See the whole top. The arrows, Page Up, Page Down, Home and End scroll it, and Escape goes back |
 | ?, q | List the keys, or quit |
 
 `✓` is a straight seam, and `!` is one that isn't, or its inside corner. An arrow is the way to press,
 with `*` if you chose it. `✗` marks seams that meet and are pressed the same way. Pieces are `stuck`
-if no order of straight seams can put them together.
+if no order of straight seams can put them together. In a quilt, the arrows are the top left block's,
+and the outline has `✗` for a seam that clashes in any block.
 
 ## What's proved, and what's only tested
 
 The proofs are about the plan that the program works out, for any block and any outline. They don't
-rule out a panic, and they stop where the plan is put into words or drawn on the screen. A plan
-covers one block, so nothing is checked or marked where one block is sewn to the next.
+rule out a panic, and they stop where the plan is put into words or drawn on the screen.
 
 Proved:
 - The patches of a block that's accepted cover each square of its grid just once. That they're the
@@ -77,13 +104,18 @@ Proved:
   that with the allowance on all four sides. Two pieces sewn side by side, less what the seam takes,
   add up to the larger unit. Reading lengths, and printing the right one for each piece, is only
   tested.
-- Every place where two seams meet is found, and it's listed as a clash just when they're pressed
-  the same way. Turning that list into `✗` marks is only tested.
-- Every seam is pressed, and if the outline has your choice for it, to that side. That keys and
-  saving keep your choices in the outline is only tested.
+- Every place where two of the blocks' seams meet is found, inside a block or between two, and it's
+  listed as a clash just when they're pressed the same way. Giving each block its turn from the
+  pattern, and turning that list into `✗` marks and a count, are only tested. So is that the seams
+  of the rows, sashing and borders never clash.
+- Every seam of every block is pressed, and if the outline has your choice for it, to that side.
+  That keys and saving keep your choices in the outline is only tested.
 - A straight seam's direction (left, right, up or down) leads to the side that it's pressed toward.
-  Two straight seams that meet get the same direction just when they're listed as a clash. The word
-  or arrow that's shown, and the part that an awkward step names, are only tested.
+  Two straight seams that meet inside a block get the same direction just when they're listed as a
+  clash. The word or arrow that's shown, and the part that an awkward step names, are only tested.
+- In each step after the blocks, the parts' sizes agree along each seam and add up to the step's
+  size, and the whole adds up to the top's finished size. Which block, strip or earlier step each
+  part is, and how many to cut and make, are only tested.
 
 Checked on every call:
 - An outline that's loaded, or nested by `a`, goes through a proved check that it uses every patch
@@ -94,10 +126,14 @@ Checked on every call:
 Only tested, mostly on generated blocks against plain models:
 - A model quilter cuts, turns, sews and presses as the steps say. She gets the planned blocks, at the
   sizes given and with nothing missing or over, and finds a clash just where the steps mark one.
-- Pieces share a batch just when they're identical.
-- With straight seams and no pressing by hand, all seams that meet lie opposite.
+- She sews whole tops too, and gets the one that's laid out, as the map and `w` show it.
+- Pieces, blocks and rows share a batch just when they're identical.
+- With straight seams and no pressing by hand, all seams that meet lie opposite, anywhere in the top.
+  With no turns either, there are two batches of blocks at most.
+- A clash is left only where it's forced. If the block's own pressing clashes nowhere, it's kept.
 - Pieces are called stuck just when no straight order exists, and `a` adds only straight seams.
 - Each edit changes just its own seams, and undo puts them back.
 - What's saved comes back, a crash leaves the file whole, and no other kind of file is replaced.
 - A save asks before it replaces another block's steps, another window's, or notes typed into them.
-- The screen's arrows, marks and sizes, its keys, and the built program on a block of 65,536 patches.
+- The screen's arrows, marks and sizes, its keys, and the built program on a block of 65,536 patches
+  and on the largest quilts.
