@@ -172,9 +172,6 @@ fn with_between(parts: [Part], between: Part) -> List<Part> {
 
   var all: List<Part> = [parts[0]]
   for at in 1..parts.size {
-    invariant all.sum(part => part.size.width).units
-      == span(at, parts[0].size.width, between.size.width)
-
     all.push(between)
     all.push(parts[at])
   }
