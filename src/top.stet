@@ -46,9 +46,17 @@ pub fn Top.new(layout: Layout) -> Top {
     else return Top { ways: [own], way_of: [0], junctions: [], clashes: [] }
   found = junctions.find(layout, quilt)
   proposal = top_pressing.propose(layout, own, quilt.block_count(), found)
-  (ways, way_of) = (proposal.ways.map(is_over => own.turned_over(layout, is_over)), proposal.way_of)
+  (ways, way_of) = (press_ways(layout, own, proposal.ways), proposal.way_of)
   clashes = found.filter(each => leads(ways, way_of, each.one) == leads(ways, way_of, each.other))
   Top { ways, way_of, junctions: found, clashes }
+}
+
+fn press_ways(layout: Layout, own: Pressing, proposed: [List<Bool>]) -> List<Pressing> {
+  proved require own.marks_clashes(layout) and own.keeps_choices(layout)
+  claim result.size == proposed.size
+  claim every way in result { way.marks_clashes(layout) and way.keeps_choices(layout) }
+
+  proposed.map(is_over => own.turned_over(layout, is_over))
 }
 
 fn leads(ways: [Pressing], way_of: [Size], at: BlockEnd) -> Bool {
