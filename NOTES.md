@@ -1,18 +1,13 @@
 # Notes
 
 ## Open questions
-- **Do seams between blocks count while the block is unfinished?** Yes, as soon as both are sewn,
-  as they do inside a block. So an unfinished block can already have batches and clashes.
-- **Is a turned block or row identical?** Yes, like any unit. So two blocks that are pressed
-  differently share a batch if one is the other turned, and the map then shows a turn that `turn`
-  didn't ask for. A row that's another turned half around shares its batch too.
-- **Which way do seams go between blocks with no sashing?** To the right in odd rows and to the left
-  in even ones, and the long seams go down. The fabrics' darkness isn't looked at.
-- **What if a strip gives a color to a fabric that has one?** It's still that fabric, and keeps its
-  first color. One that had no color takes it.
-- **When does an awkward seam force a clash?** When the clash can't be taken away without making
-  another, and turning over any one seam wouldn't lower the count. With straight seams that's the
-  least count possible. Where awkward seams meet each other, turning several at once may do better.
+- **Should `press: outward` leave seams that meet pressed the same way?** The ticket sends every seam
+  outward, but in a four patch, a Nine Patch or Log Cabins with no sashing, that breaks rule 5, which
+  the ticket doesn't name. So the rule wins: if I pressed none and every join is straight, the fewest
+  seams possible are turned inward so that all lie opposite.
+- **Should that go on after I press a seam, or make an awkward join?** Rule 5 doesn't ask for it, so
+  the ticket holds as written: every seam that isn't mine goes outward, and the clashes are marked.
+  So in a Nine Patch, one `p` can bring clashes at other seams, and `P` takes them away again.
 
 ## Rules that must always hold
 1. Every patch is used exactly once, whatever I join, unpick, undo or load.
@@ -25,25 +20,45 @@
    batch, and nothing is left over or missing.
 7. Saving never replaces my drawing or a file that isn't sewing steps, and what I saved comes back.
    It asks before it replaces another block's steps, another window's, or notes that I typed in.
+8. `press` never changes the joins, what's cut, or any size.
+9. With `press: darker`, the steps are exactly those with no `press` line, and `outward`'s rules
+   have no part in them.
 
 ## Other rules
 - An awkward join is allowed and marked. Only pieces that don't touch are refused.
 - A turned unit is identical, and a mirrored one isn't. So a one-way print needs a fabric of its own
   for each direction.
+- That goes for blocks and rows too. Two blocks that are pressed differently share a batch if one is
+  the other turned, and the map then shows a turn that `turn` didn't ask for.
 - A complete edge is a unit's whole outermost side, in one unbroken line. So the end of an L's arm
   counts, and an edge that the unit reaches past elsewhere doesn't.
 - Seams meet where four patches come together and two different seams run end to end. That counts
-  as soon as both are sewn, before the seam that crosses them is.
-- In the block's own pressing, a chain of seams that's free to go either way is pressed mostly
+  as soon as both are sewn, before the seam that crosses them is. It goes for seams between blocks
+  too, so an unfinished block can already have batches and clashes.
+- With `darker`, the block's own pressing sends a chain of seams that's free to go either way mostly
   toward the darker fabric, and in a tie, toward the side with fewer patches. That isn't changed to
   make larger batches of turned copies.
-- If the block's own pressing clashes nowhere in the quilt, every block keeps it. Otherwise blocks
-  depart from it to avoid clashes, and each shares an earlier block's pressing if it can. With
-  straight seams, no turns and no pressing by hand, there are two batches of blocks at most.
-- A clash is left only where my choices or an awkward seam force one.
+- With `outward`, the block's own pressing sends each seam that isn't mine toward the part with fewer
+  patches, then the one whose patches have less area, then the one that's darker along more of the
+  seam, and last the one that's first in the outline.
+- If the block's own pressing clashes nowhere in the quilt, every block keeps it.
+- With `darker`, blocks otherwise depart from it to avoid clashes, and each shares an earlier block's
+  pressing if it can. With straight seams, no turns and no pressing by hand, there are two batches of
+  blocks at most.
+- With `darker`, a clash is left only where my choices or an awkward seam force one. It's forced when
+  it can't be taken away without making another, and turning over any one seam wouldn't lower the
+  count. With straight seams that's the least count possible. Where awkward seams meet each other,
+  turning several at once may do better.
+- With `outward`, blocks depart from it only as rule 5 needs. Turning the fewest seams comes before
+  sharing a batch, so there may be more than two. Where either half of a chain could be turned,
+  blocks share a pressing if they can, and then the earliest seam stays outward.
+- With no sashing, seams between blocks go right in odd rows and left in even ones, and the long seams
+  go down. The fabrics' darkness isn't looked at.
 - Seams are pressed toward sashing, away from cornerstones, and toward the newest border. A long
   seam is pressed toward its sashing row.
 - Strips are counted together with any patches of the same fabric and size, either way round.
+- A strip that gives a color to a fabric that has one is still that fabric, and it keeps its first
+  color. One that had no color takes it.
 - While the block is unfinished, everything is cut, but the sewing stops short of the rows.
 - The outline and the block's picture show the top left block's pressing, as the block is drawn, and
   `p` turns that over. The outline marks a seam that clashes in any block, and the count at the top
