@@ -7,6 +7,9 @@ import ./ruler { Length, Ruler, Units }
 
 pub data Fabric { name: Text, letters: List<Char>, color: (u8, u8, u8)? = none }
 
+// How the program presses the seams in the block that the quilter hasn't pressed herself.
+pub type Press = darker | outward
+
 // `fabrics` run from darkest to lightest, and have each letter of the drawing once. After those
 // come any that are only for the quilt's strips, which have no letters.
 pub type Block {
@@ -15,6 +18,7 @@ pub type Block {
   pub readonly ruler: Ruler,
   pub readonly copies: Int,
   pub readonly fabrics: List<Fabric>,
+  pub readonly press: Press,
   pub readonly quilt: Quilt?,
 }
 
@@ -24,7 +28,17 @@ pub fn Block.fabric_of(self, patch: Size) -> Size {
   @fabrics.find_where(fabric => fabric.letters.has(letter)) else panic("a letter has no fabric")
 }
 
-type Key = name | units | square | allowance | blocks | quilt | turn | sashing | cornerstones
+type Key =
+  | name
+  | units
+  | square
+  | allowance
+  | blocks
+  | press
+  | quilt
+  | turn
+  | sashing
+  | cornerstones
 
 // A grid would skip these as spaces, and run its rows together. CR LF has to come before CR.
 const line_breaks: List<Text> = ["\r\n", "\r", "\x0b", "\x0c", "\u{85}", "\u{2028}", "\u{2029}"]
@@ -72,6 +86,7 @@ pub fn read(contents: Str) -> Block {
     ruler: read_ruler(settings, max(drawn.columns, drawn.rows), rows[0]),
     copies: if settings.get(:blocks) is some(line) { read_copies(line, drawn) } else { 1 },
     fabrics: read_fabrics(fabric_lines, drawn),
+    press: if settings.get(:press) is some(line) { read_press(line) } else { :darker },
     drawing: drawn,
     quilt: none,
   }
@@ -105,6 +120,10 @@ fn read_copies(line: Line, drawn: Drawing) -> Int {
   if copies < 1 { fail line.mistake("a quilt has at least one block") }
   if copies.checked_mul(drawn.patches.size) is none { fail line.mistake("too many to count") }
   copies
+}
+
+fn read_press(line: Line) -> Press {
+  Press.from_name(line.text) else fail line.mistake("press is darker or outward")
 }
 
 // A letter that no line lists is a fabric of its own. Those come last, in alphabetical order.

@@ -46,6 +46,20 @@ test "a wrong setting is refused" {
   expect read("name: Pair\nfabric: B = blue\n{setting}\nAB") fails Mistake { line: 3, .. }
 }
 
+test "press is darker unless it's set to outward" {
+  expect read("AB").press is :darker and read("press: darker\nAB") == read("AB")
+  expect read("AB\npress: outward").press is :outward
+}
+
+test "any other way to press is refused, and so is a second one" {
+  setting = each("press: open", "press:", "press: Outward", "press: outward darker")
+  expect read("AB\n{setting}") fails Mistake { line: 2, message: "press is darker or outward" }
+  expect read("press: outward\nAB\npress: {each("outward", "darker")}") fails Mistake {
+    line: 3,
+    message: "press is set twice",
+  }
+}
+
 test "two fabrics can't have one name in the steps, even if one of them isn't listed" {
   expect read("AB\nfabric: A = fabric B") fails Mistake {
     line: 2,
