@@ -2,7 +2,9 @@
 //
 // A straight seam can meet only one other at each of its two ends. So seams form chains, and along
 // a chain they just alternate. Only the quilter's own choices or an awkward seam can prevent that.
-import ./geometry { Point }
+//
+// With `press: outward`, each seam goes by its own two parts, and the top sees to those that meet.
+import ./geometry { Point, Rect }
 import ./layout { Layout, PieceId }
 import ./outline { Side }
 
@@ -76,7 +78,12 @@ pub fn Pressing.new(layout: Layout) -> Pressing {
   claim result.marks_clashes(layout) and result.keeps_choices(layout)
 
   meetings = find_meetings(layout)
-  Pressing.of(layout, meetings, alternate(layout, meetings))
+  proposed = match layout.block.press {
+    :darker => alternate(layout, meetings)
+    :outward => outward(layout)
+  }
+
+  Pressing.of(layout, meetings, proposed)
 }
 
 // The same pressing with some seams turned over, but never one that the quilter has chosen.
@@ -211,6 +218,29 @@ fn spread(
 
   reached
 }
+
+// Each seam goes to the part with fewer patches, then to the smaller one, and then to the darker.
+fn outward(layout: Layout) -> List<Side?> {
+  darkness = first_side_darkness(layout)
+  List.filled_by(layout.pieces.size, id => {
+    :sewn(seam) = layout.pieces[id].kind else return none
+    outward_side(layout.rects_of(seam.first), layout.rects_of(seam.second), darkness[id])
+  })
+}
+
+fn outward_side(first: [Rect], second: [Rect], first_darkness: Int) -> Side {
+  is_first = if first.size != second.size {
+    first.size < second.size
+  } else if area(first) != area(second) {
+    area(first) < area(second)
+  } else {
+    first_darkness >= 0
+  }
+
+  if is_first { :first } else { :second }
+}
+
+fn area(rects: [Rect]) -> Int { rects.sum(rect => rect.width() * rect.height()) }
 
 // For each seam, the length along which its first side is darker, less that along which it's
 // lighter.

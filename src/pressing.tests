@@ -94,3 +94,19 @@ test "the marks are just where the squares show two seams lying the same way" (
 
   expect pressing.clashes.map(clash => clash.point) == expected
 }
+
+test "outward goes to fewer patches, then to less area, then to the darker, then to the first" {
+  expect directions(pressed("press: outward/CCCBA", "A+B A+C")) == "C A"
+  expect directions(pressed("press: outward/AAB", "A+B")) == "B"
+  expect directions(pressed("press: outward/BA", "A+B")) == "A"
+  expect directions(pressed("press: outward/fabric: A B = red/BA", "A+B")) == "B"
+}
+
+test "an awkward seam goes outward too, while the block is unfinished and after" {
+  expect directions(pressed("press: outward/CB/AA", "B+A")) == "B"
+  expect directions(pressed("press: outward/CB/AA", "B+A C+B")) == "C B"
+}
+
+test "an awkward part's area is that of its patches, and not of the rectangle around them" {
+  expect directions(pressed("press: outward/ACCC/ACCC/ADDD/BBBB", "A+B C+D A+C")) == "A+B A D"
+}

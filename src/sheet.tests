@@ -452,3 +452,50 @@ test "busy quilts can be sewn from their steps, with each clash marked" {
     expect said.count(words) >= 3
   }
 }
+
+const log_cabin: [u8] = embed "../blocks/log-cabin.txt"
+
+fn cabin(settings: Str) -> Plan { nested_quilt("{log_cabin.utf8_lossy()}{settings}") }
+
+// The way that each step with one straight seam says to press it.
+fn press_words(plan: Plan) -> Text {
+  start = "Sew one straight seam, and press it "
+  lines(plan).filter_map(line => Text(try line.trim().strip_prefix(start))).join(" ")
+}
+
+test "a Log Cabin is pressed outward, toward each new log" {
+  plan = cabin("press: outward")
+  expect press_words(plan) == "left. up. right. down. ".repeat(3).trim()
+  seams = List
+    .filled_by(plan.layout.pieces.size, id => PieceId(id))
+    .filter(id => plan.layout.pieces[id].kind is :sewn(_))
+    .sorted_by(id => plan.layout.patches(id).size)
+  expect seams.map(id => plan.layout.name_of(plan.pressed_toward(id))).join("") == "BECDFIGHJMKL"
+}
+
+test "a Log Cabin is pressed toward the darker fabric, with or without the line that says so" {
+  expect lines(cabin("press: darker")) == lines(cabin(""))
+  expect press_words(cabin(""))
+    == "right. down. right. down. right. up. right. down. left. down. right. down."
+}
+
+test "the steps say which way is outward" {
+  expect press_words(nested_quilt("press: outward;AAB")) == "right."
+  expect press_words(nested_quilt("press: outward;BA")) == "right."
+  expect press_words(nested_quilt("press: outward;CCCBA")) == "right. left."
+  expect steps("press: outward/CB/AA", "B+A").contains("Press it toward B.")
+  expect steps("press: outward/CB/AA", "B+A C+B").contains("Press it toward C.")
+}
+
+test "Log Cabins with sashing are one batch, pressed outward, and the later seams are as before" {
+  layout = "quilt: 4 x 5;sashing: 2 = white;border: 3 = red"
+  plan = cabin("press: outward;{layout}")
+  sheet = lines(plan).join("\n")
+  expect sheet.lines()[0].ends_with("finishing at 60 × 74 in") and not sheet.contains("✗")
+  expect sheet.contains("Make 20: block, batch 1")
+  expect press_words(plan) == press_words(cabin("press: outward"))
+
+  later = sheet.cut_text("\nMAP").1 else panic("there's no map")
+  expect later.count("toward the sashing") == 2 and later.count("toward the new border") == 2
+  expect lines(cabin(layout)).join("\n").ends_with(later)
+}

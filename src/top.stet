@@ -42,13 +42,30 @@ pub fn Top.new(layout: Layout) -> Top {
   claim result.presses_blocks(layout) and result.marks_junctions(layout)
 
   own = Pressing.new(layout)
-  quilt = layout.block.quilt
-    else return Top { ways: [own], way_of: [0], junctions: [], clashes: [] }
-  found = junctions.find(layout, quilt)
-  proposal = top_pressing.propose(layout, own, quilt.block_count(), found)
-  (ways, way_of) = (press_ways(layout, own, proposal.ways), proposal.way_of)
+  (blocks, found) = match layout.block.quilt {
+    some(quilt) => (quilt.block_count(), junctions.find(layout, quilt))
+    none => (1, List<Junction>())
+  }
+
+  var ways: List<Pressing> = [own], way_of = List.filled(blocks, Size(0))
+  if may_depart(layout) {
+    proposal = top_pressing.propose(layout, own, blocks, found)
+    (ways, way_of) = (press_ways(layout, own, proposal.ways), proposal.way_of)
+  }
+
   clashes = found.filter(each => leads(ways, way_of, each.one) == leads(ways, way_of, each.other))
   Top { ways, way_of, junctions: found, clashes }
+}
+
+// Whether blocks may depart from their own pressing to avoid clashes. Pressing outward gives way
+// only to the rule that all seams lie opposite if each is straight and none is pressed by hand.
+fn may_depart(layout: Layout) -> Bool {
+  match layout.block.press {
+    :darker => layout.block.quilt is not none
+    :outward => layout.pieces.all(piece => {
+      piece.kind is not :sewn(seam) or (seam.edge is not none and seam.chosen is none)
+    })
+  }
 }
 
 fn press_ways(layout: Layout, own: Pressing, proposed: [List<Bool>]) -> List<Pressing> {

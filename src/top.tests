@@ -1,7 +1,7 @@
 import ./batches { Batches }
 import ./outline { Side }
 import ./plan { Plan }
-import ./samples { AnyQuilt, busy_quilts, nested_quilt, with_choice }
+import ./samples { AnyQuilt, busy_quilts, nested_quilt, planned, with_choice }
 
 fn block_batches(plan: Plan) -> List<Size> { Batches.new(plan).blocks.map(block => block.batch) }
 
@@ -111,4 +111,22 @@ test "a clash is left only if it's forced, and blocks differ only if they have t
 
 test "busy quilts have only forced clashes, and few batches" {
   for sample in busy_quilts(3000) { check_pressing(sample) }
+}
+
+test "a seam that would clash if it went outward is turned over, in a block or in a quilt" {
+  four_patch = nested_quilt("press: outward;AB;CD")
+  expect [0, 1, 4].map(id => four_patch.direction(id)) == [:up, :left, :right]
+  expect four_patch.top.clash_total() == 0
+
+  row = nested_quilt("press: outward;quilt: 3 x 1;A;A;B")
+  expect row.top.way_of.map(way => row.direction(0, way)) == [:down, :up, :down]
+  expect row.top.clash_total() == 0
+}
+
+test "once a seam is pressed by hand or is awkward, the rest go outward and clashes are marked" {
+  by_hand = with_choice(nested_quilt("press: outward;AB;CD"), "A")
+  expect by_hand.direction(4) == :left and by_hand.top.clash_total() == 1
+
+  awkward = planned("press: outward/quilt: 2 x 1/CB/AA", "B+A C+B")
+  expect awkward.top.ways == [Pressing.new(awkward.layout)] and awkward.top.clash_total() == 1
 }
