@@ -75,7 +75,9 @@ pub type Extent = Int where 1 <= it <= 6
 // sizes and fabrics.
 pub data AnyBlock { columns: Extent, rows: Extent, choices: [u8; 36] }
 
-pub fn AnyBlock.block(self) -> Frozen<Block> { @with_settings("blocks: 7") }
+pub fn AnyBlock.block(self, setting: Str = "") -> Frozen<Block> {
+  @with_settings("blocks: 7\n{setting}")
+}
 
 pub fn AnyBlock.with_settings(self, settings: Str) -> Frozen<Block> {
   letters = "ABCDEFGHIJKLMNOPQRSTUVWXYZabcdefghij".bytes
@@ -119,7 +121,7 @@ pub fn joined_anyhow(block: Frozen<Block>, choices: [u8]) -> Outline {
 // A block with any joins, which may then be nested the rest of the way, and any pressing by hand.
 pub data AnyPlan { sample: AnyBlock, joins: List<u8>, is_left_loose: Bool, by_hand: [Side?; 12] }
 
-pub fn AnyPlan.plan(self) -> Plan { @plan_for(@sample.block()) }
+pub fn AnyPlan.plan(self, setting: Str = "") -> Plan { @plan_for(@sample.block(setting)) }
 
 fn AnyPlan.plan_for(self, block: Frozen<Block>) -> Plan {
   begun = Plan.new(block, joined_anyhow(block, @joins))
@@ -180,9 +182,9 @@ pub fn AnyQuilt.pattern(self) -> List<List<Int>> {
   }))
 }
 
-pub fn AnyQuilt.plan(self) -> Plan {
+pub fn AnyQuilt.plan(self, setting: Str = "") -> Plan {
   rows = @pattern().map(row => row.map(turns => "{turns}").join(" "))
-  var settings = "quilt: {@across} x {@down}\nturn: {rows.join(" / ")}"
+  var settings = "{setting}\nquilt: {@across} x {@down}\nturn: {rows.join(" / ")}"
   if @sashing is some(band) {
     settings.add("\nsashing: {band.squares() * 2} = {band.name()}")
     if @cornerstones is some(corner) { settings.add("\ncornerstones: {corner.name()}") }

@@ -14,7 +14,7 @@ pub fn Ties.new(count: Size) -> Ties {
 }
 
 // Returns the switch that stands for this one's group, and whether the two differ.
-fn Ties.root(self, switch: Size) -> (Size, Bool) {
+pub fn Ties.root(self, switch: Size) -> (Size, Bool) {
   var at = switch, differs = false
   while @switches[at].parent != at {
     differs = differs != @switches[at].differs

@@ -1,7 +1,7 @@
 import ./batches { Batches }
 import ./outline { Side }
 import ./plan { Plan }
-import ./samples { AnyQuilt, busy_quilts, nested_quilt, planned, with_choice }
+import ./samples { AnyQuilt, busy_quilts, nested_quilt, piece_named, planned, with_choice }
 
 fn block_batches(plan: Plan) -> List<Size> { Batches.new(plan).blocks.map(block => block.batch) }
 
@@ -50,20 +50,32 @@ fn is_clash(pressed: [List<Side?>], meeting: (BlockEnd, BlockEnd)) -> Bool {
   one.end.leads(pressed[one.block]) == other.end.leads(pressed[other.block])
 }
 
-// A clash could be mended for free if one of its seams could be turned over, along with all that
-// lie opposite to those, without reaching its other seam or one that the quilter chose.
-fn is_forced(plan: Plan, opposite: [(BlockEnd, BlockEnd)], own: BlockEnd, other: BlockEnd) -> Bool {
-  var reached = Set.of([(own.block, own.end.seam)]), size = 0
+// All the seams that these meetings lead to from one in a block, including itself.
+fn linked(meetings: [(BlockEnd, BlockEnd)], block: Size, start: PieceId) -> Set<(Size, PieceId)> {
+  var reached = Set.of([(block, start)]), size = 0
   while reached.size > size {
     size = reached.size
-    for (a, b) in opposite {
+    for (a, b) in meetings {
       pair = [(a.block, a.end.seam), (b.block, b.end.seam)]
       if pair.any(seam => reached.has(seam)) { reached.extend(pair) }
     }
   }
 
+  reached
+}
+
+// A clash could be mended for free if one of its seams could be turned over, along with all that
+// lie opposite to those, without reaching its other seam or one that the quilter chose.
+fn is_forced(plan: Plan, opposite: [(BlockEnd, BlockEnd)], own: BlockEnd, other: BlockEnd) -> Bool {
+  reached = linked(opposite, own.block, own.end.seam)
   reached.has((other.block, other.end.seam))
     or reached.any(((_, seam)) => plan.layout.seam(seam).chosen is not none)
+}
+
+fn is_plain(plan: Plan) -> Bool {
+  plan.layout.pieces.all(piece => {
+    piece.kind is not :sewn(seam) or (seam.edge is not none and seam.chosen is none)
+  })
 }
 
 fn check_pressing(sample: AnyQuilt) {
@@ -94,11 +106,7 @@ fn check_pressing(sample: AnyQuilt) {
   expect top.clash_total() == meetings.size - opposite.size and top.clash_total() <= own_clashes
   if own_clashes == 0 { expect pressed == as_own }
 
-  is_plain = plan.layout.pieces.all(piece => {
-    piece.kind is not :sewn(seam) or (seam.edge is not none and seam.chosen is none)
-  })
-
-  if not is_plain { return }
+  if not is_plain(plan) { return }
   expect top.clash_total() == 0
   if sample.pattern().all(row => row.all(turns => turns == 0)) { expect top.ways.size <= 2 }
 }
@@ -129,4 +137,84 @@ test "once a seam is pressed by hand or is awkward, the rest go outward and clas
 
   awkward = planned("press: outward/quilt: 2 x 1/CB/AA", "B+A C+B")
   expect awkward.top.ways == [Pressing.new(awkward.layout)] and awkward.top.clash_total() == 1
+}
+
+test "the half of a chain that's turned inward is the smaller one" {
+  plan = nested_quilt("press: outward;AB;CD;FE;GH")
+  rows = ["A+B", "C+D", "F+E", "G+H"].map(name => piece_named(plan.layout, name))
+  expect rows.map(id => plan.direction(id)) == [:right, :left, :right, :left]
+}
+
+test "a seam that meets no other stays outward, though that takes another batch" {
+  plan = nested_quilt("press: outward;quilt: 3 x 1;ACD;BCE")
+  (left, right) = (piece_named(plan.layout, "A+B"), piece_named(plan.layout, "D+E"))
+  expect plan.direction(left) == :up and plan.direction(right, plan.top.way_of[2]) == :up
+  expect plan.top.clash_total() == 0
+}
+
+// The ticket's rule for one seam, worked out square by square.
+fn wanted_side(layout: Layout, id: PieceId) -> Side? {
+  :sewn(seam) = layout.pieces[id].kind else return none
+  drawing = layout.block.drawing
+  squares = List.filled_by(
+    drawing.columns * drawing.rows,
+    at => (at % drawing.columns, at / drawing.columns),
+  )
+  seam.chosen else Side.all.min_by(side => {
+    (own, other) = (layout.patches(seam.part(side)), layout.patches(seam.part(side.other())))
+    var area = 0, lighter_length = 0
+    for (x, y) in squares {
+      patch = drawing.patch_on(x, y)
+      if not own.has(patch) { continue }
+      area += 1
+      lighter_length += [(x - 1, y), (x + 1, y), (x, y - 1), (x, y + 1)].count(((across, down)) => {
+        drawing.patch_at(across, down) is some(next)
+          and other.has(next)
+          and layout.block.fabric_of(next) < layout.block.fabric_of(patch)
+      })
+    }
+
+    (own.size, area, lighter_length)
+  })
+}
+
+// Returns how many seams are turned inward.
+fn check_outward(plan: Plan) -> Int {
+  (layout, top, meetings) = (plan.layout, plan.top, all_meetings(plan))
+  pressed = top.way_of.map(way => top.ways[way].toward)
+  wanted = List.filled_by(layout.pieces.size, id => wanted_side(layout, id))
+  if not is_plain(plan) {
+    expect pressed.all(block => block == wanted)
+    return 0
+  }
+
+  expect not meetings.any(meeting => is_clash(pressed, meeting))
+
+  // The only other way for a chain to lie opposite is with every seam turned, which is no better.
+  var inward = Set<(Size, PieceId)>()
+  for block, sides in pressed {
+    for id, side in sides {
+      if side != wanted[id] { inward.add((block, id)) }
+    }
+  }
+
+  for (block, id) in inward {
+    chain = linked(meetings, block, id)
+    expect chain.count(seam => inward.has(seam)) * 2 <= chain.size
+  }
+
+  inward.size
+}
+
+test "seams go outward, but for the fewest that must turn for all to lie opposite" (
+  sample: AnyQuilt,
+) {
+  _ = check_outward(sample.plan("press: outward"))
+  _ = check_outward(sample.piecing.plan("press: outward"))
+}
+
+test "busy quilts and their blocks are pressed outward wherever they can be" {
+  quilts = busy_quilts(3000)
+  expect quilts.count(sample => check_outward(sample.plan("press: outward")) > 0) >= 300
+  expect quilts.count(sample => check_outward(sample.piecing.plan("press: outward")) > 0) >= 300
 }

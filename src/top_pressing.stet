@@ -2,7 +2,8 @@
 //
 // Each seam of each block is a switch, which turns it over from the block's own pressing. Wishes
 // are granted in order, each unless those before it rule it out: the quilter's choices, then seams
-// that lie opposite, then blocks that are pressed alike, and last the block's own pressing.
+// that lie opposite, then blocks that are pressed alike, and last the block's own pressing. With
+// `press: outward`, turning the fewest seams over comes before blocks that are pressed alike.
 import ./junctions { Junction }
 import ./layout { Layout, PieceId, Seam }
 import ./pressing { Pressing, SeamEnd }
@@ -36,6 +37,8 @@ pub fn propose(layout: Layout, own: Pressing, blocks: Size, junctions: [Junction
   }
 
   var ties = with_meetings(layout, chosen, meeting_ties(layout, own, blocks, junctions))
+  if layout.block.press is :outward { turn_fewest(edit ties, layout, seams, blocks) }
+
   var examples = List<Size>(), way_of = List<Size>()
   for block in 0..blocks {
     way = first_alike(edit ties, layout, seams, examples, block) else examples.size
@@ -97,6 +100,25 @@ fn trade_clashes(layout: Layout, meetings: [Tie], edit is_clash: [Bool]) -> Bool
   }
 
   has_traded
+}
+
+// A chain of seams lies opposite with either of its halves turned over. This ties it so that the
+// smaller half is, and leaves it free if they're equal.
+fn turn_fewest(edit ties: Ties, layout: Layout, seams: [PieceId], blocks: Size) {
+  // For each chain's root, the seams that are set like it, less those that aren't.
+  var margins = Map<Size, Int>()
+  for block in 0..blocks {
+    for id in seams {
+      (root, differs) = ties.root(switch(layout, block, id))
+      margins.get_or_insert(root, 0) += if differs { -1 } else { 1 }
+    }
+  }
+
+  for root, margin in margins {
+    if margin != 0 {
+      _ = ties.add(Tie { one: as_own, other: root, differ: margin < 0 })
+    }
+  }
 }
 
 fn keep_own(layout: Layout, block: Size, seam: PieceId) -> Tie {
