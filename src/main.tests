@@ -5,6 +5,7 @@ import sockets { FakeSignals }
 import system { FakeDisk, FakeEnv, FakeLog, FakeStdin, FakeStdout }
 import tasks
 import unix { FakeTerminal }
+import ./samples
 import ./steps_file
 
 fn disk_with_block() -> FakeDisk {
@@ -323,4 +324,66 @@ test "a saved plan carries over to a quilt, with its pressing by hand in every b
 test "a mistake in the quilt is reported with its line" {
   Fs.write_file("four.txt", "quilt: 3 x 4\nblocks: 10\nAB\n")
   expect main() == 1 and Log.lines == ["quilt: four.txt, line 2: the quilt has 12 blocks"]
+}
+
+// The way that each of the saved steps says to press.
+fn saved_pressing() -> Text {
+  start = "Sew one straight seam, and press it "
+  text_of("four.steps.txt")
+    .lines()
+    .filter_map(line => Text(try line.trim().strip_prefix(start)))
+    .join(" ")
+}
+
+// Opens the saved plan, with the cursor on the named patch.
+fn window_at(name: Str) -> Window {
+  var app = saving.load("four.txt", "four.steps.txt")
+  app.move_to(samples.piece_named(app.plan.layout, name))
+  Window { block: text_of("four.txt"), app, session: ui.Session.new((100, 40)), own: none }
+}
+
+const outward_round = "left. up. right. down."
+
+test "p turns an outward seam over and makes it mine, which is saved, and P hands it back" {
+  run_as_written()
+  Fs.write_file("four.txt", "{log_cabin.utf8_lossy()}press: outward\n")
+  expect run_with_keys("asq") == 0
+  outward = text_of("four.steps.txt")
+  var window = window_at("B")
+  expect not window.press("").contains("*")
+  expect window.press("ps").count("*→ ✓") == 1
+  expect saved_pressing() == "right. up. right. down. {outward_round} {outward_round}"
+
+  window = window_at("B")
+  screen = window.press("")
+  expect screen.count("*") == 1 and screen.contains("*→ ✓")
+  expect not window.press("Ps").contains("*") and text_of("four.steps.txt") == outward
+  expect saved_pressing() == "{outward_round} {outward_round} {outward_round}"
+}
+
+test "a saved plan keeps its joins and my pressing when press is added, changed or removed" {
+  run_as_written()
+  Fs.write_file("four.txt", log_cabin)
+  expect run_with_keys("asq") == 0
+  var window = window_at("L")
+  expect window.press("ps").contains("*↑ ✓")
+  (outline, darker) = (window.app.plan.outline, text_of("four.steps.txt"))
+
+  for setting in ["press: outward", "press: darker", "press: outward", ""] {
+    Fs.write_file("four.txt", "{log_cabin.utf8_lossy()}{setting}\n")
+    window = window_at("L")
+    screen = window.press("")
+    expect window.app.plan.outline == outline and screen.count("*") == 1 and screen.contains("*↑ ✓")
+    expect window.press("s").contains("Replace") and window.press("r").contains("Saved the steps")
+    if setting == "press: outward" {
+      expect saved_pressing() == "{outward_round} {outward_round} left. up. right. up."
+    } else {
+      expect text_of("four.steps.txt") == darker
+    }
+  }
+}
+
+test "a wrong way to press is reported with its line" {
+  Fs.write_file("four.txt", "AB\npress: open\n")
+  expect main() == 1 and Log.lines == ["quilt: four.txt, line 2: press is darker or outward"]
 }

@@ -400,8 +400,8 @@ fn felt_warning(sample: AnyQuilt, plan: Plan, design: Design, clash: quilter.Cla
   top_warning("  ✗ Seams from {noun} {numbers} are pressed the same way", names, place)
 }
 
-fn check_by_sewing_top(sample: AnyQuilt) {
-  plan = sample.plan()
+fn check_by_sewing_top(sample: AnyQuilt, setting: Str = "") {
+  plan = sample.plan(setting)
   (sheet, design) = (lines(plan), Design.of(sample, plan.layout.block))
   expect sheet[0].ends_with("finishing at {design.size.0 * 2} × {design.size.1 * 2} in")
   top = quilter.sew_top(plan, sheet, design)
@@ -498,4 +498,41 @@ test "Log Cabins with sashing are one batch, pressed outward, and the later seam
   later = sheet.cut_text("\nMAP").1 else panic("there's no map")
   expect later.count("toward the sashing") == 2 and later.count("toward the new border") == 2
   expect lines(cabin(layout)).join("\n").ends_with(later)
+}
+
+// The heading, the cutting list and every size that a step should measure. Those are taken either
+// way round, since pressing decides whether a turned unit has a step of its own.
+fn cuts_and_sizes(sheet: [Text]) -> (List<Text>, List<Text>, Set<List<Text>>) {
+  cutting = sheet[(sheet.find("CUT") else panic("nothing is cut"))..]
+  (heading, cuts) =
+    (sheet.split_where(line => line.is_empty())[0], cutting.split_where(line => line.is_empty())[0])
+  sizes = sheet.filter_map(line => {
+    size = try line.trim().strip_prefix("It should measure ")
+    size.trim_suffix(" in.").split_text(" × ").map(side => Text(side)).sorted()
+  })
+
+  (copy heading, copy cuts, Set.of(sizes))
+}
+
+fn check_press_setting(plan_with: fn(Str) -> Plan) {
+  (usual, darker, outward) =
+    (plan_with(""), plan_with("press: darker"), plan_with("press: outward"))
+  expect darker.outline == usual.outline and lines(darker) == lines(usual)
+  expect outward.outline == usual.outline
+  expect cuts_and_sizes(lines(outward)) == cuts_and_sizes(lines(usual))
+}
+
+test "press changes no join, cut or size, and darker changes nothing" (sample: AnyQuilt) {
+  check_press_setting(setting => sample.plan(setting))
+  check_press_setting(setting => sample.piecing.plan(setting))
+}
+
+test "busy quilts are cut alike when they're pressed outward, and can be sewn from their steps" {
+  set_time_limit(120s)
+  for sample in busy_quilts(400) {
+    check_press_setting(setting => sample.plan(setting))
+    check_press_setting(setting => sample.piecing.plan(setting))
+    check_by_sewing(sample.piecing.plan("press: outward"))
+    check_by_sewing_top(sample, "press: outward")
+  }
 }

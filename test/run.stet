@@ -80,4 +80,17 @@ fn main() {
   run_and_quit([("a", "all joined"), ("w", "Whole top, 512 × 512 in"), ("s", "Saved the steps")])
   check_saved("Cut 32768: fabric A")
   check_saved("It should measure 512 1/2 × 512 1/2 in.")
+
+  // The same again, pressed outward.
+  io.remove("block.steps.txt")
+  io.save("block.txt", "press: outward\nquilt: 16 x 16\nturn: 0 1 3 / 2 0 1\n{grid}")
+  run_and_quit([("a", "all joined"), ("w", "Whole top, 512 × 512 in"), ("s", "Saved the steps")])
+  check_saved("Cut 32768: fabric A")
+  if io.read_text("block.steps.txt").contains("✗") { panic("some seams clash") }
+
+  // The largest block, pressed outward.
+  io.remove("block.steps.txt")
+  io.save("block.txt", "press: outward\n{"{"AB".repeat(128)}\n{"BA".repeat(128)}\n".repeat(128)}")
+  run_and_quit([("a", "all joined"), ("s", "Saved the steps")])
+  check_saved("Make 32768: pair")
 }
