@@ -16,6 +16,7 @@ pub type Plan {
 }
   claim @layout.is_of(@outline)
   claim @top.presses_blocks(@layout) and @top.marks_junctions(@layout)
+  claim @top.presses_outward(@layout)
 
 pub fn Plan.new(take block: Frozen<Block>, take outline: Outline) -> Plan {
   claim identical(result.layout.block, block) and result.outline == outline

@@ -5,7 +5,7 @@
 //
 // With `press: outward`, each seam goes by its own two parts, and the top sees to those that meet.
 import ./geometry { Point, Rect }
-import ./layout { Layout, PieceId }
+import ./layout { Layout, PieceId, rects_in }
 import ./outline { Side }
 
 // A seam at a meeting. `leading` is its side that's on the left there, or on top.
@@ -74,8 +74,34 @@ pub spec fn Pressing.keeps_choices(self, layout: Layout) -> Bool {
   }
 }
 
+// No seam that's left to the program goes toward the larger of its two parts.
+pub spec fn goes_outward(layout: Layout, toward: [Side?]) -> Bool {
+  toward.size == layout.pieces.size and every id, piece in layout.pieces {
+    if piece.kind is :sewn(seam) and seam.chosen is none {
+      drawn = layout.block.drawing.patches
+      first = rects_in(layout.units[seam.first], drawn)
+      second = rects_in(layout.units[seam.second], drawn)
+      toward[id] is some(side) and is_outward(side, first, second)
+    }
+  }
+}
+
+spec fn is_outward(side: Side, first: [Rect], second: [Rect]) -> Bool {
+  not if side is :first { is_larger(first, second) } else { is_larger(second, first) }
+}
+
+// It has more patches, or as many and more area.
+spec fn is_larger(part: [Rect], other: [Rect]) -> Bool {
+  part.size > other.size or (part.size == other.size and squares_in(part) > squares_in(other))
+}
+
+spec fn squares_in(rects: [Rect]) -> Int {
+  rects.sum(rect => (rect.right - rect.left) * (rect.bottom - rect.top))
+}
+
 pub fn Pressing.new(layout: Layout) -> Pressing {
   claim result.marks_clashes(layout) and result.keeps_choices(layout)
+  claim if layout.block.press is :outward { goes_outward(layout, result.toward) }
 
   meetings = find_meetings(layout)
   proposed = match layout.block.press {
@@ -229,6 +255,8 @@ fn outward(layout: Layout) -> List<Side?> {
 }
 
 fn outward_side(first: [Rect], second: [Rect], first_darkness: Int) -> Side {
+  claim is_outward(result, first, second)
+
   is_first = if first.size != second.size {
     first.size < second.size
   } else if area(first) != area(second) {
@@ -240,7 +268,11 @@ fn outward_side(first: [Rect], second: [Rect], first_darkness: Int) -> Side {
   if is_first { :first } else { :second }
 }
 
-fn area(rects: [Rect]) -> Int { rects.sum(rect => rect.width() * rect.height()) }
+fn area(rects: [Rect]) -> Int {
+  claim result == squares_in(rects)
+
+  rects.sum(rect => rect.width() * rect.height())
+}
 
 // For each seam, the length along which its first side is darker, less that along which it's
 // lighter.

@@ -38,8 +38,19 @@ spec fn Top.goes_to_leading(self, at: BlockEnd) -> Bool {
     and at.end.goes_to_leading(pressed.toward)
 }
 
+// With `press: outward`, once any seam is awkward or pressed by hand, the rest go outward in every
+// block.
+pub spec fn Top.presses_outward(self, layout: Layout) -> Bool {
+  if layout.block.press is :outward and any piece in layout.pieces {
+    piece.kind is :sewn(seam) and (seam.edge is none or seam.chosen is not none)
+  } {
+    every way in @ways { pressing.goes_outward(layout, way.toward) }
+  }
+}
+
 pub fn Top.new(layout: Layout) -> Top {
   claim result.presses_blocks(layout) and result.marks_junctions(layout)
+  claim result.presses_outward(layout)
 
   own = Pressing.new(layout)
   (blocks, found) = match layout.block.quilt {
