@@ -21,8 +21,7 @@
 7. Saving never replaces my drawing or a file that isn't sewing steps, and what I saved comes back.
    It asks before it replaces another block's steps, another window's, or notes that I typed in.
 8. `press` never changes the joins, what's cut, or any size.
-9. With `press: darker`, the steps are exactly those with no `press` line, and `outward`'s rules
-   have no part in them.
+9. Without `press`, or with `press: darker`, the steps are exactly as they were before that setting.
 
 ## Other rules
 - An awkward join is allowed and marked. Only pieces that don't touch are refused.

@@ -40,6 +40,22 @@ are lines that begin with #.
 | `allowance` | the seam allowance | 1/4 in, or 0.75 cm |
 | `blocks` | how many of this block the quilt has | 1 |
 | `fabric` | its letters, its name and, if you like, a color. List the darkest first | each letter is a fabric, and A is darkest |
+| `press` | `darker` or `outward`: which way the program presses the block's seams | `darker` |
+
+## Pressing outward
+
+With `press: outward`, a seam in the block goes toward the part that has fewer patches. If the two
+have equally many, it goes toward the one with less finished area, and failing that, toward the darker
+fabric. So a Log Cabin is pressed toward each new log. That goes for awkward seams, unfinished blocks
+and the blocks of a quilt. The seams that join blocks, rows, sashing and borders are pressed as usual.
+
+There's one exception. While every join is straight and you've pressed none yourself, seams that meet
+always lie opposite. Where outward seams would clash, as in a Nine Patch or in Log Cabins with no
+sashing, the fewest possible are turned inward, which may take more batches of blocks. Once you press
+a seam or make an awkward join, all that aren't yours go outward, and any clashes are marked.
+
+`p` and `P` work as ever. A saved plan keeps its joins and your own pressing when you add, change or
+remove the line.
 
 ## Laying out the quilt
 
@@ -110,6 +126,9 @@ Proved:
   of the rows, sashing and borders never clash.
 - Every seam of every block is pressed, and if the outline has your choice for it, to that side.
   That keys and saving keep your choices in the outline is only tested.
+- With `press: outward`, once any seam is awkward or pressed by hand, no other seam of any block goes
+  toward the part with more patches, or with as many and more area. Going by the darker fabric in a
+  tie is only tested, and so is the pressing while all are straight and none is yours.
 - A straight seam's direction (left, right, up or down) leads to the side that it's pressed toward.
   Two straight seams that meet inside a block get the same direction just when they're listed as a
   clash. The word or arrow that's shown, and the part that an awkward step names, are only tested.
@@ -129,8 +148,11 @@ Only tested, mostly on generated blocks against plain models:
 - She sews whole tops too, and gets the one that's laid out, as the map and `w` show it.
 - Pieces, blocks and rows share a batch just when they're identical.
 - With straight seams and no pressing by hand, all seams that meet lie opposite, anywhere in the top.
-  With no turns either, there are two batches of blocks at most.
-- A clash is left only where it's forced. If the block's own pressing clashes nowhere, it's kept.
+  With `darker` and no turns either, there are two batches of blocks at most.
+- With `darker`, a clash is left only where it's forced. If the block's own pressing clashes nowhere,
+  it's kept.
+- With `outward`, every seam that isn't yours goes outward, but for the fewest that the exception needs.
+- `press` changes no join, cut or size, and `darker` gives the same steps as no line at all.
 - Pieces are called stuck just when no straight order exists, and `a` adds only straight seams.
 - Each edit changes just its own seams, and undo puts them back.
 - What's saved comes back, a crash leaves the file whole, and no other kind of file is replaced.
