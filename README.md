@@ -107,34 +107,31 @@ and the outline has `✗` for a seam that clashes in any block.
 ## What's proved, and what's only tested
 
 The proofs are about the plan that the program works out, for any block and any outline. They don't
-rule out a panic, and they stop where the plan is put into words or drawn on the screen.
+rule out a panic. What comes before and after the plan is only tested: reading your letters, lengths
+and settings, acting on your keys, saving, batching and counting the pieces, and each word, number,
+arrow and mark in the steps or on the screen.
 
 Proved:
-- The patches of a block that's accepted cover each square of its grid just once. That they're the
-  ones your letters draw, and that a good drawing is accepted, is only tested.
+- A block's patches cover each square of its grid just once.
 - An outline uses every patch exactly once, through any joining, unpicking and pressing.
-- A join is called straight just when the patches of its two units, as the outline nests them, share
-  one complete edge. That goes for each seam, and for a join that you haven't made yet. Finding the
-  inside corners is only tested.
-- A piece's finished size is that of the smallest rectangle around its patches. A cutting size is
-  that with the allowance on all four sides. Two pieces sewn side by side, less what the seam takes,
-  add up to the larger unit. Reading lengths, and printing the right one for each piece, is only
-  tested.
-- Every place where two of the blocks' seams meet is found, inside a block or between two, and it's
-  listed as a clash just when they're pressed the same way. Giving each block its turn from the
-  pattern, and turning that list into `✗` marks and a count, are only tested. So is that the seams
-  of the rows, sashing and borders never clash.
-- Every seam of every block is pressed, and if the outline has your choice for it, to that side.
-  That keys and saving keep your choices in the outline is only tested.
-- With `press: outward`, once any seam is awkward or pressed by hand, no other seam of any block goes
-  toward the part with more patches, or with as many and more area. Going by the darker fabric in a
-  tie is only tested, and so is the pressing while all are straight and none is yours.
-- A straight seam's direction (left, right, up or down) leads to the side that it's pressed toward.
-  Two straight seams that meet inside a block get the same direction just when they're listed as a
-  clash. The word or arrow that's shown, and the part that an awkward step names, are only tested.
-- In each step after the blocks, the parts' sizes agree along each seam and add up to the step's
-  size, and the whole adds up to the top's finished size. Which block, strip or earlier step each
-  part is, and how many to cut and make, are only tested.
+- A join is called straight just when its two units share one complete edge, both before you make it
+  and after. Finding the inside corners is only tested.
+- A piece's finished size is that of the smallest rectangle around its patches, and its cutting size
+  adds the allowance on all four sides. Two pieces sewn side by side, less what the seam takes, add
+  up to the larger unit.
+- Wherever two of the blocks' seams meet end to end, inside a block or between two, that's listed as
+  a clash just when they're pressed the same way. Giving each block its turn from the `turn` pattern
+  is only tested. So is avoiding clashes, in the blocks and in the rows, sashing and borders.
+- Every seam of every block is pressed. One that you pressed yourself goes to the side you chose.
+- With `press: outward`, a seam that you haven't pressed never goes toward the part with more
+  patches, or with as many and more area. That's proved only once the block has an awkward seam or
+  one that you pressed. Until then, as when `a` has nested the whole block, outward pressing is only
+  tested. So is going by the darker fabric in a tie.
+- A straight seam's direction (left, right, up or down) points to the side that it's pressed toward.
+  Two straight seams that meet inside a block get the same direction just when they're a clash.
+- The top's finished size is what its blocks, sashing and borders add up to. In each step after the
+  blocks, the parts are equally long at each seam, and add up to the step's size. That no step is
+  missing, and that each takes the right parts, so that you end up with that top, is only tested.
 
 Checked on every call:
 - An outline that's loaded, or nested by `a`, goes through a proved check that it uses every patch
@@ -149,8 +146,9 @@ Only tested, mostly on generated blocks against plain models:
 - Pieces, blocks and rows share a batch just when they're identical.
 - With straight seams and no pressing by hand, all seams that meet lie opposite, anywhere in the top.
   With `darker` and no turns either, there are two batches of blocks at most.
-- With `darker`, a clash is left only where it's forced. If the block's own pressing clashes nowhere,
-  it's kept.
+- With `darker` and a `quilt` line, a clash is left only where it's forced. If the block's own
+  pressing clashes nowhere, it's kept. With no `quilt` line, an awkward seam can be left with a clash
+  that `p` would mend (see REVIEWS.md).
 - With `outward`, every seam that isn't yours goes outward, but for the fewest that the exception needs.
 - `press` changes no join, cut or size, and `darker` gives the same steps as no line at all.
 - Pieces are called stuck just when no straight order exists, and `a` adds only straight seams.
