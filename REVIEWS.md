@@ -55,3 +55,54 @@ I saw each of these. None is clearly against the spec, but each could hurt.
   `border: 2 = Moda #990022`, the cutting list has one fabric, "Moda", with no warning.
 - **`turn: 02` is read as `turn: 2`**, with no warning, and not as `turn: 0 2`. In the grid, spaces
   make no difference.
+
+## 2027-01-09, second review, at 1e2ce8d
+
+One small bug, in the picture. I found no panic, lost work, or wrong size, count or pressing.
+
+### What I tried
+The review above sewed the saved steps, so this one looked at the keys and the screen. All of it was
+on the built program, in a terminal.
+- About 380 sessions of 90 random actions: joining, unpicking, pressing, undoing, saving and
+  reopening. After each, a model of my own checked the outline and the picture: seams, highlight,
+  arrows, `*`, `!`, `✗`, `fits`, and whether any straight order was left. It checked `w`'s blocks too.
+- Rule 9, against a build of 577ad81, from before `press`. On 2,204 random plans, the steps were the
+  same byte for byte, with no `press` line and with `darker`.
+- 120 runs of 480 keys typed ahead, with folds, dialogs, the mouse and resizing. Also a paste, and
+  Ctrl-Z with `fg`.
+- Two windows saving at once, a file changed while the program asks to replace it, a write that fails
+  partway, odd file names, and odd places for `--out`.
+- The largest quilts with random awkward joins and turns. Each was pressed, viewed and saved in 1 s.
+
+### Bug: an awkward seam can be wholly out of the picture
+Input: this Bright Hopes with narrow logs, on a terminal of 80 × 24. The second row comes ten times.
+
+    AAAAAAAAAAAB
+    DEEEEEEEEEEB
+    ...
+    DCCCCCCCCCCC
+
+Press Space, ↓ three times, and Enter, which joins A to E.
+
+Right answer: the picture shows the seam between A and E highlighted, with its inside corner. SPEC.md
+says that the program "highlights each seam", and README.md that "the picture highlights the selected
+unit's seam". A straight seam is brought into view when its block doesn't fit.
+
+What it did: it showed the middle of E, both before Enter and after. The seam, its `!`, its arrow and
+all of A were off the top, and no key scrolls the picture. The words below it were right, and at
+80 × 40 the seam shows. It also happened to the sample Bright Hopes drawn on 32 or 48 squares a side.
+
+### For the owner to decide
+I saw each of these. None is clearly against the spec, but each could hurt.
+- **An edit to the block's file isn't noticed while the program runs.** Change `square: 2` to
+  `square: 3`, and `s` saves the old sizes with no warning, and `q` doesn't ask. The program invites
+  such an edit: `w` says to add a `quilt` line, and says so again once it's added, with no word of
+  starting again.
+- **A fabric that's named a little differently becomes a second one, with no warning.** Beside
+  `fabric: A = navy`, the strips are cut from a new fabric if they say `Navy`, or `A`, or `navy` with a
+  non-breaking space after it. A comment at the end of a `fabric` line becomes part of its name.
+- **Any line of letters that's as wide as the grid joins it.** Two 2 × 2 grids with a blank line and a
+  comment between them are one 2 × 4 block. A bare title `Star` over a grid 4 wide is a row of four
+  patches. The picture does show this.
+- **`v` wraps a wide step's diagram**, so that its rows interleave. At 80 columns that's any unit
+  over 34 squares wide, such as a 12 in block drawn with `square: 1/4`. The saved file is right.
