@@ -5,6 +5,7 @@ import sockets { FakeSignals }
 import system { FakeDisk, FakeEnv, FakeLog, FakeStdin, FakeStdout }
 import tasks
 import unix { FakeTerminal }
+import ./outline { Side }
 import ./samples
 import ./steps_file
 
@@ -386,4 +387,65 @@ test "a saved plan keeps its joins and my pressing when press is added, changed 
 test "a wrong way to press is reported with its line" {
   Fs.write_file("four.txt", "AB\npress: open\n")
   expect main() == 1 and Log.lines == ["quilt: four.txt, line 2: press is darker or outward"]
+}
+
+// Where each block's seams are pressed.
+fn pressed_blocks(window: Window) -> List<List<Side?>> {
+  top = window.app.plan.top
+  top.way_of.map(way => top.ways[way].toward)
+}
+
+test "pressing a seam that meets no other leaves the rest of the Log Cabins as they were" {
+  run_as_written()
+  Fs.write_file("four.txt", "{log_cabin.utf8_lossy()}press: outward\nquilt: 4 x 5\n")
+  expect run_with_keys("asq") == 0
+  var window = window_at("B")
+  (before, id) = (pressed_blocks(window), samples.piece_named(window.app.plan.layout, "B+A"))
+
+  screen = window.press("p")
+  expect screen.contains("*→ ✓") and not screen.contains("✗")
+  var expected = copy before
+  for edit block in expected { block[id] = :second }
+  expect expected.size == 20 and pressed_blocks(window) == expected
+  expect not window.press("p").contains("✗") and pressed_blocks(window) == before
+}
+
+const nine_patch: [u8] = embed "../blocks/nine-patch.txt"
+
+fn open_window(block: Str, size: (Int, Int) = (80, 24)) -> Window {
+  Fs.write_file("four.txt", block)
+  app = saving.load("four.txt", "four.steps.txt")
+  Window { block, app, session: ui.Session.new(size), own: none }
+}
+
+test "pressing an outward Nine Patch's last seam leaves clashes only where it meets itself" {
+  run_as_written()
+  block = "{nine_patch.utf8_lossy()}press: outward\n"
+  var alone = open_window(block), quilt = open_window(block.replace("blocks: 12", "quilt: 4 x 5"))
+  screen = alone.press("ap")
+  expect screen.contains("your choice") and not screen.contains("✗")
+  expect quilt.press("ap").contains("✗ 15 pressed the same way")
+}
+
+// Moves the cursor to the named piece, and presses the keys there.
+fn Window.press_on(edit self, name: Str, keys: Str) -> Text {
+  @app.move_to(samples.piece_named(@app.plan.layout, name))
+  @press(keys)
+}
+
+test "a block with awkward seams has only its forced clash, with a quilt line or without" {
+  run_as_written()
+  var window = open_window("{each("", "quilt: 1 x 1")}\nABC\nDEF\n")
+  for (one, other) in [("A", "D"), ("C", "F"), ("C+F", "E"), ("A+D", "C+F+E"), ("A…E", "B")] {
+    _ = window.press_on(one, " ")
+    _ = window.press_on(other, "\r")
+  }
+
+  _ = window.press_on("A+D", "pp")
+  _ = window.press_on("A…E", "p")
+  expect window.press_on("C+F+E", "ps").contains("✗ 1 pressed the same way")
+  expect text_of("four.steps.txt").ends_with("\n(((A < D) < ((C + F) > E)) + B)\n")
+  plan = window.app.plan
+  expect plan.direction(samples.piece_named(plan.layout, "C+F")) == :up
+  expect plan.layout.name_of(plan.pressed_toward(0)) == "A…E"
 }
