@@ -135,8 +135,10 @@ fn AnyPlan.plan_for(self, block: Frozen<Block>) -> Plan {
 }
 
 // Generated values lean small, so these add full blocks that are busy with meetings and batches.
-pub fn busy_plans(count: Size) -> List<Plan> {
-  var rng = random.new(1), plans = List<Plan>()
+pub fn busy_plans(count: Size) -> List<Plan> { busy_piecings(count).map(each => each.plan()) }
+
+pub fn busy_piecings(count: Size) -> List<AnyPlan> {
+  var rng = random.new(1), plans = List<AnyPlan>()
   for _ in 0..count {
     var sample = AnyBlock { columns: rng.between(2, 6), rows: rng.between(2, 6), choices: [0; 36] }
     variety = [1, 2, 3, 48][rng.below(4)]
@@ -145,7 +147,7 @@ pub fn busy_plans(count: Size) -> List<Plan> {
     var by_hand: [Side?; 12] = [none; 12]
     for edit side in by_hand { side = Side.all.get(rng.below(4)) }
     joins = rng.bytes([0, 2, 6, 30][rng.below(4)])
-    plans.push(AnyPlan { sample, joins, is_left_loose: rng.chance(0.2), by_hand }.plan())
+    plans.push(AnyPlan { sample, joins, is_left_loose: rng.chance(0.2), by_hand })
   }
 
   plans

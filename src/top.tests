@@ -1,7 +1,9 @@
 import ./batches { Batches }
 import ./outline { Side }
 import ./plan { Plan }
-import ./samples { AnyQuilt, busy_quilts, nested_quilt, piece_named, planned, with_choice }
+import ./samples {
+  AnyQuilt, busy_piecings, busy_quilts, nested_quilt, piece_named, planned, with_choice,
+}
 
 fn block_batches(plan: Plan) -> List<Size> { Batches.new(plan).blocks.map(block => block.batch) }
 
@@ -78,8 +80,20 @@ fn is_plain(plan: Plan) -> Bool {
   })
 }
 
-fn check_pressing(sample: AnyQuilt) {
-  plan = sample.plan()
+// How many more clashes there would be with one seam of one block turned over. A seam that meets no
+// other isn't listed.
+fn costs_of_turning(plan: Plan) -> Map<(Size, PieceId), Int> {
+  pressed = plan.top.way_of.map(way => plan.top.ways[way].toward)
+  var costs = Map<(Size, PieceId), Int>()
+  for (one, other) in all_meetings(plan) {
+    cost = if is_clash(pressed, (one, other)) { -1 } else { 1 }
+    for at in [one, other] { costs.get_or_insert((at.block, at.end.seam), 0) += cost }
+  }
+
+  costs
+}
+
+fn check_clashes_are_forced(plan: Plan) {
   (top, own, meetings) = (plan.top, Pressing.new(plan.layout), all_meetings(plan))
   pressed = top.way_of.map(way => top.ways[way].toward)
   opposite = meetings.filter(meeting => not is_clash(pressed, meeting))
@@ -87,28 +101,76 @@ fn check_pressing(sample: AnyQuilt) {
     expect is_forced(plan, opposite, one, other) and is_forced(plan, opposite, other, one)
   }
 
-  // Turning over any one seam would make at least as many clashes as it mended.
-  var gains = Map<(Size, PieceId), Int>()
-  for (one, other) in meetings {
-    for at in [one, other].filter(each => plan.layout.seam(each.end.seam).chosen is none) {
-      gains.get_or_insert((at.block, at.end.seam), 0) += if is_clash(pressed, (one, other)) {
-        1
-      } else {
-        -1
-      }
-    }
+  for (_, id), cost in costs_of_turning(plan) {
+    expect cost >= 0 or plan.layout.seam(id).chosen is not none
   }
-
-  expect gains.all((_, gain) => gain <= 0)
 
   as_own = pressed.map(_ => own.toward)
   own_clashes = meetings.count(meeting => is_clash(as_own, meeting))
   expect top.clash_total() == meetings.size - opposite.size and top.clash_total() <= own_clashes
   if own_clashes == 0 { expect pressed == as_own }
+  if is_plain(plan) { expect top.clash_total() == 0 }
+  if plan.awkward_count() == 0 { expect top.clash_total() == least_cost(plan, own.toward).0 }
+}
 
-  if not is_plain(plan) { return }
-  expect top.clash_total() == 0
-  if sample.pattern().all(row => row.all(turns => turns == 0)) { expect top.ways.size <= 2 }
+// The number of clashes, and then of seams that don't go the wanted way.
+type Cost = (Int, Int)
+
+// The least that any pressing of a top with straight seams can cost. Those lie in unbranched
+// chains, so this walks each from one end, with the best cost for either side of the latest seam.
+fn least_cost(plan: Plan, wanted: [Side?]) -> Cost {
+  var links = Map<(Size, PieceId), List<(BlockEnd, BlockEnd)>>()
+  for (one, other) in all_meetings(plan) {
+    links.get_or_insert((one.block, one.end.seam), []).push((one, other))
+    links.get_or_insert((other.block, other.end.seam), []).push((other, one))
+  }
+
+  var total: Cost = (0, 0), seen = Set<(Size, PieceId)>()
+  for start, at_start in links {
+    if at_start.size > 1 or seen.has(start) { continue }
+    var at = start
+    var best = allowed_sides(plan, at.1).map(side => (side, (0, departure(wanted, at.1, side))))
+    loop {
+      seen.add(at)
+      (from, to) =
+        links[at].first_where(((_, to)) => not seen.has((to.block, to.end.seam))) else break
+      best = allowed_sides(plan, to.end.seam).map(side => {
+        costs = best.map(((earlier, (clashes, departures))) => {
+          is_same_way = (earlier == from.end.leading) == (side == to.end.leading)
+          (
+            clashes + if is_same_way { 1 } else { 0 },
+            departures + departure(wanted, to.end.seam, side),
+          )
+        })
+
+        (side, costs.sorted()[0])
+      })
+
+      at = (to.block, to.end.seam)
+    }
+
+    least = best.map(each => each.1).sorted()[0]
+    total = (total.0 + least.0, total.1 + least.1)
+  }
+
+  expect seen.size == links.size
+  total
+}
+
+fn allowed_sides(plan: Plan, id: PieceId) -> List<Side> {
+  Side.all.filter(side => (plan.layout.seam(id).chosen else side) == side)
+}
+
+fn departure(wanted: [Side?], id: PieceId, side: Side) -> Int {
+  if wanted[id] == side { 0 } else { 1 }
+}
+
+fn check_pressing(sample: AnyQuilt) {
+  plan = sample.plan()
+  check_clashes_are_forced(plan)
+  if is_plain(plan) and sample.pattern().all(row => row.all(turns => turns == 0)) {
+    expect plan.top.ways.size <= 2
+  }
 }
 
 test "a clash is left only if it's forced, and blocks differ only if they have to" (
@@ -119,6 +181,17 @@ test "a clash is left only if it's forced, and blocks differ only if they have t
 
 test "busy quilts have only forced clashes, and few batches" {
   for sample in busy_quilts(3000) { check_pressing(sample) }
+}
+
+// These have more awkward seams that meet than the blocks of `busy_quilts` have.
+test "a block alone has only forced clashes, and is pressed as it is in a quilt of one" {
+  setting = each("press: darker", "press: outward")
+  for sample in busy_piecings(2000) {
+    plan = sample.plan(setting)
+    check_clashes_are_forced(plan)
+    quilt = sample.sample.with_settings("{setting}\nquilt: 1 x 1")
+    expect plan.top.ways == Plan.new(quilt, plan.outline).top.ways
+  }
 }
 
 test "a seam that would clash if it went outward is turned over, in a block or in a quilt" {
@@ -180,33 +253,26 @@ fn wanted_side(layout: Layout, id: PieceId) -> Side? {
 
 // Returns how many seams are turned inward.
 fn check_outward(plan: Plan) -> Int {
-  (layout, top, meetings) = (plan.layout, plan.top, all_meetings(plan))
-  pressed = top.way_of.map(way => top.ways[way].toward)
+  check_clashes_are_forced(plan)
+  (layout, top, costs) = (plan.layout, plan.top, costs_of_turning(plan))
   wanted = List.filled_by(layout.pieces.size, id => wanted_side(layout, id))
-  if not is_plain(plan) {
-    expect pressed.all(block => block == wanted)
-    return 0
-  }
-
-  expect not meetings.any(meeting => is_clash(pressed, meeting))
-
-  // The only other way for a chain to lie opposite is with every seam turned, which is no better.
-  var inward = Set<(Size, PieceId)>()
-  for block, sides in pressed {
-    for id, side in sides {
-      if side != wanted[id] { inward.add((block, id)) }
+  var inward = 0
+  for block, way in top.way_of {
+    for id, side in top.ways[way].toward {
+      if side == wanted[id] { continue }
+      expect costs.get((block, id)) is some(cost) and cost > 0
+      inward += 1
     }
   }
 
-  for (block, id) in inward {
-    chain = linked(meetings, block, id)
-    expect chain.count(seam => inward.has(seam)) * 2 <= chain.size
+  if plan.awkward_count() == 0 {
+    expect (top.clash_total(), inward) == least_cost(plan, wanted)
   }
 
-  inward.size
+  inward
 }
 
-test "seams go outward, but for the fewest that must turn for all to lie opposite" (
+test "seams go outward unless that adds a clash, and the fewest straight ones go inward" (
   sample: AnyQuilt,
 ) {
   _ = check_outward(sample.plan("press: outward"))
@@ -217,4 +283,10 @@ test "busy quilts and their blocks are pressed outward wherever they can be" {
   quilts = busy_quilts(3000)
   expect quilts.count(sample => check_outward(sample.plan("press: outward")) > 0) >= 300
   expect quilts.count(sample => check_outward(sample.piecing.plan("press: outward")) > 0) >= 300
+}
+
+test "larger blocks are pressed outward wherever they can be, alone or side by side" {
+  quilt = each("", "quilt: 7 x 1")
+  plans = busy_piecings(1000).map(sample => sample.plan("press: outward\n{quilt}"))
+  expect plans.count(plan => check_outward(plan) > 0 and plan.top.clash_total() > 0) >= 100
 }
