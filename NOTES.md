@@ -1,13 +1,7 @@
 # Notes
 
 ## Open questions
-- **Should `press: outward` leave seams that meet pressed the same way?** The ticket sends every seam
-  outward, but in a four patch, a Nine Patch or Log Cabins with no sashing, that breaks rule 5, which
-  the ticket doesn't name. So the rule wins: if I pressed none and every join is straight, the fewest
-  seams possible are turned inward so that all lie opposite.
-- **Should that go on after I press a seam, or make an awkward join?** Rule 5 doesn't ask for it, so
-  the ticket holds as written: every seam that isn't mine goes outward, and the clashes are marked.
-  So in a Nine Patch, one `p` can bring clashes at other seams, and `P` takes them away again.
+None.
 
 ## Rules that must always hold
 1. Every patch is used exactly once, whatever I join, unpick, undo or load.
@@ -21,7 +15,9 @@
 7. Saving never replaces my drawing or a file that isn't sewing steps, and what I saved comes back.
    It asks before it replaces another block's steps, another window's, or notes that I typed in.
 8. `press` never changes the joins, what's cut, or any size.
-9. Without `press`, or with `press: darker`, the steps are exactly as they were before that setting.
+9. With either `press` setting, a clash is left only where my own pressing or an awkward seam forces
+   one.
+10. A seam that I haven't pressed, and that meets no other, goes outward with `press: outward`.
 
 ## Other rules
 - An awkward join is allowed and marked. Only pieces that don't touch are refused.
@@ -44,13 +40,16 @@
 - With `darker`, blocks otherwise depart from it to avoid clashes, and each shares an earlier block's
   pressing if it can. With straight seams, no turns and no pressing by hand, there are two batches of
   blocks at most.
-- With `darker`, a clash is left only where my choices or an awkward seam force one. It's forced when
-  it can't be taken away without making another, and turning over any one seam wouldn't lower the
-  count. With straight seams that's the least count possible. Where awkward seams meet each other,
-  turning several at once may do better.
-- With `outward`, blocks depart from it only as rule 5 needs. Turning the fewest seams comes before
-  sharing a batch, so there may be more than two. Where either half of a chain could be turned,
-  blocks share a pressing if they can, and then the earliest seam stays outward.
+- A clash is forced when it can't be taken away without making another, and turning over any one
+  seam of one block wouldn't lower the count. With straight seams that's the least count possible.
+  Where awkward seams meet each other, turning several at once may do better.
+- A block with no `quilt` line is pressed just as with `quilt: 1 x 1`.
+- With `outward`, a seam that isn't mine goes inward only where turning it outward would raise the
+  count of clashes. With straight seams, as few go inward as the least count allows, which also
+  decides where along a chain a forced clash is left.
+- Turning the fewest seams inward comes before sharing a batch, so there may be more than two. Where
+  either half of a chain with no clash could be turned, blocks share a pressing if they can, and
+  then the earliest seam stays outward.
 - With no sashing, seams between blocks go right in odd rows and left in even ones, and the long seams
   go down. The fabrics' darkness isn't looked at.
 - Seams are pressed toward sashing, away from cornerstones, and toward the newest border. A long

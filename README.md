@@ -49,10 +49,11 @@ have equally many, it goes toward the one with less finished area, and failing t
 fabric. So a Log Cabin is pressed toward each new log. That goes for awkward seams, unfinished blocks
 and the blocks of a quilt. The seams that join blocks, rows, sashing and borders are pressed as usual.
 
-There's one exception. While every join is straight and you've pressed none yourself, seams that meet
-always lie opposite. Where outward seams would clash, as in a Nine Patch or in Log Cabins with no
-sashing, the fewest possible are turned inward, which may take more batches of blocks. Once you press
-a seam or make an awkward join, all that aren't yours go outward, and any clashes are marked.
+There's one exception: lying opposite comes first. Where outward seams would clash, as in a Nine
+Patch or in Log Cabins with no sashing, some are turned inward, which may take more batches of blocks.
+A seam goes inward only where turning it outward would add a clash, and with straight seams, the
+fewest possible do. With either setting, a clash is left only where your own pressing or an awkward
+seam forces one, and it's marked.
 
 `p` and `P` work as ever. A saved plan keeps its joins and your own pressing when you add, change or
 remove the line.
@@ -123,10 +124,9 @@ Proved:
   a clash just when they're pressed the same way. Giving each block its turn from the `turn` pattern
   is only tested. So is avoiding clashes, in the blocks and in the rows, sashing and borders.
 - Every seam of every block is pressed. One that you pressed yourself goes to the side you chose.
-- With `press: outward`, a seam that you haven't pressed never goes toward the part with more
-  patches, or with as many and more area. That's proved only once the block has an awkward seam or
-  one that you pressed. Until then, as when `a` has nested the whole block, outward pressing is only
-  tested. So is going by the darker fabric in a tie.
+- With `press: outward`, a seam that you haven't pressed, and that meets no other in any block,
+  never goes toward the part with more patches, or with as many and more area. Going by the darker
+  fabric in a tie is only tested. So is a seam that meets another, even in just some of the blocks.
 - A straight seam's direction (left, right, up or down) points to the side that it's pressed toward.
   Two straight seams that meet inside a block get the same direction just when they're a clash.
 - The top's finished size is what its blocks, sashing and borders add up to. In each step after the
@@ -146,10 +146,11 @@ Only tested, mostly on generated blocks against plain models:
 - Pieces, blocks and rows share a batch just when they're identical.
 - With straight seams and no pressing by hand, all seams that meet lie opposite, anywhere in the top.
   With `darker` and no turns either, there are two batches of blocks at most.
-- With `darker` and a `quilt` line, a clash is left only where it's forced. If the block's own
-  pressing clashes nowhere, it's kept. With no `quilt` line, an awkward seam can be left with a clash
-  that `p` would mend (see REVIEWS.md).
-- With `outward`, every seam that isn't yours goes outward, but for the fewest that the exception needs.
+- With either setting, a clash is left only where it's forced, and with straight seams there are as
+  few as possible. If the block's own pressing clashes nowhere, it's kept. A block alone is pressed
+  as in a quilt of one.
+- With `outward`, a seam that isn't yours goes inward only where turning it outward would add a
+  clash. With straight seams, as few go inward as the least count of clashes allows.
 - `press` changes no join, cut or size, and `darker` gives the same steps as no line at all.
 - Pieces are called stuck just when no straight order exists, and `a` adds only straight seams.
 - Each edit changes just its own seams, and undo puts them back.

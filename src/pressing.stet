@@ -74,15 +74,13 @@ pub spec fn Pressing.keeps_choices(self, layout: Layout) -> Bool {
   }
 }
 
-// No seam that's left to the program goes toward the larger of its two parts.
-pub spec fn goes_outward(layout: Layout, toward: [Side?]) -> Bool {
-  toward.size == layout.pieces.size and every id, piece in layout.pieces {
-    if piece.kind is :sewn(seam) and seam.chosen is none {
-      drawn = layout.block.drawing.patches
-      first = rects_in(layout.units[seam.first], drawn)
-      second = rects_in(layout.units[seam.second], drawn)
-      toward[id] is some(side) and is_outward(side, first, second)
-    }
+// If the seam is left to the program, it doesn't go toward the larger of its two parts.
+pub spec fn goes_outward(layout: Layout, toward: [Side?], id: Int) -> Bool {
+  if layout.pieces.get(id)?.kind is some(:sewn(seam)) and seam.chosen is none {
+    drawn = layout.block.drawing.patches
+    first = rects_in(layout.units[seam.first], drawn)
+    second = rects_in(layout.units[seam.second], drawn)
+    toward.get(id) is some(some(side)) and is_outward(side, first, second)
   }
 }
 
@@ -101,7 +99,9 @@ spec fn squares_in(rects: [Rect]) -> Int {
 
 pub fn Pressing.new(layout: Layout) -> Pressing {
   claim result.marks_clashes(layout) and result.keeps_choices(layout)
-  claim if layout.block.press is :outward { goes_outward(layout, result.toward) }
+  claim if layout.block.press is :outward {
+    every id in 0..layout.pieces.size { goes_outward(layout, result.toward, id) }
+  }
 
   meetings = find_meetings(layout)
   proposed = match layout.block.press {

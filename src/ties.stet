@@ -24,6 +24,12 @@ pub fn Ties.root(self, switch: Size) -> (Size, Bool) {
   (at, differs)
 }
 
+// Returns whether each switch differs from this one. That means nothing for those in other groups.
+pub fn Ties.differences_from(self, switch: Size) -> List<Bool> {
+  (_, differs) = @root(switch)
+  List.filled_by(@switches.size, other => @root(other).1 != differs)
+}
+
 // Returns false, and changes nothing, if earlier ties rule this one out.
 pub fn Ties.add(edit self, tie: Tie) -> Bool {
   var (small, one_differs) = @root(tie.one)

@@ -2,7 +2,7 @@
 // just the one block.
 import ./junctions { BlockEnd, Junction }
 import ./layout { Layout, PieceId }
-import ./pressing { Pressing }
+import ./pressing { Meeting, Pressing }
 import ./top_pressing
 
 pub type Top {
@@ -38,14 +38,29 @@ spec fn Top.goes_to_leading(self, at: BlockEnd) -> Bool {
     and at.end.goes_to_leading(pressed.toward)
 }
 
-// With `press: outward`, once any seam is awkward or pressed by hand, the rest go outward in every
+// With `press: outward`, a seam that meets no other anywhere in the top goes outward in every
 // block.
 pub spec fn Top.presses_outward(self, layout: Layout) -> Bool {
-  if layout.block.press is :outward and any piece in layout.pieces {
-    piece.kind is :sewn(seam) and (seam.edge is none or seam.chosen is not none)
-  } {
-    every way in @ways { pressing.goes_outward(layout, way.toward) }
+  if layout.block.press is :outward {
+    every way in @ways {
+      every id in 0..layout.pieces.size {
+        if meets_no_other(layout, id) { pressing.goes_outward(layout, way.toward, id) }
+      }
+    }
   }
+}
+
+spec fn meets_no_other(layout: Layout, seam: Int) -> Bool {
+  (every meeting: Meeting {
+    if pressing.is_meeting(layout, meeting) {
+      meeting.one.seam != seam and meeting.other.seam != seam
+    }
+  })
+    and every junction: Junction {
+      if layout.block.quilt is some(quilt) and junctions.is_junction(layout, quilt, junction) {
+        junction.one.end.seam != seam and junction.other.end.seam != seam
+      }
+    }
 }
 
 pub fn Top.new(layout: Layout) -> Top {
@@ -58,31 +73,33 @@ pub fn Top.new(layout: Layout) -> Top {
     none => (1, List<Junction>())
   }
 
-  var ways: List<Pressing> = [own], way_of = List.filled(blocks, Size(0))
-  if may_depart(layout) {
-    proposal = top_pressing.propose(layout, own, blocks, found)
-    (ways, way_of) = (press_ways(layout, own, proposal.ways), proposal.way_of)
+  proposal = top_pressing.propose(layout, own, blocks, found)
+  (ways, way_of) = (press_ways(layout, own, proposal.ways), proposal.way_of)
+  prove every id in 0..layout.pieces.size {
+    if meets_no_other(layout, id) { not top_pressing.meets_another(own.meetings, found, id) }
+  }
+
+  prove every way in ways {
+    every id, piece in layout.pieces {
+      if piece.kind is :sewn(_) and meets_no_other(layout, id) { way.toward[id] == own.toward[id] }
+    }
   }
 
   clashes = found.filter(each => leads(ways, way_of, each.one) == leads(ways, way_of, each.other))
   Top { ways, way_of, junctions: found, clashes }
 }
 
-// Whether blocks may depart from their own pressing to avoid clashes. Pressing outward gives way
-// only to the rule that all seams lie opposite if each is straight and none is pressed by hand.
-fn may_depart(layout: Layout) -> Bool {
-  match layout.block.press {
-    :darker => layout.block.quilt is not none
-    :outward => layout.pieces.all(piece => {
-      piece.kind is not :sewn(seam) or (seam.edge is not none and seam.chosen is none)
-    })
-  }
-}
-
 fn press_ways(layout: Layout, own: Pressing, proposed: [List<Bool>]) -> List<Pressing> {
   proved require own.marks_clashes(layout) and own.keeps_choices(layout)
   claim result.size == proposed.size
   claim every way in result { way.marks_clashes(layout) and way.keeps_choices(layout) }
+  claim every at, way in result {
+    every id, piece in layout.pieces {
+      if piece.kind is :sewn(_) and way.toward[id] != own.toward[id] {
+        proposed[at].get(id) == true
+      }
+    }
+  }
 
   proposed.map(is_over => own.turned_over(layout, is_over))
 }

@@ -204,12 +204,12 @@ test "a seam that would clash if it went outward is turned over, in a block or i
   expect row.top.clash_total() == 0
 }
 
-test "once a seam is pressed by hand or is awkward, the rest go outward and clashes are marked" {
+test "seams still turn inward to lie opposite once one is pressed by hand or is awkward" {
   by_hand = with_choice(nested_quilt("press: outward;AB;CD"), "A")
-  expect by_hand.direction(4) == :left and by_hand.top.clash_total() == 1
+  expect by_hand.direction(4) == :right and by_hand.top.clash_total() == 0
 
   awkward = planned("press: outward/quilt: 2 x 1/CB/AA", "B+A C+B")
-  expect awkward.top.ways == [Pressing.new(awkward.layout)] and awkward.top.clash_total() == 1
+  expect awkward.top.clash_total() == 0
 }
 
 test "the half of a chain that's turned inward is the smaller one" {
