@@ -449,3 +449,27 @@ test "a block with awkward seams has only its forced clash, with a quilt line or
   expect plan.direction(samples.piece_named(plan.layout, "C+F")) == :up
   expect plan.layout.name_of(plan.pressed_toward(0)) == "A…E"
 }
+
+test "a note after the outline doesn't stop the plan from loading, and a save asks about it" {
+  run_as_written()
+  var window = open_window(nine_patch.utf8_lossy())
+  _ = window.press(each("as", " \t\rs"))
+  (outline, steps) = (window.app.plan.outline, text_of("four.steps.txt"))
+  note = each("Buy more navy", "Buy more navy\n", "A1\n\n(2 yards + backing)\n")
+  Fs.write_file("four.steps.txt", steps + note)
+
+  window = open_window(nine_patch.utf8_lossy())
+  expect window.app.plan.outline == outline
+  expect window.press("s").contains("Replace") and text_of("four.steps.txt") == steps + note
+  expect window.press("r").contains("Saved the steps") and text_of("four.steps.txt") == steps
+}
+
+test "a note in place of the outline's last line is refused, and left alone" {
+  run_as_written()
+  Fs.write_file("four.txt", nine_patch)
+  expect run_with_keys(" \t\rsq") == 0
+  edited = text_of("four.steps.txt").replace("\nA5\n", "\nBuy more navy\n")
+  Fs.write_file("four.steps.txt", edited)
+  expect main() == 1 and Log.lines[0].contains("its outline doesn't fit this block")
+  expect text_of("four.steps.txt") == edited
+}
