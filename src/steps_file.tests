@@ -1,5 +1,5 @@
 import ./outline { Place }
-import ./samples { AnyBlock, drawn, joined, joined_anyhow }
+import ./samples { AnyBlock, AnyPlan, drawn, joined, joined_anyhow }
 
 test "the file ends with a line for each loose piece" {
   block = drawn("ABCD")
@@ -19,6 +19,38 @@ test "what's saved comes back" (sample: AnyBlock, choices: List<u8>, by_hand: Li
   }
 
   expect read(block, write(Plan.new(block, outline))).outline == outline
+}
+
+// A note can have any bytes, since an editor may not save it as UTF-8, or be copied from the steps.
+type Note = typed(List<u8>) | last_lines(u8)
+
+fn with_notes(steps: Str, notes: [Note]) -> List<u8> {
+  var contents = copy steps.bytes
+  for note in notes {
+    match note {
+      :typed(typed) => contents.extend(typed)
+      :last_lines(count) => contents.extend(steps.lines().last_items(count).join("\n"))
+    }
+  }
+
+  contents
+}
+
+test "what's saved comes back, whatever notes follow it" (sample: AnyPlan, notes: List<Note>) {
+  plan = sample.plan()
+  contents = with_notes(write(plan).replace("\n", each("\n", "\r\n")), notes)
+  expect is_steps(contents) and read(plan.layout.block, contents).outline == plan.outline
+}
+
+test "a note can be in another encoding" {
+  contents = concat([outline_heading, "(A + B)\nBuy ", [u8(0xbd)], " yard\n"])
+  expect read(drawn("AB"), contents).layout.loose.size == 1
+}
+
+test "no note mends an outline that doesn't fit" (notes: List<Note>) {
+  units = each("(A + (B + C)\n", "A\nB\nC D\n", "A\nA\nB\nC\n", "A\nD\nB\nC\n", "(A + C)\nB\n")
+  contents = with_notes(outline_heading + units + each("", ")\n"), notes)
+  expect read(drawn("ABC"), contents) fails Problem.other_block
 }
 
 test "an outline is refused if it's damaged, misses or repeats a patch, or joins across a gap" {
