@@ -18,6 +18,7 @@ None.
 9. With either `press` setting, a clash is left only where my own pressing or an awkward seam forces
    one.
 10. A seam that I haven't pressed, and that meets no other, goes outward with `press: outward`.
+11. A note after the outline never stops my plan from loading.
 
 ## Other rules
 - An awkward join is allowed and marked. Only pieces that don't touch are refused.
@@ -78,6 +79,8 @@ None.
 - Saving rewrites the whole steps file, with any notes in it. It asks first unless the file is as
   this run last saved it, or is as it was loaded and held just this block's own steps. So the first
   save after the block is edited asks too.
+- The saved outline ends with the line that names the last of the block's patches. Any later lines
+  are notes, whatever they say, and anything else on that line is part of the outline.
 - The program won't start if the steps file holds something else, or an outline that doesn't fit
   the block's patches by their names.
 - The steps file can't be a symbolic link. One that leads out of the working folder is refused at

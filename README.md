@@ -14,7 +14,8 @@ Press Space, Tab and Enter to join the first pair, `a` to nest the rest, `v` to 
 
 The steps go to nine-patch.steps.txt in the working folder, or to the file that `--out` names. Open
 the block again, and you carry on from there. Two blocks with the same file name would share their
-steps, so give one of them `--out`.
+steps, so give one of them `--out`. You can type notes in the steps, above the outline that ends them
+or on new lines after it. A save asks before it replaces them.
 
 ## Drawing a block
 
@@ -154,7 +155,8 @@ Only tested, mostly on generated blocks against plain models:
 - `press` changes no join, cut or size, and `darker` gives the same steps as no line at all.
 - Pieces are called stuck just when no straight order exists, and `a` adds only straight seams.
 - Each edit changes just its own seams, and undo puts them back.
-- What's saved comes back, a crash leaves the file whole, and no other kind of file is replaced.
+- What's saved comes back, whatever notes follow it. A crash leaves the file whole, and no other
+  kind of file is replaced.
 - A save asks before it replaces another block's steps, another window's, or notes typed into them.
 - The screen's arrows, marks and sizes, its keys, and the built program on a block of 65,536 patches
   and on the largest quilts.

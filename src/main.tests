@@ -240,7 +240,8 @@ fn Desk.make(edit self, move: Move) {
     :save_and_agree => @save(at, true)
     :save_and_refuse => @save(at, false)
     :type_a_note => if saved_steps() is some(steps) {
-      Fs.write_file("four.steps.txt", "Buy thread.\n{steps}")
+      noted = ["Buy thread.\n{steps}", "{steps}Buy thread.\n"][move.choice % 2]
+      Fs.write_file("four.steps.txt", noted)
       @author = none
     }
     :delete => io.remove("four.steps.txt")

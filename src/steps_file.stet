@@ -1,7 +1,7 @@
 // The saved file: the steps for the quilter to read, and then the outline for the program to read.
 //
 // The outline has a line for each loose piece, such as ((A + B) < C). A seam is +, or < or > if the
-// quilter chose to press it toward the first part or the second.
+// quilter chose to press it toward the first part or the second. Any lines after it are her notes.
 import scan
 import ./block { Block }
 import ./layout { Layout, PieceId }
@@ -11,6 +11,7 @@ import ./sheet
 
 const outline_heading = "\nOUTLINE (quilt reads this to carry on where you left off)\n"
 const name_bytes = ascii_set_where(byte => byte is 'A'..='Z' | 'a'..='z' | '0'..='9')
+const line_ends = ascii_set("\r\n")
 
 table Sign      | text: Str | chosen: Side? {
   plain         | "+"       | none
@@ -43,20 +44,33 @@ fn write_piece(edit text: Text, layout: Layout, id: PieceId) {
   text.add(")")
 }
 
-// An editor may have changed the line endings.
-fn outline_part(contents: [u8]) -> Text? {
-  text = (try contents.utf8()).replace("\r\n", "\n")
-  try text.cut_text(outline_heading).1
+// An editor may have changed the line endings, and a note at the end needn't be UTF-8.
+fn after_heading(contents: [u8]) -> Text? {
+  plain = contents.replace("\r\n", "\n")
+  (steps, some(rest)) = plain.cut_bytes(outline_heading) else return none
+  if steps.utf8() is none { none } else { rest.utf8_lossy() }
 }
 
-pub fn is_steps(contents: [u8]) -> Bool { outline_part(contents) is not none }
+pub fn is_steps(contents: [u8]) -> Bool { after_heading(contents) is not none }
+
+// An outline that fits names each patch once, and ends with the line that names the last.
+fn without_notes(text: Str, patch_count: Size) -> Str {
+  var input = scan.new(text)
+  for _ in 0..patch_count {
+    _ = input.eat_until_one_of(name_bytes)
+    input.skip_while(name_bytes)
+  }
+
+  _ = input.eat_until_one_of(line_ends)
+  text[..input.offset()]
+}
 
 pub fn read(block: Frozen<Block>, contents: [u8]) -> Plan {
-  text = outline_part(contents) else fail Problem.not_steps
+  text = after_heading(contents) else fail Problem.not_steps
   var patch_by_name = Map<Text, Size>()
   for index, patch in block.drawing.patches { patch_by_name[patch.name] = index }
 
-  var input = scan.new(text), units = List<Unit>()
+  var input = scan.new(without_notes(text, block.drawing.patches.size)), units = List<Unit>()
   while input.skip_to_token() is not none {
     units.push(read_unit(edit input, patch_by_name, 0) else fail Problem.other_block)
   }
