@@ -474,3 +474,39 @@ test "a note in place of the outline's last line is refused, and left alone" {
   expect main() == 1 and Log.lines[0].contains("its outline doesn't fit this block")
   expect text_of("four.steps.txt") == edited
 }
+
+// Saves a nested Nine Patch, and opens it again.
+fn reopened_nine_patch() -> Window {
+  var first = open_window(nine_patch.utf8_lossy())
+  expect first.press("as").contains("Saved the steps")
+  open_window(first.block)
+}
+
+const asks_to_save = "Save the steps before you quit?"
+
+test "q asks if the steps file has been deleted, and y writes it again" {
+  run_as_written()
+  var window = reopened_nine_patch()
+  steps = saved_steps()
+  io.remove("four.steps.txt")
+  expect window.press("q").contains(asks_to_save) and not window.session.has_quit()
+  _ = window.press("y")
+  expect window.session.has_quit() and saved_steps() == steps
+}
+
+test "q asks if the steps file has been written over, and stays open if the save is refused" {
+  run_as_written()
+  var window = reopened_nine_patch()
+  Fs.write_file("four.steps.txt", "shopping")
+  if each(false, true) { expect window.press("s").contains("Not saved") }
+  expect window.press("q").contains(asks_to_save)
+  expect window.press("y").contains("Not saved") and not window.session.has_quit()
+  expect saved_steps() == "shopping" and window.app.plan.layout.loose.size == 1
+}
+
+test "q quits at once if the file is untouched, or if there's no file and no join" {
+  run_as_written()
+  var window = if each(false, true) { reopened_nine_patch() } else { open_window("AB") }
+  _ = window.press("q")
+  expect window.session.has_quit()
+}
