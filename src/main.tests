@@ -173,8 +173,9 @@ test "after a crash or a failing disk, the steps file is the old one or the new 
     or (text_of("four.steps.txt") == before and not was_saved)
 }
 
-// One run of the program. `own` is the steps that it may replace without asking.
-type Window { block: Text, app: App, session: ui.Session, own: Text? }
+// One run of the program. `own` is the steps that it may replace without asking, and `left` is the
+// file as it loaded or last saved it.
+type Window { block: Text, app: App, session: ui.Session, own: Text?, left: Text? = none }
 
 // Returns the text on the screen after these keys.
 fn Window.press(edit self, keys: Str) -> Text {
@@ -188,14 +189,30 @@ fn Window.press(edit self, keys: Str) -> Text {
 }
 
 // Windows that share one steps file. `author` is the block that it's for, until it's typed into.
-type Desk { windows: List<Window> = [], author: Text? = none, times_asked: Size = 0 }
+type Desk {
+  windows: List<Window> = [],
+  author: Text? = none,
+  times_asked: Size = 0,
+  times_quit: Size = 0,
+}
 
-type Action = open | change | save_and_agree | save_and_refuse | type_a_note | delete
+type Action =
+  | open
+  | change
+  | save_and_agree
+  | save_and_refuse
+  | type_a_note
+  | delete
+  | overwrite
+  | quit
 
 data Move { action: Action, window: u8, choice: u8 }
 
 // The first three have the same patches, so each can load another's outline.
 const rival_blocks: List<Text> = ["AB\nBA", "blocks: 2\nAB\nBA", "square: 3\nAB\nBA", "ABC"]
+
+const shopping = "shopping"
+const asks_to_save = "Save the steps before you quit?"
 
 fn saved_steps() -> Text? { (try Fs.files.get("four.steps.txt")).utf8_lossy() }
 
@@ -208,13 +225,19 @@ fn Desk.open(edit self, block: Str) {
 
   own = if @author == block { saved_steps() } else { none }
   expect (app.notice is some(:warning(_))) == (own != saved_steps())
-  @windows.push(Window { block, app, session: ui.Session.new((80, 24)), own })
+  @windows.push(Window { block, app, session: ui.Session.new((80, 24)), own, left: saved_steps() })
 }
 
 fn Desk.save(edit self, at: Size, agrees: Bool) {
   edit window = @windows[at]
   (before, wanted) = (saved_steps(), steps_file.write(window.app.plan))
-  is_asked = window.press("s").contains("Replace")
+  screen = window.press("s")
+  if before == shopping {
+    expect screen.contains("Not saved") and saved_steps() == before
+    return
+  }
+
+  is_asked = screen.contains("Replace")
   expect is_asked == (before is not none and before != window.own and before != wanted)
   if is_asked {
     @times_asked += 1
@@ -224,27 +247,59 @@ fn Desk.save(edit self, at: Size, agrees: Bool) {
   }
 
   if is_asked and not agrees {
-    expect saved_steps() == before and window.app.has_unsaved_steps()
+    expect saved_steps() == before and not window.would_quit()
   } else {
-    expect saved_steps() == wanted and not window.app.has_unsaved_steps()
-    (window.own, @author) = (wanted, window.block)
+    expect saved_steps() == wanted and window.would_quit()
+    (window.own, window.left, @author) = (wanted, wanted, window.block)
+  }
+}
+
+// Whether q would quit at once. If not, it has to ask.
+fn Window.would_quit(self) -> Bool {
+  var trial = Window { ..self, session: ui.Session.new((80, 24)) }
+  expect trial.press("q").contains(asks_to_save) != trial.session.has_quit()
+  trial.session.has_quit()
+}
+
+fn Desk.quit(edit self, at: Size) {
+  window = @windows[at]
+  plan = window.app.plan
+  is_kept = match saved_steps() {
+    some(steps) => steps == steps_file.write(plan)
+    none => plan.layout.pieces.all(piece => piece.kind is :patch(_))
+  }
+
+  quits = window.would_quit()
+  expect quits == (is_kept and saved_steps() == window.left)
+  if quits {
+    _ = @windows.remove(at)
+    @times_quit += 1
   }
 }
 
 fn Desk.make(edit self, move: Move) {
-  if @windows.is_empty() { @open(rival_blocks[0]) }
+  if @windows.is_empty() {
+    io.remove("four.steps.txt")
+    @open(rival_blocks[0])
+  }
+
   at = move.window % @windows.size
   match move.action {
     :open => @open(rival_blocks[move.choice % rival_blocks.size])
     :change => _ = @windows[at].press(["a", "p", "x"][move.choice % 3])
     :save_and_agree => @save(at, true)
     :save_and_refuse => @save(at, false)
-    :type_a_note => if saved_steps() is some(steps) {
+    :type_a_note => if saved_steps() is some(steps) and steps != shopping {
       noted = ["Buy thread.\n{steps}", "{steps}Buy thread.\n"][move.choice % 2]
       Fs.write_file("four.steps.txt", noted)
       @author = none
     }
     :delete => io.remove("four.steps.txt")
+    :overwrite => {
+      Fs.write_file("four.steps.txt", shopping)
+      @author = none
+    }
+    :quit => @quit(at)
   }
 }
 
@@ -274,7 +329,7 @@ test "windows that save at the same time don't both take the file" {
   }
 }
 
-test "a save asks first just when it would lose steps or notes that aren't its own" (
+test "a save asks just when it would lose others' work, and q when it might lose its own" (
   moves: [Move; 16],
 ) {
   run_as_written()
@@ -285,12 +340,12 @@ test "a save asks first just when it would lose steps or notes that aren't its o
 test "busy windows lose none of each other's steps without asking" {
   run_as_written()
   var rng = random.new(1), desk = Desk {}
-  for draw in rng.bytes(900).chunks(3) {
+  for draw in rng.bytes(3000).chunks(3) {
     action = Action.all[draw[0] % Action.all.size]
     desk.make(Move { action, window: draw[1], choice: draw[2] })
   }
 
-  expect desk.times_asked >= 20
+  expect desk.times_asked >= 20 and desk.times_quit >= 3
 }
 
 test "clashes between blocks are still marked after saving and opening, until P takes them away" {
@@ -481,8 +536,6 @@ fn reopened_nine_patch() -> Window {
   expect first.press("as").contains("Saved the steps")
   open_window(first.block)
 }
-
-const asks_to_save = "Save the steps before you quit?"
 
 test "q asks if the steps file has been deleted, and y writes it again" {
   run_as_written()
