@@ -18,7 +18,7 @@ None.
 9. With either `press` setting, a clash is left only where my own pressing or an awkward seam forces
    one.
 10. A seam that I haven't pressed, and that meets no other, goes outward with `press: outward`.
-11. A note after the outline never stops my plan from loading.
+11. `q` never loses my plan without asking, and a note after the outline never stops it from loading.
 
 ## Other rules
 - An awkward join is allowed and marked. Only pieces that don't touch are refused.
@@ -85,4 +85,6 @@ None.
   the block's patches by their names.
 - The steps file can't be a symbolic link. One that leads out of the working folder is refused at
   the start, and one inside it is loaded, but can be saved only if `--out` names it.
-- `q` asks first if the steps are unsaved or out of date. Ctrl-C and closing the terminal don't.
+- `q` asks first if the steps are unsaved or out of date, or if their file isn't as this run loaded or
+  last saved it. That includes one that has appeared since, or can't be read. If the save is then
+  refused, the program stays open. Ctrl-C and closing the terminal don't ask.

@@ -158,5 +158,6 @@ Only tested, mostly on generated blocks against plain models:
 - What's saved comes back, whatever notes follow it. A crash leaves the file whole, and no other
   kind of file is replaced.
 - A save asks before it replaces another block's steps, another window's, or notes typed into them.
+- `q` asks if the steps are unsaved, or their file has gone or changed.
 - The screen's arrows, marks and sizes, its keys, and the built program on a block of 65,536 patches
   and on the largest quilts.

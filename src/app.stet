@@ -19,9 +19,9 @@ pub type Screen =
 
 pub type SaveRequest = then_stay | then_quit
 
-// What the steps file held when it was last read or written. A save may replace that if it's just
+// What the steps file held when a load or a save last saw it. A save may replace that if it's just
 // this block's own steps, or if the quilter has agreed to lose it.
-pub data Saved { contents: Frozen<List<u8>>, may_replace: Bool }
+pub data Seen { contents: Frozen<List<u8>>, may_replace: Bool }
 
 type Earlier { outline: Frozen<Outline>, selected: PieceId }
 
@@ -35,7 +35,10 @@ pub type App {
   pub screen: Screen = :outline,
   pub notice: Notice? = none,
   pub save_request: SaveRequest? = none,
-  pub saved: Saved? = none,
+  pub wants_to_quit: Bool = false,
+  // The steps file as this run loaded or last saved it, if there was one.
+  pub saved: Frozen<List<u8>>? = none,
+  pub seen: Seen? = none,
   folded: Set<Size> = Set(),
   history: List<Earlier> = [],
 }
@@ -235,22 +238,22 @@ pub fn App.open_top(edit self) {
 // The steps are also out of date if the block's file has been changed since they were saved.
 pub fn App.has_unsaved_steps(self) -> Bool {
   saved = @saved else return @plan.outline.loose.size < @plan.outline.patch_count
-  steps_file.write(@plan).bytes != saved.contents[..]
+  steps_file.write(@plan).bytes != saved[..]
 }
 
 pub fn App.may_replace(self, contents: [u8]) -> Bool {
-  @saved is some(saved) and saved.may_replace and saved.contents[..] == contents
+  @seen is some(seen) and seen.may_replace and seen.contents[..] == contents
 }
 
 pub fn App.ask_to_replace(edit self, take contents: List<u8>, request: SaveRequest) {
   @screen = :replacing(contents.cut('\n').0.trim().utf8_lossy(), request)
-  @saved = Saved { contents: Frozen.of(contents), may_replace: false }
+  @seen = Seen { contents: Frozen.of(contents), may_replace: false }
 }
 
 // This covers just the contents that she was asked about.
 pub fn App.agree_to_replace(edit self, request: SaveRequest) {
-  edit saved = @saved else panic("there's nothing to replace")
-  saved.may_replace = true
+  edit seen = @seen else panic("there's nothing to replace")
+  seen.may_replace = true
   @screen = :outline
   @save_request = request
 }

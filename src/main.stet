@@ -33,12 +33,27 @@ fn save_if_asked(edit app: App, path: Path) {
   if saving.save(edit app, path, request) and request is :then_quit { ui.quit() }
 }
 
+fn quit_if_asked(edit app: App, path: Path) {
+  if not replace(edit app.wants_to_quit, false) { return }
+  if app.has_unsaved_steps() or not saving.is_untouched(app, path) {
+    app.screen = :leaving
+  } else {
+    ui.quit()
+  }
+}
+
+// Shows the view, and then does what it was asked to that needs the steps file.
+fn show(edit app: App, steps: Path) {
+  view.show(edit app)
+  save_if_asked(edit app, steps)
+  quit_if_asked(edit app, steps)
+}
+
 // Takes over the terminal, runs the view until it ends, and then puts the terminal back.
 fn run_on_screen(edit app: App, steps: Path) -> ui.Ending {
   (ending, received) = terminal.full_screen(time_to_stop, screen => with ScreenIo = screen.io() {
     ui.run(edit app, (edit draft, edit provider) => with ui.View = edit provider {
-      view.show(edit draft)
-      save_if_asked(edit draft, steps)
+      show(edit draft, steps)
     })
   })
 

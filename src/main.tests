@@ -181,8 +181,7 @@ type Window { block: Text, app: App, session: ui.Session, own: Text?, left: Text
 fn Window.press(edit self, keys: Str) -> Text {
   @session.send_keys(keys)
   frame = @session.render((edit provider) => with ui.View = edit provider {
-    view.show(edit @app)
-    save_if_asked(edit @app, "four.steps.txt")
+    show(edit @app, "four.steps.txt")
   })
 
   frame.text()
@@ -535,6 +534,24 @@ fn reopened_nine_patch() -> Window {
   var first = open_window(nine_patch.utf8_lossy())
   expect first.press("as").contains("Saved the steps")
   open_window(first.block)
+}
+
+test "q asks first if there's work to lose" {
+  run_as_written()
+  var window = open_window("AB")
+  expect window.press("aq").contains(asks_to_save) and not window.session.has_quit()
+  expect not window.press("\x1b").contains("before you quit")
+  _ = window.press(each("qn", "uq"))
+  expect window.session.has_quit() and saved_steps() is none
+}
+
+test "q asks if the steps file can't be read" {
+  run_as_written()
+  var window = if each(false, true) { reopened_nine_patch() } else { open_window("AB") }
+  io.remove("four.steps.txt")
+  Fs.files["four.steps.txt/inside"] = []
+  expect window.press("q").contains(asks_to_save)
+  expect window.press("y").contains("Not saved") and not window.session.has_quit()
 }
 
 test "q asks if the steps file has been deleted, and y writes it again" {

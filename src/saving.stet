@@ -2,7 +2,7 @@
 // files.
 import io
 import system
-import ./app { App, SaveRequest, Saved }
+import ./app { App, SaveRequest, Seen }
 import ./block
 import ./outline { Outline }
 import ./plan { Plan }
@@ -32,7 +32,7 @@ pub fn load(block_path: Path, steps_path: Path) -> App {
 
   var app = App.new(plan)
   is_own = steps_file.write(app.plan).bytes == saved[..]
-  app.saved = Saved { contents: Frozen.of(saved), may_replace: is_own }
+  remember(edit app, saved, is_own)
   start = "Carrying on from {steps_path.display()}"
   app.notice = if is_own {
     :news("{start}.")
@@ -64,7 +64,18 @@ pub fn save(edit app: App, path: Path, request: SaveRequest) -> Bool {
     return false
   }
 
-  app.saved = Saved { contents: Frozen.of(contents), may_replace: true }
+  remember(edit app, contents, true)
   app.notice = :news("Saved the steps in {path.display()}.")
   true
+}
+
+fn remember(edit app: App, take contents: List<u8>, may_replace: Bool) {
+  saved = Frozen.of(contents)
+  (app.saved, app.seen) = (saved, Seen { contents: saved, may_replace })
+}
+
+// Whether the steps file is as this run loaded or last saved it. One that can't be read may not be.
+pub fn is_untouched(app: App, path: Path) -> Bool {
+  found = io.read(path) catch e { return e.reason is :missing and app.saved is none }
+  app.saved is some(saved) and saved[..] == found[..]
 }

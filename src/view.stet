@@ -48,9 +48,7 @@ pub fn show(edit app: App) {
   }
 
   if ui.is_pressed(:char('s')) { app.save_request = :then_stay }
-  if ui.is_pressed(:char('q')) {
-    if app.has_unsaved_steps() { app.screen = :leaving } else { ui.quit() }
-  }
+  if ui.is_pressed(:char('q')) { app.wants_to_quit = true }
 
   if app.screen is :help { help_dialog(edit app) }
   if app.screen is :leaving { leaving_dialog(edit app) }

@@ -249,15 +249,6 @@ test "v shows the steps, and goes back to the same row" {
   expect desk.press("v").contains("Outline") and desk.app.cursor == 1
 }
 
-test "q asks first if there's work to lose" {
-  var desk = Desk.new("AB")
-  expect desk.press("aq").contains("Save the steps before you quit?")
-    and not desk.session.has_quit()
-  expect not desk.press("\x1b").contains("before you quit")
-  _ = desk.press(each("qn", "uq"))
-  expect desk.session.has_quit() and desk.app.save_request is none
-}
-
 test "? lists the keys" {
   var desk = Desk.new("AB")
   screen = desk.press("?")
