@@ -203,3 +203,17 @@ test "a quilt's blocks have 65,536 patches at most, and its size can be worked o
   expect read("quilt: 16 x 16\n{"AB".repeat(128)}A") fails Mistake { line: 1, .. }
   expect read("square: 90000000000000\nquilt: 30 x 1\nA") fails Mistake { line: 2, .. }
 }
+
+const sashed = "quilt: 2 x 2\nsashing: 1 = cream\nAB"
+
+test "a fabric's name can't have = in it" {
+  setting = each("cornerstones: 2 = navy", "border: 2 = 3 = red", "fabric: A = B = navy")
+  expect read("{sashed}\n{setting}") fails Mistake { line: 4, .. }
+}
+
+test "cornerstones take only a fabric" {
+  expect read("{sashed}\ncornerstones: 2 = navy") fails Mistake {
+    line: 4,
+    message: "cornerstones takes only a fabric, as in cornerstones: navy",
+  }
+}

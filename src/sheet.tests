@@ -536,3 +536,8 @@ test "busy quilts are cut alike when they're pressed outward, and can be sewn fr
     check_by_sewing_top(sample, "press: outward")
   }
 }
+
+test "cornerstones are as wide as the sashing, in the fabric that they name" {
+  sheet = quilt_steps("quilt: 2 x 2;sashing: 1 = cream;cornerstones: navy;AB")
+  expect cut_lines(sheet).filter(line => line.contains("navy")) == ["1: navy, 1 1/2 × 1 1/2 in"]
+}
