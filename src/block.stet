@@ -5,7 +5,10 @@ import ./geometry { Turns }
 import ./quilt { Band, Count, Quilt, max_patches }
 import ./ruler { Length, Ruler, Units }
 
-pub data Fabric { name: Text, letters: List<Char>, color: (u8, u8, u8)? = none }
+// An = in a name is a slip, which would make a new fabric of one that's there already.
+pub type FabricName = Text where not it.contains("=")
+
+pub data Fabric { name: FabricName, letters: List<Char>, color: (u8, u8, u8)? = none }
 
 // How the program presses the seams in the block that the quilter hasn't pressed herself.
 pub type Press = darker | outward

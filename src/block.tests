@@ -217,3 +217,16 @@ test "cornerstones take only a fabric" {
     message: "cornerstones takes only a fabric, as in cornerstones: navy",
   }
 }
+
+test "on any line, a fabric's name is refused just when it has = in it" (parts: List<u8>) {
+  setting = each("fabric: A =", "sashing: 1 =", "cornerstones:", "border: 2 =")
+  words = ["=", " ", "2", "B", "navy", " #", "27406b"]
+  name = parts.map(part => words[part % words.size]).join("").trim()
+  others = if setting.starts_with("sashing") { "" } else { "sashing: 1 = cream" }
+  text = "quilt: 2 x 2\n{setting} {name} dot {each("", "#27406b")}\n{others}\nAB"
+  if name.contains("=") {
+    expect read(text) fails Mistake { line: 2, .. }
+  } else {
+    expect read(text).fabrics.any(fabric => fabric.name == "{name} dot".trim())
+  }
+}
