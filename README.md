@@ -79,6 +79,7 @@ then be left out, and otherwise has to agree.
 | `border` | a finished width and a fabric. Repeat it for more, innermost first. Its sides go on first, and then its top and bottom |
 
 A fabric that's named as one of the block's is that fabric. Any other is new, and may have a color.
+No fabric's name can have `=` in it, on any line.
 
 Blocks may have to be pressed differently for their seams to lie opposite, and are then sewn in
 numbered batches. The map in the steps, and `w`, show each block's batch with an arrow to where its

@@ -165,7 +165,7 @@ fn read_fabrics(lines: [Line], drawn: Drawing) -> List<Fabric> {
 fn read_fabric(line: Line) -> Fabric {
   (before, after) = line.text.cut('=')
   letters = before.char_list().filter(char => not char.is_space())
-  fabric = Fabric { ..read_name(after else ""), letters }
+  fabric = Fabric { ..read_name(line, after else ""), letters }
   if fabric.name.is_empty() or fabric.letters.is_empty() {
     fail line.mistake("expected letters and a name, as in fabric: A C = navy")
   }
@@ -174,12 +174,12 @@ fn read_fabric(line: Line) -> Fabric {
 }
 
 // Reads a fabric's name, which may end in a color for the screen, such as #1f3a5f.
-fn read_name(text: Str) -> Fabric {
-  if text.trim().cut_last('#') is (name, some(hex)) and read_color(hex) is some(color) {
-    return Fabric { name: name.trim(), letters: [], color }
-  }
-
-  Fabric { name: text.trim(), letters: [] }
+fn read_name(line: Line, text: Str) -> Fabric {
+  (before, hex) = text.trim().cut_last('#')
+  color = read_color(hex else "")
+  name = FabricName.of(if color is none { text.trim() } else { before.trim() })
+    else fail line.mistake("a fabric's name can't have = in it")
+  Fabric { name, letters: [], color }
 }
 
 fn read_color(hex: Str) -> (u8, u8, u8)? {
@@ -215,6 +215,10 @@ fn Block.read_quilt(edit self, settings: Map<Key, Line>, border_lines: [Line]) {
   }
 
   if settings.get(:cornerstones) is some(line) {
+    if line.text.contains("=") {
+      fail line.mistake("cornerstones takes only a fabric, as in cornerstones: navy")
+    }
+
     if set_out.sashing is none { fail line.mistake("cornerstones need sashing") }
     set_out.cornerstones = @strip_fabric(line, line.text)
   }
@@ -277,7 +281,7 @@ fn Block.read_band(edit self, line: Line) -> Band {
 
 // Returns the position of the fabric that's named, and adds it if it's new.
 fn Block.strip_fabric(edit self, line: Line, name: Str) -> Size {
-  fabric = read_name(name)
+  fabric = read_name(line, name)
   if fabric.name.is_empty() { fail line.mistake("expected the name of a fabric") }
   known = @fabrics.find_where(other => other.name == fabric.name) else {
     @fabrics.push(fabric)
