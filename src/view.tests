@@ -103,6 +103,13 @@ test "the picture highlights the seam that's about to be sewn, and the selected 
   expect screen.contains("━") and not screen.contains("┃")
 }
 
+test "an awkward seam and its inside corner are in the picture of a block that doesn't fit" {
+  var desk = Desk.new("AAAAAAAAAAAB/{"DEEEEEEEEEEB/".repeat(10)}DCCCCCCCCCCC")
+  screen = desk.press(" {down.repeat(3)}")
+  expect screen.contains("A and E don't share one complete edge") and screen.contains("━━━")
+  expect desk.press("\r").contains("!━━━")
+}
+
 test "pressing by hand moves the seam that it meets, until both are chosen and clash" {
   var desk = Desk.new("AB/BA")
   var screen = desk.press(" \t\r\t \t\r")
