@@ -103,3 +103,92 @@ test "the picture shows each seam's kind and pressing, and each clash" (any_plan
 test "the picture of a busy block shows each seam's kind and pressing, and each clash" {
   for plan in busy_plans(40) + [ring("A+B")] { check_picture(plan) }
 }
+
+// The two ends of each side of a square that has one of these pieces on either side.
+fn stretches_between(layout: Layout, a: PieceId, b: PieceId) -> List<(Point, Point)> {
+  var found = List<(Point, Point)>()
+  (drawing, in_a, in_b) = (layout.block.drawing, layout.patches(a), layout.patches(b))
+  for y in 0..drawing.rows {
+    for x in 0..drawing.columns {
+      for (right, down) in [(1, 0), (0, 1)] {
+        (here, some(next)) =
+          (drawing.patch_on(x, y), drawing.patch_at(x + right, y + down)) else continue
+        if (in_a.has(here) and in_b.has(next)) or (in_b.has(here) and in_a.has(next)) {
+          found.push((Point { x: x + right, y: y + down }, Point { x: x + 1, y: y + 1 }))
+        }
+      }
+    }
+  }
+
+  found
+}
+
+// `corners` are the seam's own, and `whole` is the large picture.
+fn check_in_view(
+  plan: Plan,
+  whole: [List<Char>],
+  focus: Focus,
+  corners: [Point],
+  size: (Int, Int),
+) {
+  stretches = stretches_between(plan.layout, focus.piece, focus.partner else panic("no seam"))
+  if stretches.is_empty() { return }
+  var frame = Frame.new(size)
+  draw(edit frame, plan, focus)
+  cells = frame.text().lines().map(line => line.char_list())
+  scale = choose_scale(frame, plan.layout, focus)
+
+  var shown = List<Char>()
+  for (from, to) in stretches {
+    for row in scale.top + from.y * scale.down..=scale.top + to.y * scale.down {
+      for column in scale.left + from.x * scale.across..=scale.left + to.x * scale.across {
+        if cells.get(row)?.get(column) is some(cell) { shown.push(cell) }
+      }
+    }
+  }
+
+  expect not shown.is_empty()
+  expect shown.all(cell => "{Stroke.focused.glyphs.trim()}←→↑↓!✗".char_list().has(cell))
+
+  ends = stretches.flat_map(((from, to)) => [from, to])
+  for points in [ends, corners] {
+    marked = points.filter(point => whole[point.y * 4][point.x * 8] == '!')
+    expect marked.is_empty() or marked.any(point => {
+      cells.get(scale.top + point.y * scale.down)?.get(scale.left + point.x * scale.across) == '!'
+    })
+  }
+}
+
+// Tries each seam that's sewn, and each that could be sewn next, from either side.
+fn check_seams_in_view(plan: Plan, size: (Int, Int)) {
+  whole = large_picture(plan)
+  for piece in plan.layout.pieces {
+    :sewn(seam) = piece.kind else continue
+    check_in_view(
+      plan,
+      whole,
+      Focus { piece: seam.first, partner: seam.second },
+      seam.corners,
+      size,
+    )
+  }
+
+  for piece in plan.layout.loose {
+    for partner in plan.layout.loose.filter(other => other != piece) {
+      check_in_view(plan, whole, Focus { piece, partner }, [], size)
+    }
+  }
+}
+
+test "in a frame of any size, part of the highlighted seam is in view, with a ! if it has one" (
+  any_plan: AnyPlan,
+  columns: u8,
+  rows: u8,
+) {
+  check_seams_in_view(any_plan.plan(), (columns % 30 + 1, rows % 15 + 1))
+}
+
+test "each seam of a busy block is brought into view, with a ! if it has one" {
+  size = each((1, 1), (9, 5), (40, 3))
+  for plan in busy_plans(100) + [ring(""), ring("A+B")] { check_seams_in_view(plan, size) }
+}
