@@ -62,6 +62,9 @@ None.
 - The outline and the block's picture show the top left block's pressing, as the block is drawn, and
   `p` turns that over. The outline marks a seam that clashes in any block, and the count at the top
   covers the whole quilt.
+- When the block doesn't fit, the picture shows part of the highlighted seam, before it's joined and
+  after. If a `!` shows anywhere on that seam, one is in view, and its own corners come first. Where
+  seams clash at an inside corner, the `✗` takes the place of the `!`.
 - A turn of 1 or 3 is refused for a block that isn't square, even where the pattern is cut off.
 - Units that look alike but are sewn in a different order, or pressed differently, are separate
   batches.

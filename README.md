@@ -160,5 +160,6 @@ Only tested, mostly on generated blocks against plain models:
   kind of file is replaced.
 - A save asks before it replaces another block's steps, another window's, or notes typed into them.
 - `q` asks if the steps are unsaved, or their file has gone or changed.
+- In a picture of any size, part of the highlighted seam is in view, with a `!` if it has one.
 - The screen's arrows, marks and sizes, its keys, and the built program on a block of 65,536 patches
   and on the largest quilts.

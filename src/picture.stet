@@ -30,7 +30,7 @@ fn Scale.shows(self, frame: Frame, rect: Rect) -> Bool {
 
 pub fn draw(edit frame: Frame, plan: Plan, focus: Focus) {
   layout = plan.layout
-  scale = choose_scale(frame, layout, focus)
+  scale = choose_scale(frame, plan, focus)
   drawing = layout.block.drawing
   for row in max(scale.top, 0)..min(scale.top + drawing.rows * scale.down + 1, frame.rows) {
     last_column = scale.left + drawing.columns * scale.across
@@ -55,8 +55,8 @@ pub fn draw(edit frame: Frame, plan: Plan, focus: Focus) {
 
 // The block is as large as will fit. If it can't fit with room for each name, the part around the
 // focus is shown.
-fn choose_scale(frame: Frame, layout: Layout, focus: Focus) -> Scale {
-  drawing = layout.block.drawing
+fn choose_scale(frame: Frame, plan: Plan, focus: Focus) -> Scale {
+  drawing = plan.layout.block.drawing
 
   // A terminal's cell is about twice as tall as it's wide.
   var down = max(min((frame.rows - 1) / drawing.rows, (frame.columns - 1) / drawing.columns / 2), 1)
@@ -66,7 +66,7 @@ fn choose_scale(frame: Frame, layout: Layout, focus: Focus) -> Scale {
     across = max(across, (patch.name.size + 1).ceil_div(patch.rect.width()))
   }
 
-  center = center_of(layout, focus)
+  center = center_of(plan, focus)
   Scale {
     across,
     down,
@@ -75,15 +75,68 @@ fn choose_scale(frame: Frame, layout: Layout, focus: Focus) -> Scale {
   }
 }
 
-// Returns the middle of the focused seam or piece, in half squares.
-fn center_of(layout: Layout, focus: Focus) -> (Int, Int) {
-  if focus.partner is some(partner) and layout.shared_edge(focus.piece, partner) is some(edge) {
+// Returns a point on the highlighted seam, or else the middle of the focused piece, in half
+// squares.
+fn center_of(plan: Plan, focus: Focus) -> (Int, Int) {
+  if focus.partner is some(partner) and seam_center(plan, focus.piece, partner) is some(center) {
+    return center
+  }
+
+  bounds = plan.layout.pieces[focus.partner else focus.piece].bounds
+  (bounds.left + bounds.right, bounds.top + bounds.bottom)
+}
+
+// A ! on the seam comes first, and best of all is one of its own inside corners. Failing that, a
+// straight seam is shown from its middle.
+fn seam_center(plan: Plan, piece: PieceId, partner: PieceId) -> (Int, Int)? {
+  layout = plan.layout
+  if piece == partner { return none }
+  points = points_between(layout, piece, partner)
+  own = if layout.pieces[piece].parent is some(id) { layout.seam(id).corners } else { [] }
+  marked = with_corner_marks(plan, points)
+  mark = own.first_where(corner => marked.has(corner)) else marked.keys().first()
+  if mark is none and layout.shared_edge(piece, partner) is some(edge) {
     (across, along) = (edge.at * 2, edge.from + edge.to)
     return if edge.axis is :x { (across, along) } else { (along, across) }
   }
 
-  bounds = layout.pieces[focus.partner else focus.piece].bounds
-  (bounds.left + bounds.right, bounds.top + bounds.bottom)
+  point = try (mark else own.first() else points.keys().first())
+  (point.x * 2, point.y * 2)
+}
+
+// Returns the ends of each stretch where a patch of one piece touches a patch of the other.
+fn points_between(layout: Layout, piece: PieceId, partner: PieceId) -> Set<Point> {
+  (drawing, area) = (layout.block.drawing, layout.pieces[partner].bounds)
+  var points = Set<Point>()
+  for patch in layout.patches(piece) {
+    own = drawing.patches[patch].rect
+    if Axis.all.any(axis => own.end(axis) < area.start(axis) or area.end(axis) < own.start(axis)) {
+      continue
+    }
+
+    for neighbor in drawing.neighbors(patch) {
+      if not layout.holds(partner, neighbor) { continue }
+      other = drawing.patches[neighbor].rect
+      points.add(Point { x: max(own.left, other.left), y: max(own.top, other.top) })
+      points.add(Point { x: min(own.right, other.right), y: min(own.bottom, other.bottom) })
+    }
+  }
+
+  points
+}
+
+// Returns those of the points that show a !. Where seams clash too, the ✗ takes its place.
+fn with_corner_marks(plan: Plan, points: Set<Point>) -> Set<Point> {
+  var marked = Set<Point>()
+  for piece in plan.layout.pieces {
+    :sewn(seam) = piece.kind else continue
+    for corner in seam.corners {
+      if points.has(corner) { marked.add(corner) }
+    }
+  }
+
+  for clash in plan.pressing().clashes { _ = marked.swap_remove(clash.point) }
+  marked
 }
 
 fn origin(room: Int, size: Int, center: Int) -> Int {

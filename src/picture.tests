@@ -136,7 +136,7 @@ fn check_in_view(
   var frame = Frame.new(size)
   draw(edit frame, plan, focus)
   cells = frame.text().lines().map(line => line.char_list())
-  scale = choose_scale(frame, plan.layout, focus)
+  scale = choose_scale(frame, plan, focus)
 
   var shown = List<Char>()
   for (from, to) in stretches {
