@@ -73,6 +73,11 @@ fn main() {
   check_saved("between columns 29 and 30 of row 30.")
   check_saved("It should measure 548 1/2 × 488 1/2 in.")
 
+  // Pressed outward, it has just the same clashes.
+  io.remove("block.steps.txt")
+  io.save("block.txt", "press: outward\nquilt: 30 x 30\n{"ABABABABA\nBABABABAB\n".repeat(4)}")
+  run_and_quit([("a", "all joined"), ("p", "✗ 870 pressed the same way"), ("s", "Saved the steps")])
+
   // The most patches, in blocks that are turned.
   io.remove("block.steps.txt")
   grid = "{"AB".repeat(8)}\n{"BA".repeat(8)}\n".repeat(8)
@@ -93,4 +98,8 @@ fn main() {
   io.save("block.txt", "press: outward\n{"{"AB".repeat(128)}\n{"BA".repeat(128)}\n".repeat(128)}")
   run_and_quit([("a", "all joined"), ("s", "Saved the steps")])
   check_saved("Make 32768: pair")
+
+  // It opens again with a note at the end of its steps.
+  io.append_lines("block.steps.txt", "Buy more navy\n")
+  run_and_quit([("", "all joined"), ("s", "Replace"), ("r", "Saved the steps")])
 }
