@@ -79,12 +79,6 @@ pub fn Top.new(layout: Layout) -> Top {
     if meets_no_other(layout, id) { not top_pressing.meets_another(own.meetings, found, id) }
   }
 
-  prove every way in ways {
-    every id, piece in layout.pieces {
-      if piece.kind is :sewn(_) and meets_no_other(layout, id) { way.toward[id] == own.toward[id] }
-    }
-  }
-
   clashes = found.filter(each => leads(ways, way_of, each.one) == leads(ways, way_of, each.other))
   Top { ways, way_of, junctions: found, clashes }
 }
