@@ -14,8 +14,8 @@ Press Space, Tab and Enter to join the first pair, `a` to nest the rest, `v` to 
 
 The steps go to nine-patch.steps.txt in the working folder, or to the file that `--out` names. Open
 the block again, and you carry on from there. Two blocks with the same file name would share their
-steps, so give one of them `--out`. You can type notes in the steps, above the outline that ends them
-or on new lines after it. A save asks before it replaces them.
+steps, so give one of them `--out`. You can type notes in the steps, above their OUTLINE heading
+or on new lines at the very end. A save asks before it replaces them.
 
 ## Drawing a block
 
