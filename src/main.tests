@@ -5,6 +5,7 @@ import sockets { FakeSignals }
 import system { FakeDisk, FakeEnv, FakeLog, FakeStdin, FakeStdout }
 import tasks
 import unix { FakeTerminal }
+import extra/tui
 import ./outline { Side }
 import ./samples
 import ./steps_file
@@ -55,6 +56,29 @@ test "a mistake in the block is reported with its line" {
   expect Log.lines == ["quilt: four.txt, line 2: this row has 1 square, but the first has 2"]
 }
 
+test "a mistake in the settings is reported with the line that's to blame" {
+  (lines, message) = each(
+    (
+      "AB; Square: 2",
+      "line 2: the settings are name, units, square, allowance, blocks, press, quilt, turn, "
+        + "sashing, cornerstones, border and fabric",
+    ),
+    ("quilt: 2 x 2; AB; sashing: 1 = red; sashing: 2 = red", "line 4: sashing is set twice"),
+    ("quilt: 2 x 2; AB; cornerstones: red", "line 3: cornerstones need sashing"),
+    (
+      "AB; border: 1 = red; turn: 0",
+      "line 2: this needs a quilt, so add a line such as quilt: 3 x 4",
+    ),
+    (
+      "quilt: 1 x 1; AB; border: 1 = red; border: 500000000000000 = red; border: 2 = red",
+      "line 4: the quilt is too large to measure",
+    ),
+  )
+
+  Fs.write_file("four.txt", lines.replace(";", "\n"))
+  expect main() == 1 and Log.lines == ["quilt: four.txt, {message}"]
+}
+
 fn text_of(name: Str) -> Text {
   (Fs.files.get(name) else panic("there's no {name}")).utf8_lossy()
 }
@@ -87,6 +111,31 @@ test "the steps for a block in another folder go in the working folder"
   run_as_written()
   Fs.files["blocks/two.txt"] = copy "AB\n".bytes
   expect run_with_keys("asq") == 0 and text_of("two.steps.txt").contains("finishing at 4 × 2 in")
+}
+
+// Runs the program until it quits, and returns what was on its screen just before that.
+fn last_screen(arguments: [Str], keys: Str) -> Text {
+  Stdout.out.clear()
+  with Env = FakeEnv { vars: Map(), arguments: arguments.map(each => Text(each)) } {
+    Stdin.after(2s, "q")
+    expect run_with_keys(keys) == 0
+  }
+
+  var screen = tui.Pane.new(80, 24, 0)
+  _ = screen.push(Stdout.out.cut_bytes("\x1b[?1049l").0)
+  screen.frame(0).text()
+}
+
+test "-o and --out name the steps file, in place of the usual one" {
+  run_as_written()
+  Fs.write_file("b.txt", "AB\nBA\n")
+  _ = last_screen(["b.txt", "-o", "plan.txt"], "as")
+  expect Stdout.out.contains("Saved the steps in plan.txt.")
+  expect Fs.files.has("plan.txt") and not Fs.files.has("b.steps.txt")
+
+  expect last_screen(["b.txt", "--out", "plan.txt"], "").contains("all joined")
+  expect Stdout.out.contains("Carrying on from plan.txt.")
+  expect last_screen(["b.txt"], "").contains("4 loose pieces")
 }
 
 test "steps that can't be read aren't taken to be missing" {
@@ -543,6 +592,25 @@ test "q asks first if there's work to lose" {
   expect not window.press("\x1b").contains("before you quit")
   _ = window.press(each("qn", "uq"))
   expect window.session.has_quit() and saved_steps() is none
+}
+
+test "a note that's typed in while the block is open is replaced only by r, on the way out too" {
+  run_as_written()
+  var window = open_window("AB\nBA")
+  _ = window.press("as")
+  steps = text_of("four.steps.txt")
+  noted = "Buy thread\n{steps}"
+  Fs.write_file("four.steps.txt", noted)
+
+  question = window.press("s")
+  expect question.contains("Replace") and question.contains("  Buy thread")
+  expect window.press("y") == question
+  expect window.press("\x1b").contains("Not saved.") and saved_steps() == noted
+
+  expect window.press("q").contains(asks_to_save)
+  expect window.press("y").contains("Replace") and saved_steps() == noted
+  _ = window.press("r")
+  expect window.session.has_quit() and saved_steps() == steps
 }
 
 test "q asks if the steps file can't be read" {

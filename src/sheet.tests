@@ -46,6 +46,17 @@ test "a four patch is two batches for the whole quilt" {
     """
 }
 
+test "a long list of places is wrapped, with its later lines indented further" {
+  sheet = lines(nested_quilt("ABABABAB;BABABABA;".repeat(4)))
+  at = sheet.find("  Cut 32: fabric A, 2 1/2 × 2 1/2 in") else panic("fabric A isn't cut")
+  expect sheet[at + 1..at + 5] == [
+    "     For A1, A2, A3, A4, A5, A6, A7, A8, A9, A10, A11, A12, A13, A14, A15,",
+    "         A16, A17, A18, A19, A20, A21, A22, A23, A24, A25, A26, A27, A28,",
+    "         A29, A30, A31, A32.",
+    "  Cut 32: fabric B, 2 1/2 × 2 1/2 in",
+  ]
+}
+
 test "an unfinished block and an awkward seam are marked" {
   sheet = steps("AB/AC", "A+B")
   expect sheet.contains("! Not finished: the steps leave each block in 2 pieces.")

@@ -63,6 +63,13 @@ test "an inside corner is shown before the join and marked after it" {
   expect not desk.press("u").contains("not straight")
 }
 
+test "a seam in the middle of an edge has an inside corner at each end" {
+  var desk = Desk.new("AAA/BCD")
+  screen = desk.press(" {down}{down}\r")
+  expect screen.contains("! A to C: not straight, with 2 inside corners.")
+  expect screen.contains("!━") and screen.contains("━!")
+}
+
 test "a join with a gap in it isn't straight, though it has no inside corner" {
   var desk = Desk.with_plan(ring(""), (80, 24))
   expect desk.press(" {down.repeat(5)}").contains("don't share one complete edge")
@@ -79,11 +86,38 @@ test "a piece can't be joined to itself, or to one that it doesn't touch" {
   expect desk.rows() == "A B C"
 }
 
+test "a loose patch has no seam to unpick or press, and Escape puts a picked one down" {
+  var desk = Desk.new("ABC")
+  expect desk.press("x").contains("That patch isn't sewn to anything.")
+  expect desk.press(each("p", "P")).contains("That patch has no seam to press yet.")
+  expect desk.press(" ").contains("Picked A. Go to a neighbor, or press Tab for one that fits.")
+  expect desk.press("{down}{down}").contains("A doesn't touch C.")
+  _ = desk.press("\x1b")
+  expect desk.press("\r").contains("Pick a piece with Space first, then go to its neighbor.")
+}
+
 test "a unit folds and unfolds, and Left goes out from a patch" {
   var desk = Desk.new("ABC")
   expect desk.press(" \t\r{down}{left}{left}").contains("▸ pair A+B") and desk.rows() == "A+B C"
   _ = desk.press(right)
   expect desk.rows() == "A+B A B C"
+}
+
+test "a unit stays folded through a change elsewhere, and through its undo" {
+  var desk = Desk.new("ABC/DEF")
+  expect desk.press("a{down}{left}").contains("▸ strip of 3 A+B+C")
+  expect desk.press("{down}p").contains("*")
+  screen = desk.press("u")
+  expect screen.contains("▸ strip of 3 A+B+C") and not screen.contains("*")
+}
+
+const log_cabin: [u8] = embed "../blocks/log-cabin.txt"
+
+test "the outline slides left to keep a deep row in view" {
+  var desk = Desk.of(drawn(log_cabin.utf8_lossy().replace("1 1/2", "1.5")), (80, 40))
+  screen = desk.press("a{down.repeat(18)}")
+  expect screen.contains("Patch A, in red.") and screen.contains("\n│{" ".repeat(12)}· A red ")
+  expect screen.contains("\n│▾ unit of 7 I…D ")
 }
 
 test "unpicking says what else came out, and undo puts it back" {
