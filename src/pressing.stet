@@ -1,9 +1,10 @@
-// Chooses which way to press each seam, so that seams lie opposite where they meet.
+// Finds where a block's seams meet, and chooses the block's own pressing. That's only a starting
+// point under either setting: src/top_pressing.stet may turn seams over from it to avoid clashes,
+// even when the top is one block.
 //
-// A straight seam can meet only one other at each of its two ends. So seams form chains, and along
-// a chain they just alternate. Only the quilter's own choices or an awkward seam can prevent that.
-//
-// With `press: outward`, each seam goes by its own two parts, and the top sees to those that meet.
+// A straight seam can meet only one other at each of its two ends, so seams form chains. With
+// `press: darker`, they alternate along each chain, unless the quilter's own choices or an awkward
+// seam prevent that. With `press: outward`, each seam goes by its own two parts, whatever it meets.
 import ./geometry { Point, Rect }
 import ./layout { Layout, PieceId, rects_in }
 import ./outline { Side }
