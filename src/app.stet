@@ -4,8 +4,8 @@ import ./layout { PieceId }
 import ./nesting
 import ./outline { Outline, Side }
 import ./plan { Plan }
+import ./saved_steps { SavedSteps }
 import ./sheet
-import ./steps_file
 
 pub type Notice = news(Text) | warning(Text)
 
@@ -15,13 +15,12 @@ pub type Screen =
   | steps(Frozen<List<Text>>)
   | top(blocks: Frozen<List<Source>>, scroll: (Int, Int))
   | leaving
-  | replacing(first_line: Text, SaveRequest)
+  | replacing(first_line: Text, AfterSave)
 
-pub type SaveRequest = then_stay | then_quit
+// What the view asks for when a key needs the steps file, which it can't reach itself.
+pub type Request = save(AfterSave) | quit
 
-// What the steps file held when a load or a save last saw it. A save may replace that if it's just
-// this block's own steps, or if the quilter has agreed to lose it.
-pub data Seen { contents: Frozen<List<u8>>, may_replace: Bool }
+pub type AfterSave = then_stay | then_quit
 
 type Earlier { outline: Frozen<Outline>, selected: PieceId }
 
@@ -34,11 +33,8 @@ pub type App {
   pub readonly picked: PieceId? = none,
   pub screen: Screen = :outline,
   pub notice: Notice? = none,
-  pub save_request: SaveRequest? = none,
-  pub wants_to_quit: Bool = false,
-  // The steps file as this run loaded or last saved it, if there was one.
-  pub saved: Frozen<List<u8>>? = none,
-  pub seen: Seen? = none,
+  pub request: Request? = none,
+  pub saved: SavedSteps = SavedSteps.no_file(),
   folded: Set<Size> = Set(),
   history: List<Earlier> = [],
 }
@@ -235,25 +231,13 @@ pub fn App.open_top(edit self) {
   @screen = :top(Frozen.of(Batches.new(@plan).blocks), (0, 0))
 }
 
-// The steps are also out of date if the block's file has been changed since they were saved.
-pub fn App.has_unsaved_steps(self) -> Bool {
-  saved = @saved else return @plan.outline.loose.size < @plan.outline.patch_count
-  steps_file.write(@plan).bytes != saved[..]
+pub fn App.ask_to_replace(edit self, take contents: List<u8>, after: AfterSave) {
+  @screen = :replacing(contents.cut('\n').0.trim().utf8_lossy(), after)
+  @saved.ask_about(contents)
 }
 
-pub fn App.may_replace(self, contents: [u8]) -> Bool {
-  @seen is some(seen) and seen.may_replace and seen.contents[..] == contents
-}
-
-pub fn App.ask_to_replace(edit self, take contents: List<u8>, request: SaveRequest) {
-  @screen = :replacing(contents.cut('\n').0.trim().utf8_lossy(), request)
-  @seen = Seen { contents: Frozen.of(contents), may_replace: false }
-}
-
-// This covers just the contents that she was asked about.
-pub fn App.agree_to_replace(edit self, request: SaveRequest) {
-  edit seen = @seen else panic("there's nothing to replace")
-  seen.may_replace = true
+pub fn App.agree_to_replace(edit self, after: AfterSave) {
+  @saved.agree()
   @screen = :outline
-  @save_request = request
+  @request = :save(after)
 }

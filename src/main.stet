@@ -28,25 +28,14 @@ fn steps_path(options: Options) -> Path {
   "./{(last else whole).trim_suffix(".txt")}.steps.txt"
 }
 
-fn save_if_asked(edit app: App, path: Path) {
-  request = app.save_request.take() else return
-  if saving.save(edit app, path, request) and request is :then_quit { ui.quit() }
-}
-
-fn quit_if_asked(edit app: App, path: Path) {
-  if not replace(edit app.wants_to_quit, false) { return }
-  if app.has_unsaved_steps() or not saving.is_untouched(app, path) {
-    app.screen = :leaving
-  } else {
-    ui.quit()
-  }
-}
-
-// Shows the view, and then does what it was asked to that needs the steps file.
+// Shows the view, and then carries out any request that it made.
 fn show(edit app: App, steps: Path) {
   view.show(edit app)
-  save_if_asked(edit app, steps)
-  quit_if_asked(edit app, steps)
+  request = app.request.take() else return
+  match request {
+    :save(after) => if saving.save(edit app, steps, after) and after is :then_quit { ui.quit() }
+    :quit => if saving.is_safe_to_quit(app, steps) { ui.quit() } else { app.screen = :leaving }
+  }
 }
 
 // Takes over the terminal, runs the view until it ends, and then puts the terminal back.

@@ -2,10 +2,11 @@
 // files.
 import io
 import system
-import ./app { App, SaveRequest, Seen }
+import ./app { AfterSave, App }
 import ./block
 import ./outline { Outline }
 import ./plan { Plan }
+import ./saved_steps { Found, SavedSteps }
 import ./steps_file { Problem }
 
 pub data Failure { message: LogLine }
@@ -32,7 +33,7 @@ pub fn load(block_path: Path, steps_path: Path) -> App {
 
   var app = App.new(plan)
   is_own = steps_file.write(app.plan).bytes == saved[..]
-  remember(edit app, saved, is_own)
+  app.saved = SavedSteps.of(saved, is_own)
   start = "Carrying on from {steps_path.display()}"
   app.notice = if is_own {
     :news("{start}.")
@@ -44,11 +45,11 @@ pub fn load(block_path: Path, steps_path: Path) -> App {
 }
 
 // Returns whether it worked, and tells the quilter either way, or asks her if it may go ahead.
-pub fn save(edit app: App, path: Path, request: SaveRequest) -> Bool {
+pub fn save(edit app: App, path: Path, after: AfterSave) -> Bool {
   contents = steps_file.write(app.plan).into_bytes()
   io.update(path, had => {
     // The file may have been changed or replaced since it was last seen.
-    if had is some(found) and found != contents[..] and not app.may_replace(found) {
+    if had is some(found) and found != contents[..] and not app.saved.may_replace(found) {
       if not steps_file.is_steps(found) { fail Problem.not_steps }
       fail OtherSteps { contents: found }
     }
@@ -56,7 +57,7 @@ pub fn save(edit app: App, path: Path, request: SaveRequest) -> Bool {
     contents
   }) catch e {
     match e {
-      OtherSteps(other) => app.ask_to_replace(other.contents, request)
+      OtherSteps(other) => app.ask_to_replace(other.contents, after)
       Problem(problem) => app.warn("Not saved over {path.display()}: {problem.message}.")
       io.Error(reason) => app.warn("Not saved: {reason.unquoted()}.")
     }
@@ -64,18 +65,19 @@ pub fn save(edit app: App, path: Path, request: SaveRequest) -> Bool {
     return false
   }
 
-  remember(edit app, contents, true)
+  app.saved = SavedSteps.of(contents, are_own: true)
   app.notice = :news("Saved the steps in {path.display()}.")
   true
 }
 
-fn remember(edit app: App, take contents: List<u8>, may_replace: Bool) {
-  saved = Frozen.of(contents)
-  (app.saved, app.seen) = (saved, Seen { contents: saved, may_replace })
+pub fn is_safe_to_quit(app: App, path: Path) -> Bool {
+  app.saved.is_safe_to_quit(app.plan, () => look_at(path))
 }
 
-// Whether the steps file is as this run loaded or last saved it. One that can't be read may not be.
-pub fn is_untouched(app: App, path: Path) -> Bool {
-  found = io.read(path) catch e { return e.reason is :missing and app.saved is none }
-  app.saved is some(saved) and saved[..] == found[..]
+fn look_at(path: Path) -> Found {
+  contents = io.read(path) catch e {
+    return if e.reason is :missing { :missing } else { :unreadable }
+  }
+
+  :holding(contents)
 }

@@ -1,7 +1,7 @@
 // What the screen shows, and what each key does.
 import extra/term_ui as ui
 import extra/tui { Style }
-import ./app { App, SaveRequest }
+import ./app { AfterSave, App }
 import ./batches { Source }
 import ./layout { Layout, PieceId, Seam }
 import ./picture { Focus }
@@ -47,14 +47,12 @@ pub fn show(edit app: App) {
     else => outline_screen(edit app)
   }
 
-  if ui.is_pressed(:char('s')) { app.save_request = :then_stay }
-  if ui.is_pressed(:char('q')) { app.wants_to_quit = true }
+  if ui.is_pressed(:char('s')) { app.request = :save(:then_stay) }
+  if ui.is_pressed(:char('q')) { app.request = :quit }
 
   if app.screen is :help { help_dialog(edit app) }
   if app.screen is :leaving { leaving_dialog(edit app) }
-  if app.screen is :replacing(first_line, request) {
-    replacing_dialog(edit app, first_line, request)
-  }
+  if app.screen is :replacing(first_line, after) { replacing_dialog(edit app, first_line, after) }
 }
 
 fn steps_screen(edit app: App, lines: Frozen<List<Text>>) {
@@ -295,7 +293,7 @@ fn help_dialog(edit app: App) {
 
 fn leaving_dialog(edit app: App) {
   ui.dialog("leaving", "Save the steps before you quit?", () => {
-    if ui.is_pressed(:char('y'), help: "save") { app.save_request = :then_quit }
+    if ui.is_pressed(:char('y'), help: "save") { app.request = :save(:then_quit) }
     if ui.is_pressed(:char('n'), help: "don't save") { ui.quit() }
     if ui.is_pressed(:escape, help: "go back") { app.screen = :outline }
     ui.key_help()
@@ -303,12 +301,12 @@ fn leaving_dialog(edit app: App) {
 }
 
 // The key to agree isn't y, so that a double press in the dialog before this can't answer it.
-fn replacing_dialog(edit app: App, first_line: Str, request: SaveRequest) {
+fn replacing_dialog(edit app: App, first_line: Str, after: AfterSave) {
   ui.dialog("replacing", "Replace what's in the steps file?", width: :fixed(64), () => {
     ui.text("It's from another block or window, or it or the block has been edited. It begins:")
     ui.label("  {first_line}", style: caution)
     ui.text("To keep it, go back, move that file away, and save again.")
-    if ui.is_pressed(:char('r'), help: "replace it") { app.agree_to_replace(request) }
+    if ui.is_pressed(:char('r'), help: "replace it") { app.agree_to_replace(after) }
     if ui.is_pressed(:escape, help: "go back") {
       app.screen = :outline
       app.warn("Not saved.")
