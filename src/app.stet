@@ -1,5 +1,5 @@
 // The state of the interface, and what the quilter can do to it. There are no ports here.
-import ./batches { Batches, Source }
+import ./batches { Batches, PlacedBlock }
 import ./layout { PieceId }
 import ./nesting
 import ./outline { Outline, Side }
@@ -13,7 +13,7 @@ pub type Screen =
   | outline
   | help
   | steps(Frozen<List<Text>>)
-  | top(blocks: Frozen<List<Source>>, scroll: (Int, Int))
+  | top(blocks: Frozen<List<PlacedBlock>>, scroll: (Int, Int))
   | leaving
   | replacing(first_line: Text, AfterSave)
 
@@ -228,7 +228,7 @@ pub fn App.open_top(edit self) {
     return @warn("To see the whole top, add a line such as quilt: 3 x 4 to the block's file.")
   }
 
-  @screen = :top(Frozen.of(Batches.new(@plan).blocks), (0, 0))
+  @screen = :top(Frozen.of(Batches.new(@plan).placed), (0, 0))
 }
 
 pub fn App.ask_to_replace(edit self, take contents: List<u8>, after: AfterSave) {

@@ -1,6 +1,6 @@
 // Works out the steps that come after the blocks: sewing the rows, joining them, and adding
 // borders.
-import ./batches { Source }
+import ./batches { PlacedBlock }
 import ./block { Block }
 import ./geometry { Axis, Turns }
 import ./quilt { Band, Quilt }
@@ -11,7 +11,7 @@ pub type Purpose = sashing | cornerstone | border(Size)
 
 // A block that's one patch is `plain`, since it's the same however it's turned.
 pub type Supply =
-  | block(Source)
+  | block(PlacedBlock)
   | plain
   | strip(fabric: Size, Purpose)
   | made(step: Size, turns: Turns)
@@ -66,10 +66,10 @@ spec fn have_height(parts: [Part], height: Length) -> Bool {
 pub fn Assembly.empty() -> Assembly { Assembly {} }
 
 // `places` has the batch of block that goes in each place.
-pub fn Assembly.new(block: Block, quilt: Quilt, places: [Source]) -> Assembly {
+pub fn Assembly.new(block: Block, quilt: Quilt, places: [PlacedBlock]) -> Assembly {
   size = block.ruler.finished_size(block.drawing.bounds())
-  supplies = places.map(source => {
-    if block.drawing.patches.size == 1 { Supply.plain } else { Supply.block(source) }
+  supplies = places.map(placed => {
+    if block.drawing.patches.size == 1 { Supply.plain } else { Supply.block(placed) }
   })
 
   var assembly = Assembly {}
@@ -211,9 +211,9 @@ fn Assembly.find_step(self, job: Job, parts: [Part]) -> (Size, Turns)? {
 
   other = try turned_job(job)
   turned = parts.reversed().map(part => match part.supply {
-    :block(source) => Part {
+    :block(placed) => Part {
       ..part,
-      supply: :block(Source { ..source, turns: (source.turns + 2) % 4 }),
+      supply: :block(PlacedBlock { ..placed, turns: (placed.turns + 2) % 4 }),
     }
     else => part
   })

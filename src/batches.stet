@@ -1,4 +1,5 @@
-// Groups identical pieces, so that each kind is cut or sewn in one go.
+// Groups identical pieces, so that each kind is cut or sewn in one go. Whole blocks are grouped as
+// well, even while they're unfinished, and those are the numbered batches that the quilter sees.
 //
 // Two pieces are identical if one can be turned to match the other in its fabrics, sizes, order of
 // seams and pressing. A mirror image doesn't count, since fabric has a right side.
@@ -11,20 +12,26 @@ import ./pressing { Pressing }
 pub data Member { way: Size, id: PieceId }
 
 // The first member stands for the rest.
-pub data Batch { members: List<Member> }
+pub data PieceBatch { members: List<Member> }
+
+// Its blocks are all pressed this way, or are turned copies of one that is.
+pub data BlockBatch { way: Size }
 
 // The batch that a piece comes from, and the quarter turns clockwise that put it in place.
-pub data Source { batch: Size, turns: Turns }
+pub data Source { piece_batch: Size, turns: Turns }
 
+// The same for a block in the top.
+pub data PlacedBlock { block_batch: Size, turns: Turns }
+
+// A `piece_batch` is a position in `of_pieces`, and a `block_batch` is one in `of_blocks`.
 pub type Batches {
   // Patches come first, by fabric. Each unit comes after the batches that it's made from.
-  pub readonly all: List<Batch>,
+  pub readonly of_pieces: List<PieceBatch>,
   // By way, and then by piece.
   pub readonly sources: List<List<Source>>,
-  // Whole blocks have batches of their own, even while they're unfinished. This has the way that
-  // stands for each, and `blocks` has the one that goes in each place of the top.
-  pub readonly block_ways: List<Size>,
-  pub readonly blocks: List<Source>,
+  pub readonly of_blocks: List<BlockBatch>,
+  // What goes in each place of the top.
+  pub readonly placed: List<PlacedBlock>,
 }
 
 // What a piece is like when it's turned one way. Equal forms are given the same number.
@@ -36,26 +43,33 @@ pub fn Batches.new(plan: Plan) -> Batches {
   var numbers = Map<Form, Size>(), forms = List<List<[Size; 4]>>()
   for way in plan.top.ways { forms.push(number_forms(plan.layout, way, edit numbers)) }
 
-  var all = List<Batch>(), batch_by_form = Map<Size, Source>()
+  var of_pieces = List<PieceBatch>(), source_by_form = Map<Size, Source>()
   for member in working_order(plan) {
     turned = forms[member.way][member.id]
-    if batch_by_form.get(turned[0]) is some(source) {
-      all[source.batch].members.push(member)
+    if source_by_form.get(turned[0]) is some(source) {
+      of_pieces[source.piece_batch].members.push(member)
       continue
     }
 
     for turns, form in turned {
-      _ = batch_by_form.get_or_insert(form, Source { batch: all.size, turns })
+      _ = source_by_form.get_or_insert(form, Source { piece_batch: of_pieces.size, turns })
     }
 
-    all.push(Batch { members: [member] })
+    of_pieces.push(PieceBatch { members: [member] })
   }
 
-  sources = forms.map(pieces => pieces.map(turned => batch_by_form[turned[0]]))
-  var batches = Batches { all, sources, block_ways: [], blocks: [] }
+  sources = forms.map(pieces => pieces.map(turned => source_by_form[turned[0]]))
+  var batches = Batches { of_pieces, sources, of_blocks: [], placed: [] }
   batches.place_blocks(plan)
   batches
 }
+
+// The piece that stands for its batch.
+pub fn Batches.example(self, piece_batch: Size) -> Member { @of_pieces[piece_batch].members[0] }
+
+// Returns the batch of blocks that this way stands for. There's none if its blocks are turned
+// copies of another way's.
+pub fn Batches.block_batch_of(self, way: Size) -> Size? { @of_blocks.find(BlockBatch { way }) }
 
 fn Batches.place_blocks(edit self, plan: Plan) {
   for block, way in plan.top.way_of {
@@ -63,12 +77,12 @@ fn Batches.place_blocks(edit self, plan: Plan) {
     var example = way, turns = plan.layout.block.quilt.map(quilt => quilt.turns_of(block)) else 0
     if plan.layout.loose is [whole] {
       source = @sources[way][whole]
-      (example, turns) = (@all[source.batch].members[0].way, (turns + source.turns) % 4)
+      (example, turns) = (@example(source.piece_batch).way, (turns + source.turns) % 4)
     }
 
-    batch = @block_ways.find(example) else @block_ways.size
-    @block_ways.push_unique(example)
-    @blocks.push(Source { batch, turns })
+    block_batch = @block_batch_of(example) else @of_blocks.size
+    @of_blocks.push_unique(BlockBatch { way: example })
+    @placed.push(PlacedBlock { block_batch, turns })
   }
 }
 

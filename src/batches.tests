@@ -1,7 +1,7 @@
 import ./samples { AnyBlock, joined_anyhow, nested, planned }
 
 fn listed(plan: Plan) -> List<Text> {
-  Batches.new(plan).all
+  Batches.new(plan).of_pieces
     .map(batch => batch.members.map(each => plan.layout.name_of(each.id)).join(" "))
 }
 
@@ -55,19 +55,19 @@ test "pieces share a batch just when they're identical" (sample: AnyBlock, choic
   block = sample.block()
   plan = nested(Plan.new(block, joined_anyhow(block, choices)))
   batches = Batches.new(plan)
-  expect batches.all.flat_map(batch => batch.members.map(each => Int(each.id))).sorted()
+  expect batches.of_pieces.flat_map(batch => batch.members.map(each => Int(each.id))).sorted()
     == List.filled_by(plan.layout.pieces.size, id => id)
 
   var seen = Set<List<(Int, Int, Text)>>()
-  for number, batch in batches.all {
+  for number, batch in batches.of_pieces {
     example = batch.members[0].id
     expect not seen.has(appearance(plan, example, 0))
     for turns in 0..4 { seen.add(appearance(plan, example, turns)) }
     for id in batch.members.map(each => each.id) {
-      expect batches.sources[0][id].batch == number
+      expect batches.sources[0][id].piece_batch == number
       expect appearance(plan, example, batches.sources[0][id].turns) == appearance(plan, id, 0)
       if plan.layout.pieces[id].kind is :sewn(seam) {
-        expect [seam.first, seam.second].all(part => batches.sources[0][part].batch < number)
+        expect [seam.first, seam.second].all(part => batches.sources[0][part].piece_batch < number)
       }
     }
   }

@@ -1,4 +1,5 @@
-// Writes the cutting list and the sewing steps for a whole quilt.
+// Writes the cutting list and the sewing steps for a whole quilt. A `batch` here is always a batch
+// of pieces, and one of blocks is a `block_batch`.
 part sheet_top
 
 import ./assembly { Assembly, Job, Part, Purpose, Step, Supply }
@@ -36,7 +37,8 @@ type Sheet {
 
 pub fn lines(plan: Plan) -> List<Text> {
   batches = Batches.new(plan)
-  cut_count = batches.all.count(batch => plan.layout.pieces[batch.members[0].id].kind is :patch(_))
+  cut_count =
+    batches.of_pieces.count(batch => plan.layout.pieces[batch.members[0].id].kind is :patch(_))
   var copies = List.filled(plan.top.ways.size, 0)
   for way in plan.top.way_of {
     copies[way] += plan.layout.block.copies / plan.top.way_of.size
@@ -45,14 +47,17 @@ pub fn lines(plan: Plan) -> List<Text> {
   var sheet = Sheet { plan, clashes: list_clashes(plan, batches), batches, cut_count, copies }
   block = plan.layout.block
   assembly =
-    block.quilt.map(quilt => Assembly.new(block, quilt, sheet.batches.blocks)) else Assembly.empty()
+    block.quilt.map(quilt => Assembly.new(block, quilt, sheet.batches.placed)) else Assembly.empty()
   sheet.add_heading()
   sheet.add_warnings()
   sheet.lines.extend(["", "CUT"])
   for cut in sheet.cuts(assembly) { sheet.add_cut(cut) }
-  if cut_count < sheet.batches.all.size { sheet.lines.extend(["", "SEW"]) }
+  if cut_count < sheet.batches.of_pieces.size { sheet.lines.extend(["", "SEW"]) }
   clashing = Set.of(sheet.clashes.flat_map(clash => [clash.one, clash.other]))
-  for batch in cut_count..sheet.batches.all.size { sheet.add_step(batch, clashing.has(batch)) }
+  for batch in cut_count..sheet.batches.of_pieces.size {
+    sheet.add_step(batch, clashing.has(batch))
+  }
+
   if block.quilt is some(quilt) { sheet.add_top(quilt, assembly) }
   sheet.lines
 }
@@ -64,8 +69,8 @@ fn list_clashes(plan: Plan, batches: Batches) -> List<Clash> {
     place = layout.block.quilt.map(quilt => inside_text(quilt, block)) else ""
     for clash in top.ways[way].clashes {
       clashes.push(Clash {
-        one: batches.sources[way][clash.one.seam].batch,
-        other: batches.sources[way][clash.other.seam].batch,
+        one: batches.sources[way][clash.one.seam].piece_batch,
+        other: batches.sources[way][clash.other.seam].piece_batch,
         patches: layout.patches_around(clash.point),
         place,
       })
@@ -75,8 +80,8 @@ fn list_clashes(plan: Plan, batches: Batches) -> List<Clash> {
   quilt = layout.block.quilt else return clashes
   for clash in top.clashes {
     clashes.push(Clash {
-      one: batches.sources[top.way_of[clash.one.block]][clash.one.end.seam].batch,
-      other: batches.sources[top.way_of[clash.other.block]][clash.other.end.seam].batch,
+      one: batches.sources[top.way_of[clash.one.block]][clash.one.end.seam].piece_batch,
+      other: batches.sources[top.way_of[clash.other.block]][clash.other.end.seam].piece_batch,
       patches: clash.patches_around(layout, quilt),
       place: between_text(quilt, clash),
     })
@@ -123,8 +128,8 @@ fn Sheet.add_warnings(edit self) {
     }
   }
 
-  for batch in @cut_count..@batches.all.size {
-    if layout.seam(@example(batch).id).edge is none {
+  for batch in @cut_count..@batches.of_pieces.size {
+    if layout.seam(@batches.example(batch).id).edge is none {
       warnings.push("  ! Step {@step_number(batch)} isn't a straight seam.")
     }
   }
@@ -144,13 +149,11 @@ fn Sheet.add_warnings(edit self) {
   @lines.append(warnings)
 }
 
-fn Sheet.example(self, batch: Size) -> Member { @batches.all[batch].members[0] }
-
 // The steps for the top follow on, as if they were more batches.
 fn Sheet.step_number(self, batch: Size) -> Int { batch - @cut_count + 1 }
 
 fn Sheet.total(self, batch: Size) -> Int {
-  @batches.all[batch].members.sum(member => @copies[member.way])
+  @batches.of_pieces[batch].members.sum(member => @copies[member.way])
 }
 
 fn Sheet.size_of(self, id: PieceId) -> Text {
@@ -163,7 +166,7 @@ fn Sheet.supply(self, way: Size, id: PieceId) -> Text {
   (block, piece, source) = (@plan.layout.block, @plan.layout.pieces[id], @batches.sources[way][id])
   match piece.kind {
     :patch(patch) => @cut_text(block.fabric_of(patch), block.ruler.finished_size(piece.bounds))
-    :sewn(_) => @step_text(source.batch, source.turns)
+    :sewn(_) => @step_text(source.piece_batch, source.turns)
   }
 }
 
@@ -192,7 +195,7 @@ fn Sheet.cuts(self, assembly: Assembly) -> List<Cut> {
   layout = @plan.layout
   var cuts = Map<(Size, Int, Int), Cut>()
   for batch in 0..@cut_count {
-    id = @example(batch).id
+    id = @batches.example(batch).id
     fabric = layout.block.fabric_of(layout.patches(id)[0])
     size = layout.block.ruler.finished_size(layout.pieces[id].bounds)
     cuts[cut_key(fabric, size)] = Cut { fabric, size, batch }
@@ -222,11 +225,12 @@ fn Sheet.add_title(edit self, batch: Size, count: Int, noun: Str) {
 
 fn Sheet.add_step(edit self, batch: Size, has_clash: Bool) {
   layout = @plan.layout
-  Member { way, id } = @example(batch)
+  Member { way, id } = @batches.example(batch)
   seam = layout.seam(id)
   var noun = layout.noun(id)
   if layout.block.quilt is not none and layout.loose == [id] {
-    noun.add(", batch {(@batches.block_ways.find(way) else panic("a block has no batch")) + 1}")
+    block_batch = @batches.block_batch_of(way) else panic("a block has no batch")
+    noun.add(", batch {block_batch + 1}")
   }
 
   @add_title(batch, @total(batch), noun)
@@ -267,19 +271,19 @@ fn position(layout: Layout, unit: PieceId, part: PieceId) -> Text {
 // Lists where in each block a batch goes, and in which batches of blocks unless they're all alike.
 fn Sheet.add_places(edit self, batch: Size) {
   var pieces_by_way = Map<Size, List<PieceId>>(), users = Map<List<PieceId>, List<Text>>()
-  for member in @batches.all[batch].members {
+  for member in @batches.of_pieces[batch].members {
     pieces_by_way.get_or_insert(member.way, []).push(member.id)
   }
 
   for way, pieces in pieces_by_way {
-    if @batches.block_ways.find(way) is some(at) {
-      users.get_or_insert(pieces, []).push("{at + 1}")
+    if @batches.block_batch_of(way) is some(block_batch) {
+      users.get_or_insert(pieces, []).push("{block_batch + 1}")
     }
   }
 
   for pieces, numbers in users {
     var places = pieces.map(id => @plan.layout.name_of(id)).join(", ")
-    if numbers.size < @batches.block_ways.size {
+    if numbers.size < @batches.of_blocks.size {
       places.add(" in {if numbers.size == 1 { "batch" } else { "batches" }} {numbers.join(", ")}")
     }
 

@@ -26,7 +26,7 @@ fn Sheet.add_top(edit self, quilt: Quilt, assembly: Assembly) {
 
 fn Sheet.add_top_step(edit self, assembly: Assembly, number: Size) {
   Step { job, parts, size, count } = assembly.steps[number]
-  @add_title(@batches.all.size + number, count, job.title)
+  @add_title(@batches.of_pieces.size + number, count, job.title)
   @lines.push("{indent}From {if job.axis is :x { "left to right" } else { "top to bottom" }}:")
   for at, part in parts {
     @lines.push("{indent}  {part_label(job, at, part.supply)}: {@top_supply(part)}")
@@ -54,7 +54,7 @@ fn Sheet.add_top_step(edit self, assembly: Assembly, number: Size) {
 
 fn part_label(job: Job, at: Size, supply: Supply) -> Text {
   match supply {
-    :block(source) => "Block of batch {source.batch + 1}"
+    :block(placed) => "Block of batch {placed.block_batch + 1}"
     :plain => "Block"
     :strip(_, purpose) => purpose_label(purpose)
     :made(_, _) => match job {
@@ -68,12 +68,12 @@ fn part_label(job: Job, at: Size, supply: Supply) -> Text {
 fn Sheet.top_supply(self, part: Part) -> Text {
   whole = @plan.layout.loose[0]
   match part.supply {
-    :block(source) => {
-      batch = @batches.sources[@batches.block_ways[source.batch]][whole].batch
-      @step_text(batch, source.turns)
+    :block(placed) => {
+      way = @batches.of_blocks[placed.block_batch].way
+      @step_text(@batches.sources[way][whole].piece_batch, placed.turns)
     }
     :plain => @supply(0, whole)
     :strip(fabric, _) => @cut_text(fabric, part.size)
-    :made(step, turns) => @step_text(@batches.all.size + step, turns)
+    :made(step, turns) => @step_text(@batches.of_pieces.size + step, turns)
   }
 }

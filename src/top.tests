@@ -5,7 +5,9 @@ import ./samples {
   AnyQuilt, busy_piecings, busy_quilts, nested_quilt, piece_named, planned, with_choice,
 }
 
-fn block_batches(plan: Plan) -> List<Size> { Batches.new(plan).blocks.map(block => block.batch) }
+fn block_batches(plan: Plan) -> List<Size> {
+  Batches.new(plan).placed.map(block => block.block_batch)
+}
 
 test "nine patches are two batches, set like a checkerboard" {
   plan = nested_quilt("quilt: 3 x 4;ABA;BAB;ABA")
@@ -32,7 +34,7 @@ test "blocks stay in one batch if turning a seam over in all of them will do" {
 test "a block that's pressed like another one turned is in its batch" {
   plan = nested_quilt("quilt: 2 x 1;AB;BA")
   expect plan.top.ways.size == 2 and plan.top.clash_total() == 0
-  expect Batches.new(plan).blocks.map(block => (block.batch, block.turns)) == [(0, 0), (0, 2)]
+  expect Batches.new(plan).placed.map(block => (block.block_batch, block.turns)) == [(0, 0), (0, 2)]
 }
 
 // Each meeting in the top, by the block and the seam on each of its sides.

@@ -1,12 +1,14 @@
 // Writes the map of which batch of block goes in each place of the top, and how it's turned.
-import ./batches { Batches, Source }
+import ./batches { Batches, PlacedBlock }
 import ./quilt { Quilt }
 
 // A wider quilt's map is split, so that it fits on the page.
 const columns_at_once = 12
 
 // A block's batch, and an arrow to where its top goes.
-pub fn label(block: Source) -> Text { "{block.batch + 1}{["↑", "→", "↓", "←"][block.turns]}" }
+pub fn label(block: PlacedBlock) -> Text {
+  "{block.block_batch + 1}{["↑", "→", "↓", "←"][block.turns]}"
+}
 
 pub fn lines(quilt: Quilt, batches: Batches) -> List<Text> {
   var found: List<Text> = [
@@ -17,7 +19,7 @@ pub fn lines(quilt: Quilt, batches: Batches) -> List<Text> {
   for columns in List.filled_by(quilt.across, column => column).chunks(columns_at_once) {
     found.extend(["", map_line("Column", columns.map(column => "{column + 1}"))])
     for row in 0..quilt.down {
-      labels = columns.map(column => label(batches.blocks[row * quilt.across + column]))
+      labels = columns.map(column => label(batches.placed[row * quilt.across + column]))
       found.push(map_line("Row {row + 1}", labels))
     }
   }

@@ -1,6 +1,6 @@
 // Draws the whole top in its colors, with each block's batch and each clash.
 import extra/tui { Frame, Style }
-import ./batches { Source }
+import ./batches { PlacedBlock }
 import ./geometry { Axis, Rect }
 import ./picture { fabric_style, mark_style }
 import ./plan { Plan }
@@ -54,13 +54,18 @@ fn Track.at(self, cell: Int) -> (Stretch, Int) {
 pub type TopPicture {
   plan: read Plan,
   quilt: read Quilt,
-  blocks: [Source],
+  blocks: [PlacedBlock],
   across: Track,
   down: Track,
 }
 
 // The top is as large as will fit, but a square always has room for a block's label.
-pub fn TopPicture.new(plan: Plan, quilt: Quilt, blocks: [Source], room: (Int, Int)) -> TopPicture {
+pub fn TopPicture.new(
+  plan: Plan,
+  quilt: Quilt,
+  blocks: [PlacedBlock],
+  room: (Int, Int),
+) -> TopPicture {
   // A terminal's cell is about twice as tall as it's wide.
   var rows = (blocks.map(block => top_map.label(block).char_count()).max() else 1).ceil_div(2)
   while Track.new(plan, quilt, :x, (rows + 1) * 2).size <= room.0
@@ -85,10 +90,10 @@ pub fn TopPicture.draw(self, edit frame: Frame, scroll: (Int, Int)) {
     }
   }
 
-  for block, source in @blocks {
+  for block, placed in @blocks {
     (column, row) = @cell_of(block, 0, 0)
     style = fabric_style(@plan.layout.block, @cell(column, row).1)
-    label = top_map.label(source)
+    label = top_map.label(placed)
     frame.put(left + column, top + row, label, Style { ..style, bold: true, underline: true })
   }
 

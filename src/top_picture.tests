@@ -7,7 +7,7 @@ import ./sheet
 
 fn frame_of(plan: Plan, size: (Int, Int)) -> Frame {
   quilt = plan.layout.block.quilt else panic("there's no quilt")
-  blocks = Batches.new(plan).blocks
+  blocks = Batches.new(plan).placed
   var frame = Frame.new(size)
   TopPicture.new(plan, quilt, blocks, size).draw(edit frame, (0, 0))
   frame

@@ -2,7 +2,7 @@
 import extra/term_ui as ui
 import extra/tui { Style }
 import ./app { AfterSave, App }
-import ./batches { Source }
+import ./batches { PlacedBlock }
 import ./layout { Layout, PieceId, Seam }
 import ./picture { Focus }
 import ./plan { Plan }
@@ -66,7 +66,7 @@ fn steps_screen(edit app: App, lines: Frozen<List<Text>>) {
   if ui.is_pressed(:char('v')) or ui.is_pressed(:escape) { app.screen = :outline }
 }
 
-fn top_screen(edit app: App, blocks: Frozen<List<Source>>, scroll: (Int, Int)) {
+fn top_screen(edit app: App, blocks: Frozen<List<PlacedBlock>>, scroll: (Int, Int)) {
   plan = app.plan
   block = plan.layout.block
   quilt = block.quilt else panic("there's no top without a quilt")
