@@ -14,7 +14,7 @@ pub type Supply =
   | block(PlacedBlock)
   | plain
   | strip(fabric: Size, Purpose)
-  | made(step: Size, turns: Turns)
+  | made(top_step: Size, turns: Turns)
 
 // Sizes here are finished ones, as the part lies in its step.
 pub data Part { supply: Supply, size: Measurements }
@@ -41,10 +41,10 @@ table turned_job(job: Job) -> Job? {
 }
 
 // The parts run from left to right, or from top to bottom.
-pub data Step { job: Job, parts: List<Part>, size: Measurements, count: Int = 1 }
+pub data TopStep { job: Job, parts: List<Part>, size: Measurements, count: Int = 1 }
 
 // `rows` has what goes in each row of blocks.
-pub type Assembly { pub readonly steps: List<Step> = [], pub readonly rows: List<Supply> = [] }
+pub type Assembly { pub readonly steps: List<TopStep> = [], pub readonly rows: List<Supply> = [] }
   claim every step in @steps { fit_together(step.job.axis, step.parts, step.size) }
 
 // Each seam joins two edges of one length, and the parts add up to the size.
@@ -200,7 +200,7 @@ fn Assembly.sew(edit self, job: Job, parts: [Part]) -> Part {
     return Part { supply: :made(step, turns), size }
   }
 
-  @steps.push(Step { job, parts, size })
+  @steps.push(TopStep { job, parts, size })
   Part { supply: :made(@steps.size - 1, 0), size }
 }
 

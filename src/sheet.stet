@@ -2,7 +2,7 @@
 // of pieces, and one of blocks is a `block_batch`.
 part sheet_top
 
-import ./assembly { Assembly, Job, Part, Purpose, Step, Supply }
+import ./assembly { Assembly, Job, Part, Purpose, Supply, TopStep }
 import ./batches { Batches, Member }
 import ./junctions { Junction }
 import ./layout { Layout, PieceId }
@@ -28,6 +28,7 @@ type Cut {
 type Sheet {
   plan: read Plan,
   batches: Batches,
+  // How many of the batches are patches, which come before the units.
   cut_count: Size,
   clashes: List<Clash>,
   // How many blocks are pressed each way.
@@ -39,11 +40,7 @@ pub fn lines(plan: Plan) -> List<Text> {
   batches = Batches.new(plan)
   cut_count =
     batches.of_pieces.count(batch => plan.layout.pieces[batch.members[0].id].kind is :patch(_))
-  var copies = List.filled(plan.top.ways.size, 0)
-  for way in plan.top.way_of {
-    copies[way] += plan.layout.block.copies / plan.top.way_of.size
-  }
-
+  copies = copies_by_way(plan)
   var sheet = Sheet { plan, clashes: list_clashes(plan, batches), batches, cut_count, copies }
   block = plan.layout.block
   assembly =
@@ -55,11 +52,20 @@ pub fn lines(plan: Plan) -> List<Text> {
   if cut_count < sheet.batches.of_pieces.size { sheet.lines.extend(["", "SEW"]) }
   clashing = Set.of(sheet.clashes.flat_map(clash => [clash.one, clash.other]))
   for batch in cut_count..sheet.batches.of_pieces.size {
-    sheet.add_step(batch, clashing.has(batch))
+    sheet.add_unit_step(batch, clashing.has(batch))
   }
 
   if block.quilt is some(quilt) { sheet.add_top(quilt, assembly) }
   sheet.lines
+}
+
+fn copies_by_way(plan: Plan) -> List<Int> {
+  // With no `quilt` line the top is one block, which stands for all those that `blocks` asks for.
+  if plan.layout.block.quilt is none { return [plan.layout.block.copies] }
+
+  var copies = List.filled(plan.top.ways.size, 0)
+  for way in plan.top.way_of { copies[way] += 1 }
+  copies
 }
 
 fn list_clashes(plan: Plan, batches: Batches) -> List<Clash> {
@@ -130,13 +136,15 @@ fn Sheet.add_warnings(edit self) {
 
   for batch in @cut_count..@batches.of_pieces.size {
     if layout.seam(@batches.example(batch).id).edge is none {
-      warnings.push("  ! Step {@step_number(batch)} isn't a straight seam.")
+      warnings.push("  ! Step {@unit_step_number(batch)} isn't a straight seam.")
     }
   }
 
   for clash in @clashes {
-    (one, other) =
-      (@step_number(min(clash.one, clash.other)), @step_number(max(clash.one, clash.other)))
+    (one, other) = (
+      @unit_step_number(min(clash.one, clash.other)),
+      @unit_step_number(max(clash.one, clash.other)),
+    )
     steps = if one == other { "step {one}" } else { "steps {one} and {other}" }
     names = clash.patches.map(patch => layout.block.drawing.patches[patch].name).join(" ")
     warnings.push(
@@ -149,8 +157,8 @@ fn Sheet.add_warnings(edit self) {
   @lines.append(warnings)
 }
 
-// The steps for the top follow on, as if they were more batches.
-fn Sheet.step_number(self, batch: Size) -> Int { batch - @cut_count + 1 }
+// Each batch of units is sewn in one step, and those are numbered from 1. Patches are only cut.
+fn Sheet.unit_step_number(self, batch: Size) -> Int { batch - @cut_count + 1 }
 
 fn Sheet.total(self, batch: Size) -> Int {
   @batches.of_pieces[batch].members.sum(member => @copies[member.way])
@@ -166,7 +174,7 @@ fn Sheet.supply(self, way: Size, id: PieceId) -> Text {
   (block, piece, source) = (@plan.layout.block, @plan.layout.pieces[id], @batches.sources[way][id])
   match piece.kind {
     :patch(patch) => @cut_text(block.fabric_of(patch), block.ruler.finished_size(piece.bounds))
-    :sewn(_) => @step_text(source.piece_batch, source.turns)
+    :sewn(_) => from_step(@unit_step_number(source.piece_batch), source.turns)
   }
 }
 
@@ -175,9 +183,7 @@ fn Sheet.cut_text(self, fabric: Size, finished: Measurements) -> Text {
   "{block.fabrics[fabric].name}, {block.ruler.size_text(block.ruler.with_allowance(finished))}"
 }
 
-fn Sheet.step_text(self, batch: Size, turns: Size) -> Text {
-  "from step {@step_number(batch)}{turn_text(turns)}"
-}
+fn from_step(step_number: Int, turns: Size) -> Text { "from step {step_number}{turn_text(turns)}" }
 
 table turn_text(turns: Size) -> Str {
   1    => ", turned a quarter clockwise"
@@ -219,11 +225,11 @@ fn Sheet.add_cut(edit self, cut: Cut) {
   for purpose, strips in cut.strips { @lines.push("{indent}For {strips_text(purpose, strips)}.") }
 }
 
-fn Sheet.add_title(edit self, batch: Size, count: Int, noun: Str) {
-  @lines.extend(["", "{"{@step_number(batch)}.".pad_start(4)} Make {count}: {noun}"])
+fn Sheet.add_title(edit self, step_number: Int, count: Int, noun: Str) {
+  @lines.extend(["", "{"{step_number}.".pad_start(4)} Make {count}: {noun}"])
 }
 
-fn Sheet.add_step(edit self, batch: Size, has_clash: Bool) {
+fn Sheet.add_unit_step(edit self, batch: Size, has_clash: Bool) {
   layout = @plan.layout
   Member { way, id } = @batches.example(batch)
   seam = layout.seam(id)
@@ -233,7 +239,7 @@ fn Sheet.add_step(edit self, batch: Size, has_clash: Bool) {
     noun.add(", batch {block_batch + 1}")
   }
 
-  @add_title(batch, @total(batch), noun)
+  @add_title(@unit_step_number(batch), @total(batch), noun)
   for row in diagram(layout, id) { @lines.push("{indent}    {row}") }
   for part in [seam.first, seam.second] {
     @lines.push("{indent}{position(layout, id, part)}: {@supply(way, part)}")

@@ -21,12 +21,18 @@ fn Sheet.add_top(edit self, quilt: Quilt, assembly: Assembly) {
   if @plan.layout.loose.size > 1 or assembly.steps.is_empty() { return }
 
   @lines.extend(["", "SEW THE TOP"])
-  for step in 0..assembly.steps.size { @add_top_step(assembly, step) }
+  for top_step in 0..assembly.steps.size { @add_top_step(assembly, top_step) }
 }
 
-fn Sheet.add_top_step(edit self, assembly: Assembly, number: Size) {
-  Step { job, parts, size, count } = assembly.steps[number]
-  @add_title(@batches.of_pieces.size + number, count, job.title)
+// The top's steps are numbered on from the units'. `top_step` is a position in the assembly's.
+fn Sheet.top_step_number(self, top_step: Size) -> Int {
+  unit_step_count = @batches.of_pieces.size - @cut_count
+  unit_step_count + top_step + 1
+}
+
+fn Sheet.add_top_step(edit self, assembly: Assembly, top_step: Size) {
+  TopStep { job, parts, size, count } = assembly.steps[top_step]
+  @add_title(@top_step_number(top_step), count, job.title)
   @lines.push("{indent}From {if job.axis is :x { "left to right" } else { "top to bottom" }}:")
   for at, part in parts {
     @lines.push("{indent}  {part_label(job, at, part.supply)}: {@top_supply(part)}")
@@ -44,7 +50,7 @@ fn Sheet.add_top_step(edit self, assembly: Assembly, number: Size) {
 
   var rows = List<Text>()
   for row, supply in assembly.rows {
-    if supply is :made(step, _) and step == number { rows.push("{row + 1}") }
+    if supply is :made(made_by, _) and made_by == top_step { rows.push("{row + 1}") }
   }
 
   if not rows.is_empty() {
@@ -70,10 +76,10 @@ fn Sheet.top_supply(self, part: Part) -> Text {
   match part.supply {
     :block(placed) => {
       way = @batches.of_blocks[placed.block_batch].way
-      @step_text(@batches.sources[way][whole].piece_batch, placed.turns)
+      from_step(@unit_step_number(@batches.sources[way][whole].piece_batch), placed.turns)
     }
     :plain => @supply(0, whole)
     :strip(fabric, _) => @cut_text(fabric, part.size)
-    :made(step, turns) => @step_text(@batches.of_pieces.size + step, turns)
+    :made(top_step, turns) => from_step(@top_step_number(top_step), turns)
   }
 }
