@@ -31,17 +31,30 @@ pub fn Block.fabric_of(self, patch: Size) -> Size {
   @fabrics.find_where(fabric => fabric.letters.has(letter)) else panic("a letter has no fabric")
 }
 
-type Key =
-  | name
-  | units
-  | square
-  | allowance
-  | blocks
-  | press
-  | quilt
-  | turn
-  | sashing
-  | cornerstones
+// A mistake lists the settings in this order.
+table Key      | can_repeat: Bool | needs_quilt: Bool {
+  name         | false            | false
+  units        | false            | false
+  square       | false            | false
+  allowance    | false            | false
+  blocks       | false            | false
+  press        | false            | false
+  quilt        | false            | false
+  turn         | false            | true
+  sashing      | false            | true
+  cornerstones | false            | true
+  border       | true             | true
+  fabric       | true             | false
+}
+
+// A line's text here is what follows its colon.
+type Settings { lines: Map<Key, List<Line>> = Map() }
+
+fn Settings.all(self, key: Key) -> [Line] {
+  if @lines.get(key) is some(found) { found[..] } else { [] }
+}
+
+fn Settings.get(self, key: Key) -> Line? { @all(key).first() }
 
 // A grid would skip these as spaces, and run its rows together. CR LF has to come before CR.
 const line_breaks: List<Text> = ["\r\n", "\r", "\x0b", "\x0c", "\u{85}", "\u{2028}", "\u{2029}"]
@@ -50,35 +63,7 @@ pub fn read(contents: Str) -> Block {
   var text = Text(contents)
   for line_break in line_breaks { text = text.replace(line_break, "\n") }
 
-  var rows = List<Line>(), settings = Map<Key, Line>()
-  var fabric_lines = List<Line>(), border_lines = List<Line>()
-  for index, whole_line in text.trim_prefix("\u{feff}").lines() {
-    line = Line { number: index + 1, text: whole_line.trim() }
-    if line.is_blank() or line.text.starts_with("#") { continue }
-    (word, some(rest)) = line.text.cut(':') else {
-      rows.push(line)
-      continue
-    }
-
-    value = Line { ..line, text: rest.trim() }
-    if word.trim() == "fabric" {
-      fabric_lines.push(value)
-      continue
-    }
-
-    if word.trim() == "border" {
-      border_lines.push(value)
-      continue
-    }
-
-    key = Key.from_name(word.trim()) else fail line.mistake(
-      "the settings are {Key.all.map(each => each.name).join(", ")}, border and fabric"
-    )
-
-    if settings.has(key) { fail line.mistake("{key.name} is set twice") }
-    settings[key] = value
-  }
-
+  (rows, settings) = sort_lines(text.trim_prefix("\u{feff}"))
   if rows.is_empty() {
     fail Mistake { line: 1, message: "there's no grid of letters" }
   }
@@ -88,17 +73,44 @@ pub fn read(contents: Str) -> Block {
     name: settings.get(:name)?.text else "Quilt block",
     ruler: read_ruler(settings, max(drawn.columns, drawn.rows), rows[0]),
     copies: if settings.get(:blocks) is some(line) { read_copies(line, drawn) } else { 1 },
-    fabrics: read_fabrics(fabric_lines, drawn),
+    fabrics: read_fabrics(settings.all(:fabric), drawn),
     press: if settings.get(:press) is some(line) { read_press(line) } else { :darker },
     drawing: drawn,
     quilt: none,
   }
 
-  block.read_quilt(settings, border_lines)
+  block.read_quilt(settings)
   block
 }
 
-fn read_ruler(settings: Map<Key, Line>, longest_side: Size, first_row: Line) -> Ruler {
+// Returns the grid's rows and the settings.
+fn sort_lines(text: Str) -> (List<Line>, Settings) {
+  var rows = List<Line>(), settings = Settings {}
+  for index, whole_line in text.lines() {
+    line = Line { number: index + 1, text: whole_line.trim() }
+    if line.is_blank() or line.text.starts_with("#") { continue }
+    (word, some(rest)) = line.text.cut(':') else {
+      rows.push(line)
+      continue
+    }
+
+    key = Key.from_name(word.trim()) else fail line.mistake("the settings are {key_names()}")
+    if settings.lines.has(key) and not key.can_repeat {
+      fail line.mistake("{key.name} is set twice")
+    }
+
+    settings.lines.get_or_insert(key, []).push(Line { ..line, text: rest.trim() })
+  }
+
+  (rows, settings)
+}
+
+fn key_names() -> Text {
+  names = Key.all.map(key => key.name)
+  "{names[..names.size - 1].join(", ")} and {names[names.size - 1]}"
+}
+
+fn read_ruler(settings: Settings, longest_side: Size, first_row: Line) -> Ruler {
   var units = Units.inches
   if settings.get(:units) is some(line) {
     units = Units.all.first_where(choice => choice.symbol == line.text)
@@ -187,10 +199,11 @@ fn read_color(hex: Str) -> (u8, u8, u8)? {
   (red, green, blue)
 }
 
-fn Block.read_quilt(edit self, settings: Map<Key, Line>, border_lines: [Line]) {
+fn Block.read_quilt(edit self, settings: Settings) {
+  border_lines = settings.all(:border)
   size_line = settings.get(:quilt) else {
-    others = [Key.turn, Key.sashing, Key.cornerstones].filter_map(key => settings.get(key)?.number)
-    line = (others + border_lines.map(each => each.number)).min() else return
+    others = Key.all.filter(key => key.needs_quilt)
+    line = others.filter_map(key => settings.get(key)?.number).min() else return
     fail Mistake { line, message: "this needs a quilt, so add a line such as quilt: 3 x 4" }
   }
 
