@@ -1,4 +1,6 @@
 // Reads a block's file: a grid of letters, and settings that each take a line.
+part block_quilt
+
 import codec
 import ./drawing { Drawing, Line, Mistake }
 import ./geometry { Turns }
@@ -69,18 +71,20 @@ pub fn read(contents: Str) -> Block {
   }
 
   drawn = drawing.read(rows)
-  var block = Block {
+  measure = read_ruler(settings, max(drawn.columns, drawn.rows), rows[0])
+  stated_copies = settings.get(:blocks).map(line => read_copies(line, drawn))
+  var fabrics = read_fabrics(settings.all(:fabric), drawn)
+  press = if settings.get(:press) is some(line) { read_press(line) } else { Press.darker }
+  set_out = read_quilt(settings, drawn, measure, edit fabrics)
+  Block {
     name: settings.get(:name)?.text else "Quilt block",
-    ruler: read_ruler(settings, max(drawn.columns, drawn.rows), rows[0]),
-    copies: if settings.get(:blocks) is some(line) { read_copies(line, drawn) } else { 1 },
-    fabrics: read_fabrics(settings.all(:fabric), drawn),
-    press: if settings.get(:press) is some(line) { read_press(line) } else { :darker },
     drawing: drawn,
-    quilt: none,
+    ruler: measure,
+    copies: set_out?.block_count() else stated_copies else 1,
+    fabrics,
+    press,
+    quilt: set_out,
   }
-
-  block.read_quilt(settings)
-  block
 }
 
 // Returns the grid's rows and the settings.
@@ -197,110 +201,4 @@ fn read_name(line: Line, text: Str) -> Fabric {
 fn read_color(hex: Str) -> (u8, u8, u8)? {
   [red, green, blue] = try codec.from_hex(hex) else return none
   (red, green, blue)
-}
-
-fn Block.read_quilt(edit self, settings: Settings) {
-  border_lines = settings.all(:border)
-  size_line = settings.get(:quilt) else {
-    others = Key.all.filter(key => key.needs_quilt)
-    line = others.filter_map(key => settings.get(key)?.number).min() else return
-    fail Mistake { line, message: "this needs a quilt, so add a line such as quilt: 3 x 4" }
-  }
-
-  var set_out = read_size(size_line.text) else fail size_line.mistake(
-    "expected the blocks across and down, from 1 to 30 each, as in quilt: 3 x 4"
-  )
-
-  count = set_out.block_count()
-  if @drawing.patches.size > max_patches / count {
-    fail size_line.mistake("a quilt's blocks can have {max_patches.with_commas()} patches at most")
-  }
-
-  if settings.get(:blocks) is some(line) and @copies != count {
-    fail line.mistake("the quilt has {count.with_noun("block", "blocks")}")
-  }
-
-  @check_size(set_out, size_line)
-  if settings.get(:turn) is some(line) { set_out.pattern = read_pattern(line, @drawing) }
-  if settings.get(:sashing) is some(line) {
-    set_out.sashing = @read_band(line)
-    @check_size(set_out, line)
-  }
-
-  if settings.get(:cornerstones) is some(line) {
-    if line.text.contains("=") {
-      fail line.mistake("cornerstones takes only a fabric, as in cornerstones: navy")
-    }
-
-    if set_out.sashing is none { fail line.mistake("cornerstones need sashing") }
-    set_out.cornerstones = @strip_fabric(line, line.text)
-  }
-
-  for line in border_lines { set_out.borders.push(@read_band(line)) }
-  if set_out.borders.find_max_by(border => border.width) is some(widest) {
-    @check_size(set_out, border_lines[widest])
-  }
-
-  (@copies, @quilt) = (count, set_out)
-}
-
-fn Block.check_size(self, set_out: Quilt, line: Line) {
-  if not set_out.can_measure(@ruler, @drawing.bounds()) {
-    fail line.mistake("the quilt is too large to measure")
-  }
-}
-
-// Reads "3 x 4".
-fn read_size(text: Str) -> Quilt? {
-  (across, down) = text.lower_ascii().replace("×", "x").cut('x')
-  Quilt {
-    across: try Count.of(try across.trim().to_int()),
-    down: try Count.of(try (try down).trim().to_int()),
-  }
-}
-
-// Reads "0 1 / 3 2".
-fn read_pattern(line: Line, drawn: Drawing) -> List<List<Turns>> {
-  var pattern = List<List<Turns>>()
-  for text in line.text.split('/') {
-    row = text.words().filter_map(word => Turns.of(try word.to_int()))
-    if row.is_empty() or row.size != text.words().count() {
-      fail line.mistake("expected quarter turns from 0 to 3, as in turn: 0 1 / 3 2")
-    }
-
-    if pattern.first() is some(first) and first.size != row.size {
-      fail line.mistake("the rows of turns have to be equally long")
-    }
-
-    if drawn.columns != drawn.rows and row.any(turns => turns % 2 == 1) {
-      fail line.mistake("only a square block can be turned by 1 or 3")
-    }
-
-    pattern.push(row)
-  }
-
-  pattern
-}
-
-// Reads "1 1/2 = cream".
-fn Block.read_band(edit self, line: Line) -> Band {
-  (width, some(name)) =
-    line.text.cut('=') else fail line.mistake("expected a width and a fabric, such as 2 = navy")
-  Band {
-    width: read_length(Line { ..line, text: width.trim() }, @ruler.units),
-    fabric: @strip_fabric(line, name),
-  }
-}
-
-// Returns the position of the fabric that's named, and adds it if it's new.
-fn Block.strip_fabric(edit self, line: Line, name: Str) -> Size {
-  fabric = read_name(line, name)
-  if fabric.name.is_empty() { fail line.mistake("expected the name of a fabric") }
-  known = @fabrics.find_where(other => other.name == fabric.name) else {
-    @fabrics.push(fabric)
-    return @fabrics.size - 1
-  }
-
-  @fabrics[known].color = @fabrics[known].color else fabric.color
-  known
 }
