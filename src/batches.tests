@@ -1,4 +1,4 @@
-import ./samples { AnyBlock, joined_anyhow, nested, planned }
+import ./samples { AnyBlock, joined_anyhow, nested, planned, with_rest_nested }
 
 fn listed(plan: Plan) -> List<Text> {
   Batches.new(plan).of_pieces
@@ -6,7 +6,7 @@ fn listed(plan: Plan) -> List<Text> {
 }
 
 test "a nine patch starts with one batch of pairs" {
-  expect listed(nested(planned("ABA/BAB/ABA", ""))) == [
+  expect listed(nested("ABA;BAB;ABA")) == [
     "A1 A2 A3 A4 A5",
     "B1 B2 B3 B4",
     "B1+A2 A3+B3 B4+A5",
@@ -18,15 +18,15 @@ test "a nine patch starts with one batch of pairs" {
 }
 
 test "a turned unit is in the same batch, and a mirrored one isn't" {
-  turned = planned("ABXCA/CCXCB", "A1+B1 A1+C2 A2+B2 A2+C1")
+  turned = planned("ABXCA;CCXCB", "A1+B1 A1+C2 A2+B2 A2+C1")
   expect listed(turned).last() == "A1+B1+C2 C1+A2+B2"
-  mirrored = planned("ABXBA/CCXCC", "A1+B1 A1+C1 A2+B2 A2+C2")
+  mirrored = planned("ABXBA;CCXCC", "A1+B1 A1+C1 A2+B2 A2+C2")
   expect listed(mirrored).last() == "B2+A2+C2"
 }
 
 test "units that are pressed differently are in different batches" {
-  expect listed(planned("AB/BA", "A1+B1 A2+B2")).last() == "A1+B1 B2+A2"
-  expect listed(planned("AB/CD/fabric: A C = red/fabric: B D = tan", "A+B C+D")).last() == "C+D"
+  expect listed(planned("AB;BA", "A1+B1 A2+B2")).last() == "A1+B1 B2+A2"
+  expect listed(planned("AB;CD;fabric: A C = red;fabric: B D = tan", "A+B C+D")).last() == "C+D"
 }
 
 // Each square of a piece with its fabric, and for each seam above it, whether it's on the side that
@@ -53,7 +53,7 @@ fn appearance(plan: Plan, id: PieceId, turns: Size) -> List<(Int, Int, Text)> {
 
 test "pieces share a batch just when they're identical" (sample: AnyBlock, choices: List<u8>) {
   block = sample.block()
-  plan = nested(Plan.new(block, joined_anyhow(block, choices)))
+  plan = with_rest_nested(Plan.new(block, joined_anyhow(block, choices)))
   batches = Batches.new(plan)
   expect batches.of_pieces.flat_map(batch => batch.members.map(each => Int(each.id))).sorted()
     == List.filled_by(plan.layout.pieces.size, id => id)

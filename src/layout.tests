@@ -5,30 +5,30 @@ fn rows(layout: Layout) -> List<Text> {
 }
 
 test "pieces are listed with each unit before its parts" {
-  layout = laid_out("ABC/DEF", "A+B B+C E+F")
+  layout = laid_out("ABC;DEF", "A+B B+C E+F")
   expect rows(layout).join(", ")
     == "strip of 3 A+B+C, pair A+B, patch A, patch B, patch C, patch D, pair E+F, patch E, patch F"
   expect layout.place_of(3) == Place { loose: 0, path: [:first, :second] }
   expect layout.place_of(6) == Place { loose: 2, path: [] }
   expect layout.seam_between(1, 2) == 0 and layout.seam_between(0, 3) is none
-  expect rows(laid_out("ABC/DEF", "A+B D+E A+D"))[0] == "unit of 4 A…E"
+  expect rows(laid_out("ABC;DEF", "A+B D+E A+D"))[0] == "unit of 4 A…E"
   expect rows(laid_out("AB", "A+B"))[0] == "block A+B"
 }
 
 test "a join along part of an edge leaves an inside corner, and the next one turns it" {
-  layout = laid_out("AB/AC", "A+B A+C")
+  layout = laid_out("AB;AC", "A+B A+C")
   for id in [0, 1] {
     expect layout.seam(id).edge is none and layout.seam(id).corners == [Point { x: 1, y: 1 }]
   }
 }
 
 test "a border is straight even if it goes on a unit that took an awkward seam" {
-  layout = laid_out("ABD/ACD", "A+B A+C A+D")
+  layout = laid_out("ABD;ACD", "A+B A+C A+D")
   expect layout.seam(0).edge == Edge { axis: :x, at: 2, from: 0, to: 2 }
 }
 
 test "pieces that meet only at a corner don't touch" {
-  layout = laid_out("AB/CD", "")
+  layout = laid_out("AB;CD", "")
   expect not layout.are_touching(0, 3) and not layout.are_touching(2, 1)
   expect [(0, 1), (1, 0), (0, 2), (2, 0)].all(((a, b)) => layout.are_touching(a, b))
 }

@@ -7,7 +7,7 @@ import tasks
 import unix { FakeTerminal }
 import extra/tui
 import ./outline { Side }
-import ./samples
+import ./samples { log_cabin, nine_patch }
 import ./steps_file
 
 fn disk_with_block() -> FakeDisk {
@@ -408,15 +408,13 @@ test "clashes between blocks are still marked after saving and opening, until P 
   expect run_with_keys("Psq") == 0 and not text_of("four.steps.txt").contains("✗")
 }
 
-const log_cabin: [u8] = embed "../blocks/log-cabin.txt"
-
 test "a saved plan carries over to a quilt, with its pressing by hand in every block" {
   run_as_written()
   Fs.write_file("four.txt", log_cabin)
   expect run_with_keys("a\x1b[B\x1b[Bpsq") == 0
   before = saving.load("four.txt", "four.steps.txt").plan
 
-  Fs.write_file("four.txt", "{log_cabin.utf8_lossy()}quilt: 4 x 5\nturn: 0 1 / 3 2\n")
+  Fs.write_file("four.txt", "{log_cabin}quilt: 4 x 5\nturn: 0 1 / 3 2\n")
   plan = saving.load("four.txt", "four.steps.txt").plan
   expect plan.outline == before.outline and plan.top.way_of.size == 20
   id = plan.layout.pieces.find_where(piece => piece.kind is :sewn(seam) and seam.chosen is not none)
@@ -451,7 +449,7 @@ const outward_round = "left. up. right. down."
 
 test "p turns an outward seam over and makes it mine, which is saved, and P hands it back" {
   run_as_written()
-  Fs.write_file("four.txt", "{log_cabin.utf8_lossy()}press: outward\n")
+  Fs.write_file("four.txt", "{log_cabin}press: outward\n")
   expect run_with_keys("asq") == 0
   outward = text_of("four.steps.txt")
   var window = window_at("B")
@@ -475,7 +473,7 @@ test "a saved plan keeps its joins and my pressing when press is added, changed 
   (outline, darker) = (window.app.plan.outline, text_of("four.steps.txt"))
 
   for setting in ["press: outward", "press: darker", "press: outward", ""] {
-    Fs.write_file("four.txt", "{log_cabin.utf8_lossy()}{setting}\n")
+    Fs.write_file("four.txt", "{log_cabin}{setting}\n")
     window = window_at("L")
     screen = window.press("")
     expect window.app.plan.outline == outline and screen.count("*") == 1 and screen.contains("*↑ ✓")
@@ -501,7 +499,7 @@ fn pressed_blocks(window: Window) -> List<List<Side?>> {
 
 test "pressing a seam that meets no other leaves the rest of the Log Cabins as they were" {
   run_as_written()
-  Fs.write_file("four.txt", "{log_cabin.utf8_lossy()}press: outward\nquilt: 4 x 5\n")
+  Fs.write_file("four.txt", "{log_cabin}press: outward\nquilt: 4 x 5\n")
   expect run_with_keys("asq") == 0
   var window = window_at("B")
   (before, id) = (pressed_blocks(window), samples.piece_named(window.app.plan.layout, "B+A"))
@@ -514,8 +512,6 @@ test "pressing a seam that meets no other leaves the rest of the Log Cabins as t
   expect not window.press("p").contains("✗") and pressed_blocks(window) == before
 }
 
-const nine_patch: [u8] = embed "../blocks/nine-patch.txt"
-
 fn open_window(block: Str, size: (Int, Int) = (80, 24)) -> Window {
   Fs.write_file("four.txt", block)
   app = saving.load("four.txt", "four.steps.txt")
@@ -524,7 +520,7 @@ fn open_window(block: Str, size: (Int, Int) = (80, 24)) -> Window {
 
 test "pressing an outward Nine Patch's last seam leaves clashes only where it meets itself" {
   run_as_written()
-  block = "{nine_patch.utf8_lossy()}press: outward\n"
+  block = "{nine_patch}press: outward\n"
   var alone = open_window(block), quilt = open_window(block.replace("blocks: 12", "quilt: 4 x 5"))
   screen = alone.press("ap")
   expect screen.contains("your choice") and not screen.contains("✗")
@@ -556,13 +552,13 @@ test "a block with awkward seams has only its forced clash, with a quilt line or
 
 test "a note after the outline doesn't stop the plan from loading, and a save asks about it" {
   run_as_written()
-  var window = open_window(nine_patch.utf8_lossy())
+  var window = open_window(nine_patch)
   _ = window.press(each("as", " \t\rs"))
   (outline, steps) = (window.app.plan.outline, text_of("four.steps.txt"))
   note = each("Buy more navy", "Buy more navy\n", "A1\n\n(2 yards + backing)\n")
   Fs.write_file("four.steps.txt", steps + note)
 
-  window = open_window(nine_patch.utf8_lossy())
+  window = open_window(nine_patch)
   expect window.app.plan.outline == outline
   expect window.press("s").contains("Replace") and text_of("four.steps.txt") == steps + note
   expect window.press("r").contains("Saved the steps") and text_of("four.steps.txt") == steps
@@ -580,7 +576,7 @@ test "a note in place of the outline's last line is refused, and left alone" {
 
 // Saves a nested Nine Patch, and opens it again.
 fn reopened_nine_patch() -> Window {
-  var first = open_window(nine_patch.utf8_lossy())
+  var first = open_window(nine_patch)
   expect first.press("as").contains("Saved the steps")
   open_window(first.block)
 }

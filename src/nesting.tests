@@ -2,7 +2,7 @@ import random
 import ./plan { Plan }
 import ./samples { AnyBlock, busy_plans, drawn, joined, joined_anyhow, laid_out }
 
-const pinwheel = "AAB/DEB/DCC"
+const pinwheel = "AAB;DEB;DCC"
 
 fn finished(text: Str, joins: Str = "") -> Layout {
   Layout.new(drawn(text), nest_the_rest(laid_out(text, joins), joined(drawn(text), joins)))
@@ -19,29 +19,29 @@ fn stuck(text: Str, joins: Str) -> Text {
 }
 
 test "a grid is sewn in rows, and a log cabin from its center" {
-  expect nesting(finished("ABCD/EFGH")) == "(((A B) (C D)) ((E F) (G H)))"
-  expect nesting(finished("DDD/EAB/ECC")) == "(D (E ((A B) C)))"
+  expect nesting(finished("ABCD;EFGH")) == "(((A B) (C D)) ((E F) (G H)))"
+  expect nesting(finished("DDD;EAB;ECC")) == "(D (E ((A B) C)))"
 }
 
 test "what the quilter has joined is kept" {
-  expect nesting(finished("AB/CD", "A+C")) == "((A C) (B D))"
+  expect nesting(finished("AB;CD", "A+C")) == "((A C) (B D))"
 }
 
 test "the units between the block's main lines stay whole, and turned copies are nested alike" {
-  expect nesting(finished("ABCDDD/ABCEEE/ABCFFF/GGGJKL/HHHJKL/IIIJKL"))
+  expect nesting(finished("ABCDDD;ABCEEE;ABCFFF;GGGJKL;HHHJKL;IIIJKL"))
     == "(((A (B C)) (D (E F))) ((G (H I)) (J (K L))))"
-  expect nesting(finished("ABC/DDD/CBA")) == "((A1 (B1 C1)) (D ((C2 B2) A2)))"
+  expect nesting(finished("ABC;DDD;CBA")) == "((A1 (B1 C1)) (D ((C2 B2) A2)))"
 }
 
 test "a pinwheel is stuck from the start, but the patches beside it aren't" {
   expect stuck(pinwheel, "") == "A B D E C"
-  expect stuck("AABF/DEBG/DCCG", "") == "A B D E C"
-  expect finished("AABF/DEBG/DCCG").loose.size == 6
+  expect stuck("AABF;DEBG;DCCG", "") == "A B D E C"
+  expect finished("AABF;DEBG;DCCG").loose.size == 6
 }
 
 test "straight joins can lead to a dead end" {
-  expect stuck("ABC/DEF/GHI", "A+B C+F H+I") == ""
-  expect stuck("ABC/DEF/GHI", "A+B C+F H+I D+G") == "A+B C+F D+G E H+I"
+  expect stuck("ABC;DEF;GHI", "A+B C+F H+I") == ""
+  expect stuck("ABC;DEF;GHI", "A+B C+F H+I D+G") == "A+B C+F D+G E H+I"
 }
 
 // Tries every order of joining two rectangles into one.

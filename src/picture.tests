@@ -8,7 +8,7 @@ fn picture(text: Str, joins: Str, focus: Focus, size: (Int, Int) = (13, 5)) -> L
 }
 
 test "loose edges are dotted, seams are solid, and the focused seam is heavy" {
-  expect picture("ABC/DDD", "A+B A+C", Focus { piece: 1, partner: 4 }) == [
+  expect picture("ABC;DDD", "A+B A+C", Focus { piece: 1, partner: 4 }) == [
     "·┈┈┈│┈┈┈┃┈┈┈·",
     "┊ A ← B ← C ┊",
     "·┈┈┈│┈┈┈┃┈┈┈·",
@@ -18,7 +18,7 @@ test "loose edges are dotted, seams are solid, and the focused seam is heavy" {
 }
 
 test "a seam that isn't straight is doubled, and its inside corner is marked" {
-  expect picture("ABB/ACC", "A+B A+C", Focus { piece: 2 }) == [
+  expect picture("ABB;ACC", "A+B A+C", Focus { piece: 2 }) == [
     "·┈┈┈║┈┈┈┈┈┈┈·",
     "┊   ←   B   ┊",
     "┊ A !═══↑════",

@@ -28,29 +28,29 @@ fn pressed(text: Str, joins: Str, seams: [(PieceId, Side)] = []) -> Layout {
 
 test "a seam that meets no other goes to the darker side, or else to the simpler one" {
   expect directions(pressed("AB", "A+B")) == "A" and directions(pressed("BA", "A+B")) == "A"
-  expect directions(pressed("fabric: B = navy/AB", "A+B")) == "B"
-  expect directions(pressed("fabric: A B C = red/ABC", "A+B A+C")) == "C A"
+  expect directions(pressed("fabric: B = navy;AB", "A+B")) == "B"
+  expect directions(pressed("fabric: A B C = red;ABC", "A+B A+C")) == "C A"
 }
 
 test "seams that meet alternate, even if one then goes to the lighter side" {
-  layout = pressed("AB/CD", "A+B C+D A+C")
+  layout = pressed("AB;CD", "A+B C+D A+C")
   expect directions(layout) == "A+B A D"
   expect Pressing.new(layout).meetings.map(meeting => meeting.point) == [Point { x: 1, y: 1 }]
 }
 
 test "seams that are offset, or that cross, don't meet" {
-  expect Pressing.new(pressed("ABB/CCD", "A+B C+D A+C")).meetings.is_empty()
-  expect Pressing.new(pressed("AB/CD", "A+B")).meetings.is_empty()
+  expect Pressing.new(pressed("ABB;CCD", "A+B C+D A+C")).meetings.is_empty()
+  expect Pressing.new(pressed("AB;CD", "A+B")).meetings.is_empty()
 }
 
 test "the others follow a seam that's pressed by hand" {
   joins = "A+B C+D E+F"
-  expect directions(pressed("AB/CD/EF", joins)) == "A D E"
-  expect directions(pressed("AB/CD/EF", joins, [(6, :second)])) == "B C F"
+  expect directions(pressed("AB;CD;EF", joins)) == "A D E"
+  expect directions(pressed("AB;CD;EF", joins, [(6, :second)])) == "B C F"
 }
 
 test "two choices that disagree leave one marked meeting between them" {
-  layout = pressed("AB/CD/EF/GH", "A+B C+D E+F G+H", [(0, :first), (9, :first)])
+  layout = pressed("AB;CD;EF;GH", "A+B C+D E+F G+H", [(0, :first), (9, :first)])
   expect Pressing.new(layout).clashes.map(clash => clash.point) == [Point { x: 1, y: 2 }]
 }
 
@@ -96,17 +96,17 @@ test "the marks are just where the squares show two seams lying the same way" (
 }
 
 test "outward goes to fewer patches, then to less area, then to the darker, then to the first" {
-  expect directions(pressed("press: outward/CCCBA", "A+B A+C")) == "C A"
-  expect directions(pressed("press: outward/AAB", "A+B")) == "B"
-  expect directions(pressed("press: outward/BA", "A+B")) == "A"
-  expect directions(pressed("press: outward/fabric: A B = red/BA", "A+B")) == "B"
+  expect directions(pressed("press: outward;CCCBA", "A+B A+C")) == "C A"
+  expect directions(pressed("press: outward;AAB", "A+B")) == "B"
+  expect directions(pressed("press: outward;BA", "A+B")) == "A"
+  expect directions(pressed("press: outward;fabric: A B = red;BA", "A+B")) == "B"
 }
 
 test "an awkward seam goes outward too, while the block is unfinished and after" {
-  expect directions(pressed("press: outward/CB/AA", "B+A")) == "B"
-  expect directions(pressed("press: outward/CB/AA", "B+A C+B")) == "C B"
+  expect directions(pressed("press: outward;CB;AA", "B+A")) == "B"
+  expect directions(pressed("press: outward;CB;AA", "B+A C+B")) == "C B"
 }
 
 test "an awkward part's area is that of its patches, and not of the rectangle around them" {
-  expect directions(pressed("press: outward/ACCC/ACCC/ADDD/BBBB", "A+B C+D A+C")) == "A+B A D"
+  expect directions(pressed("press: outward;ACCC;ACCC;ADDD;BBBB", "A+B C+D A+C")) == "A+B A D"
 }

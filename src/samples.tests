@@ -6,14 +6,13 @@ import ./nesting
 import ./outline { Outline, Side }
 import ./plan { Plan }
 
-// The text has a / between its lines.
-pub fn drawn(text: Str) -> Frozen<Block> { Frozen.of(block.read(text.replace("/", "\n"))) }
+const log_cabin_file: [u8] = embed "../blocks/log-cabin.txt"
+const nine_patch_file: [u8] = embed "../blocks/nine-patch.txt"
+pub const log_cabin: Text = log_cabin_file.utf8_lossy()
+pub const nine_patch: Text = nine_patch_file.utf8_lossy()
 
-// The text has a ; between its lines, since a quilt's settings may have a /. It's nested with `a`.
-pub fn nested_quilt(text: Str) -> Plan {
-  sample = Frozen.of(block.read(text.replace(";", "\n")))
-  nested(Plan.new(sample, Outline.new(sample.drawing.patches.size)))
-}
+// A block's file can be written on one line, with a ; for each line break.
+pub fn drawn(text: Str) -> Frozen<Block> { Frozen.of(block.read(text.replace(";", "\n"))) }
 
 // Presses the seam that sews on the named piece toward it, by hand.
 pub fn with_choice(plan: Plan, name: Str) -> Plan {
@@ -49,7 +48,7 @@ pub fn piece_named(layout: Layout, name: Str) -> PieceId {
 }
 
 // `pressed_toward` is like "B A+B". It names each piece whose seam is pressed toward it by hand.
-pub fn planned(text: Str, joins: Str, pressed_toward: Str = "") -> Plan {
+pub fn planned(text: Str, joins: Str = "", pressed_toward: Str = "") -> Plan {
   block = drawn(text)
   var outline = joined(block, joins)
   layout = Layout.new(block, outline)
@@ -62,12 +61,15 @@ pub fn planned(text: Str, joins: Str, pressed_toward: Str = "") -> Plan {
   Plan.new(block, outline)
 }
 
-pub fn nested(plan: Plan) -> Plan {
+// Nests the rest, as `a` does.
+pub fn with_rest_nested(plan: Plan) -> Plan {
   Plan.new(plan.layout.block, nesting.nest_the_rest(plan.layout, plan.outline))
 }
 
+pub fn nested(text: Str) -> Plan { with_rest_nested(planned(text)) }
+
 // Two halves of a ring around D. Joining them isn't straight, and yet it makes no inside corner.
-pub fn ring(last_join: Str) -> Plan { planned("AABB/CDDE/FFGG", "A+C A+F B+E B+G {last_join}") }
+pub fn ring(last_join: Str) -> Plan { planned("AABB;CDDE;FFGG", "A+C A+F B+E B+G {last_join}") }
 
 pub type Extent = Int where 1 <= it <= 6
 
@@ -125,7 +127,7 @@ pub fn AnyPlan.plan(self, setting: Str = "") -> Plan { @plan_for(@sample.block(s
 
 fn AnyPlan.plan_for(self, block: Frozen<Block>) -> Plan {
   begun = Plan.new(block, joined_anyhow(block, @joins))
-  plan = if @is_left_loose { begun } else { nested(begun) }
+  plan = if @is_left_loose { begun } else { with_rest_nested(begun) }
   var outline = plan.outline
   for id in 0..plan.layout.pieces.size {
     outline.press(plan.layout.place_of(id), @by_hand[id % @by_hand.size])

@@ -1,11 +1,10 @@
-import ./block
 import ./design { Design }
 import ./nesting
-import ./outline { Outline, Place }
+import ./outline { Place }
 import ./quilter
 import ./samples {
-  AnyQuilt, busy_quilts, nested_quilt, with_choice, AnyBlock, AnyPlan, busy_plans, drawn, joined,
-  joined_anyhow, nested, planned,
+  AnyBlock, AnyPlan, AnyQuilt, busy_plans, busy_quilts, drawn, joined, joined_anyhow, log_cabin,
+  nested, planned, with_choice,
 }
 
 fn steps(text: Str, joins: Str, pressed_toward: Str = "") -> Text {
@@ -13,7 +12,7 @@ fn steps(text: Str, joins: Str, pressed_toward: Str = "") -> Text {
 }
 
 test "a four patch is two batches for the whole quilt" {
-  text = "name: Four Patch/blocks: 12/fabric: A = navy/fabric: B = cream/AB/BA"
+  text = "name: Four Patch;blocks: 12;fabric: A = navy;fabric: B = cream;AB;BA"
   expect steps(text, "A1+B1 A2+B2 A1+A2") == """
     Four Patch: 12 blocks, finishing at 4 × 4 in
     Sizes below are width × height, with the 1/4 in allowance on every side.
@@ -47,7 +46,7 @@ test "a four patch is two batches for the whole quilt" {
 }
 
 test "a long list of places is wrapped, with its later lines indented further" {
-  sheet = lines(nested_quilt("ABABABAB;BABABABA;".repeat(4)))
+  sheet = lines(nested("ABABABAB;BABABABA;".repeat(4)))
   at = sheet.find("  Cut 32: fabric A, 2 1/2 × 2 1/2 in") else panic("fabric A isn't cut")
   expect sheet[at + 1..at + 5] == [
     "     For A1, A2, A3, A4, A5, A6, A7, A8, A9, A10, A11, A12, A13, A14, A15,",
@@ -58,18 +57,18 @@ test "a long list of places is wrapped, with its later lines indented further" {
 }
 
 test "an unfinished block and an awkward seam are marked" {
-  sheet = steps("AB/AC", "A+B")
+  sheet = steps("AB;AC", "A+B")
   expect sheet.contains("! Not finished: the steps leave each block in 2 pieces.")
   expect sheet.contains("! Step 1 isn't a straight seam.") and sheet.contains("A ·")
   expect sheet.contains("each inside corner") and not sheet.contains("Sew one straight seam")
 }
 
 test "awkward steps are listed in order" {
-  expect steps("AB/AC", "A+B A+C").contains("Step 1 isn't a straight seam.\n  ! Step 2 isn't")
+  expect steps("AB;AC", "A+B A+C").contains("Step 1 isn't a straight seam.\n  ! Step 2 isn't")
 }
 
 test "seams that meet lying the same way are marked, in the warnings and in their steps" {
-  block = drawn("AB/CD")
+  block = drawn("AB;CD")
   var outline = joined(block, "A+B C+D A+C")
   outline.press(Place { loose: 0, path: [:first] }, :first)
   outline.press(Place { loose: 0, path: [:second] }, :first)
@@ -122,26 +121,26 @@ test "following the steps makes the quilt's blocks, with nothing missing or left
 test "a straight step says which way to press" {
   expect steps("AB", "A+B", "A").contains("press it left.")
   expect steps("AB", "A+B", "B").contains("press it right.")
-  expect steps("A/B", "A+B", "A").contains("press it up.")
-  expect steps("A/B", "A+B", "B").contains("press it down.")
+  expect steps("A;B", "A+B", "A").contains("press it up.")
+  expect steps("A;B", "A+B", "B").contains("press it down.")
 }
 
 test "an awkward step names the part to press toward" {
   part = each("A", "B")
-  expect steps("AB/AC", "A+B", part).contains("Press it toward {part}.")
+  expect steps("AB;AC", "A+B", part).contains("Press it toward {part}.")
 }
 
 test "a step says which way to turn a unit" {
   // Step 1 has A on the left, and a quarter turn clockwise takes the left to the top.
-  expect steps("AB/DD/AC/BC", "A1+B1 A2+B2 A2+C")
+  expect steps("AB;DD;AC;BC", "A1+B1 A2+B2 A2+C")
     .contains("Left: from step 1, turned a quarter clockwise")
-  expect steps("AB/DD/BC/AC", "A1+B1 A2+B2 A2+C")
+  expect steps("AB;DD;BC;AC", "A1+B1 A2+B2 A2+C")
     .contains("Left: from step 1, turned a quarter counterclockwise")
 }
 
 test "a step is marked if any unit of its batch clashes, even when the first doesn't" {
   // The three pairs are one batch, and only the last two meet.
-  text = "fabric: A D F = navy/fabric: B E G = cream/AB/CC/DE/FG"
+  text = "fabric: A D F = navy;fabric: B E G = cream;AB;CC;DE;FG"
   sheet = steps(text, "A+B D+E F+G", "A D F")
   expect sheet.contains("For A+B, D+E, F+G.") and sheet.count("✗ It meets a seam") == 1
   expect sheet.contains("✗ Seams from step 1 are pressed the same way where D E G F meet.")
@@ -202,38 +201,35 @@ test "busy blocks can be sewn from their steps, with each clash marked" {
 const sample_blocks = embed "../blocks/"
 
 test "the sample blocks can be sewn from their steps" {
-  for (_, contents) in sample_blocks {
-    sample = Frozen.of(block.read(contents.utf8_lossy()))
-    check_by_sewing(nested(Plan.new(sample, Outline.new(sample.drawing.patches.size))))
-  }
+  for (_, contents) in sample_blocks { check_by_sewing(nested(contents.utf8_lossy())) }
 }
 
 fn marks(plan: Plan) -> List<Text> { lines(plan).filter(line => line.starts_with("  ✗")) }
 
 test "a clash between blocks names their rows and columns" {
   start = "  ✗ Seams from step 1 are pressed the same way where"
-  expect marks(with_choice(nested_quilt("quilt: 3 x 1;A;B"), "B")) == [
+  expect marks(with_choice(nested("quilt: 3 x 1;A;B"), "B")) == [
     "{start} A A B B meet, between columns 1 and 2 of row 1.",
     "{start} A A B B meet, between columns 2 and 3 of row 1.",
   ]
 
-  expect marks(with_choice(nested_quilt("quilt: 1 x 2;AB"), "B"))
+  expect marks(with_choice(nested("quilt: 1 x 2;AB"), "B"))
     == ["{start} A B B A meet, between rows 1 and 2 of column 1."]
 }
 
 test "a seam pressed by hand turns with its block, and meets nothing across sashing" {
   setting = each("turn: 0 2", "sashing: 1 = white")
-  expect marks(with_choice(nested_quilt("quilt: 3 x 1;{setting};A;B"), "B")).is_empty()
+  expect marks(with_choice(nested("quilt: 3 x 1;{setting};A;B"), "B")).is_empty()
 }
 
 test "a clash inside the block is marked in each row and column" {
-  plan = with_choice(with_choice(nested_quilt("quilt: 1 x 2;sashing: 1 = white;AB;CD"), "A"), "C")
+  plan = with_choice(with_choice(nested("quilt: 1 x 2;sashing: 1 = white;AB;CD"), "A"), "C")
   start = "  ✗ Seams from steps 1 and 2 are pressed the same way where A B D C meet, in row"
   expect marks(plan) == ["{start} 1, column 1.", "{start} 2, column 1."]
   expect plan.top.clash_total() == 2
 }
 
-fn quilt_steps(text: Str) -> Text { lines(nested_quilt(text)).join("\n") + "\n" }
+fn quilt_steps(text: Str) -> Text { lines(nested(text)).join("\n") + "\n" }
 
 test "blocks that are turned are one batch, and the map says how each lies" {
   sheet = quilt_steps("quilt: 4 x 4;turn: 0 1 / 1 0;AAA;BBB;CCC")
@@ -356,8 +352,8 @@ test "a single block has no sashing, and its borders go on innermost first" {
 }
 
 test "while the block is unfinished, everything is cut, but no row is sewn" {
-  settings = "quilt: 2 x 2/sashing: 1 = white/cornerstones: red/border: 2 = red"
-  (begun, finished) = (steps("{settings}/ABC", "A+B"), steps("{settings}/ABC", "A+B A+C"))
+  settings = "quilt: 2 x 2;sashing: 1 = white;cornerstones: red;border: 2 = red"
+  (begun, finished) = (steps("{settings};ABC", "A+B"), steps("{settings};ABC", "A+B A+C"))
   expect cut_lines(begun) == cut_lines(finished) and cut_lines(begun).size == 8
   expect begun.count(". Make ") == 1 and begun.contains("the sewing stops short of the rows")
 }
@@ -464,9 +460,7 @@ test "busy quilts can be sewn from their steps, with each clash marked" {
   }
 }
 
-const log_cabin: [u8] = embed "../blocks/log-cabin.txt"
-
-fn cabin(settings: Str) -> Plan { nested_quilt("{log_cabin.utf8_lossy()}{settings}") }
+fn cabin(settings: Str) -> Plan { nested("{log_cabin}{settings}") }
 
 // The way that each step with one straight seam says to press it.
 fn press_words(plan: Plan) -> Text {
@@ -491,11 +485,11 @@ test "a Log Cabin is pressed toward the darker fabric, with or without the line 
 }
 
 test "the steps say which way is outward" {
-  expect press_words(nested_quilt("press: outward;AAB")) == "right."
-  expect press_words(nested_quilt("press: outward;BA")) == "right."
-  expect press_words(nested_quilt("press: outward;CCCBA")) == "right. left."
-  expect steps("press: outward/CB/AA", "B+A").contains("Press it toward B.")
-  expect steps("press: outward/CB/AA", "B+A C+B").contains("Press it toward C.")
+  expect press_words(nested("press: outward;AAB")) == "right."
+  expect press_words(nested("press: outward;BA")) == "right."
+  expect press_words(nested("press: outward;CCCBA")) == "right. left."
+  expect steps("press: outward;CB;AA", "B+A").contains("Press it toward B.")
+  expect steps("press: outward;CB;AA", "B+A C+B").contains("Press it toward C.")
 }
 
 test "Log Cabins with sashing are one batch, pressed outward, and the later seams are as before" {

@@ -1,22 +1,20 @@
 import ./batches { Batches }
 import ./outline { Side }
 import ./plan { Plan }
-import ./samples {
-  AnyQuilt, busy_piecings, busy_quilts, nested_quilt, piece_named, planned, with_choice,
-}
+import ./samples { AnyQuilt, busy_piecings, busy_quilts, nested, piece_named, planned, with_choice }
 
 fn block_batches(plan: Plan) -> List<Size> {
   Batches.new(plan).placed.map(block => block.block_batch)
 }
 
 test "nine patches are two batches, set like a checkerboard" {
-  plan = nested_quilt("quilt: 3 x 4;ABA;BAB;ABA")
+  plan = nested("quilt: 3 x 4;ABA;BAB;ABA")
   expect block_batches(plan) == [0, 1, 0, 1, 0, 1, 0, 1, 0, 1, 0, 1] and plan.top.clash_total() == 0
   expect plan.pressing() == Pressing.new(plan.layout)
 }
 
 test "the middle block of three is pressed the other way, unless the quilter chooses" {
-  plan = nested_quilt("quilt: 3 x 1;A;B")
+  plan = nested("quilt: 3 x 1;A;B")
   expect plan.top.way_of.map(way => plan.direction(0, way)) == [:up, :down, :up]
   expect plan.top.clash_total() == 0
 
@@ -26,13 +24,13 @@ test "the middle block of three is pressed the other way, unless the quilter cho
 }
 
 test "blocks stay in one batch if turning a seam over in all of them will do" {
-  plan = nested_quilt("quilt: 3 x 1;ACD;BCE")
+  plan = nested("quilt: 3 x 1;ACD;BCE")
   expect block_batches(plan) == [0, 0, 0] and plan.top.clash_total() == 0
   expect plan.pressing() != Pressing.new(plan.layout)
 }
 
 test "a block that's pressed like another one turned is in its batch" {
-  plan = nested_quilt("quilt: 2 x 1;AB;BA")
+  plan = nested("quilt: 2 x 1;AB;BA")
   expect plan.top.ways.size == 2 and plan.top.clash_total() == 0
   expect Batches.new(plan).placed.map(block => (block.block_batch, block.turns)) == [(0, 0), (0, 2)]
 }
@@ -197,31 +195,31 @@ test "a block alone has only forced clashes, and is pressed as it is in a quilt 
 }
 
 test "a seam that would clash if it went outward is turned over, in a block or in a quilt" {
-  four_patch = nested_quilt("press: outward;AB;CD")
+  four_patch = nested("press: outward;AB;CD")
   expect [0, 1, 4].map(id => four_patch.direction(id)) == [:up, :left, :right]
   expect four_patch.top.clash_total() == 0
 
-  row = nested_quilt("press: outward;quilt: 3 x 1;A;A;B")
+  row = nested("press: outward;quilt: 3 x 1;A;A;B")
   expect row.top.way_of.map(way => row.direction(0, way)) == [:down, :up, :down]
   expect row.top.clash_total() == 0
 }
 
 test "seams still turn inward to lie opposite once one is pressed by hand or is awkward" {
-  by_hand = with_choice(nested_quilt("press: outward;AB;CD"), "A")
+  by_hand = with_choice(nested("press: outward;AB;CD"), "A")
   expect by_hand.direction(4) == :right and by_hand.top.clash_total() == 0
 
-  awkward = planned("press: outward/quilt: 2 x 1/CB/AA", "B+A C+B")
+  awkward = planned("press: outward;quilt: 2 x 1;CB;AA", "B+A C+B")
   expect awkward.top.clash_total() == 0
 }
 
 test "the half of a chain that's turned inward is the smaller one" {
-  plan = nested_quilt("press: outward;AB;CD;FE;GH")
+  plan = nested("press: outward;AB;CD;FE;GH")
   rows = ["A+B", "C+D", "F+E", "G+H"].map(name => piece_named(plan.layout, name))
   expect rows.map(id => plan.direction(id)) == [:right, :left, :right, :left]
 }
 
 test "a seam that meets no other stays outward, though that takes another batch" {
-  plan = nested_quilt("press: outward;quilt: 3 x 1;ACD;BCE")
+  plan = nested("press: outward;quilt: 3 x 1;ACD;BCE")
   (left, right) = (piece_named(plan.layout, "A+B"), piece_named(plan.layout, "D+E"))
   expect plan.direction(left) == :up and plan.direction(right, plan.top.way_of[2]) == :up
   expect plan.top.clash_total() == 0

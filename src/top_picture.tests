@@ -2,7 +2,7 @@ import extra/tui { Color }
 import ./batches { Batches }
 import ./design { Design }
 import ./quilter
-import ./samples { AnyQuilt, busy_quilts, nested_quilt }
+import ./samples { AnyQuilt, busy_quilts, nested }
 import ./sheet
 
 fn frame_of(plan: Plan, size: (Int, Int)) -> Frame {
@@ -14,7 +14,7 @@ fn frame_of(plan: Plan, size: (Int, Int)) -> Frame {
 }
 
 fn rows_of(text: Str, size: (Int, Int)) -> List<Text> {
-  frame_of(nested_quilt(text), size).text().lines().map(line => Text(line))
+  frame_of(nested(text), size).text().lines().map(line => Text(line))
 }
 
 test "a quarter turn takes a block's top to its right" {
@@ -28,8 +28,7 @@ test "a half turn makes the row A, B, B, A" {
 
 test "a strip is drawn however narrow or wide it is" {
   expect rows_of("quilt: 2 x 1;sashing: 0.0001 = red;A", (5, 1)) == ["1↑ 1↑"]
-  vast =
-    frame_of(nested_quilt("square: 0.0001;quilt: 1 x 1;border: 400000000000000 = red;A"), (5, 1))
+  vast = frame_of(nested("square: 0.0001;quilt: 1 x 1;border: 400000000000000 = red;A"), (5, 1))
   expect cells_of(vast)[0].all(cell => cell.1 is :rgb(_, _, _))
 }
 

@@ -1,6 +1,6 @@
 import ./block { Block }
 import ./outline { Outline }
-import ./samples { AnyBlock, AnyQuilt, busy_plans, drawn, ring }
+import ./samples { AnyBlock, AnyQuilt, busy_plans, drawn, log_cabin, ring }
 
 const down = "\x1b[B"
 const right = "\x1b[C"
@@ -31,14 +31,14 @@ fn Desk.press(edit self, keys: Str) -> Text {
 fn Desk.rows(self) -> Text { @app.rows.map(id => @app.plan.layout.name_of(id)).join(" ") }
 
 test "the outline starts with every patch loose" {
-  var desk = Desk.new("AB/BA")
+  var desk = Desk.new("AB;BA")
   screen = desk.press("")
   expect desk.rows() == "A1 B1 B2 A2" and screen.contains("4 loose pieces")
   expect screen.contains("Cut it 2 1/2 × 2 1/2 in, to finish at 2 × 2 in.")
 }
 
 test "Space, Tab and Enter nest patches into a pair, a strip and a block" {
-  var desk = Desk.new("ABC/DDD")
+  var desk = Desk.new("ABC;DDD")
   expect desk.press(" \t").contains("Enter joins A to B with one straight seam")
   expect desk.press("\r").contains("▾ pair A+B")
   expect desk.press(" \t\r").contains("▾ strip of 3 A+B+C")
@@ -48,14 +48,14 @@ test "Space, Tab and Enter nest patches into a pair, a strip and a block" {
 }
 
 test "only the pieces that would join straight are said to fit" {
-  var desk = Desk.new("ABC/DDC")
+  var desk = Desk.new("ABC;DDC")
   fitting = desk.press(" ").lines().filter(line => line.contains(" fits │"))
   expect fitting.size == 1 and fitting[0].contains("· B")
   expect desk.press("{down}{down} \t").contains("No loose piece shares a complete edge")
 }
 
 test "an inside corner is shown before the join and marked after it" {
-  var desk = Desk.new("AB/AC")
+  var desk = Desk.new("AB;AC")
   expect desk.press(" {down}").contains("! A and B don't share one complete edge.")
   screen = desk.press("\r")
   expect screen.contains("! A to B: not straight, with 1 inside corner.")
@@ -64,7 +64,7 @@ test "an inside corner is shown before the join and marked after it" {
 }
 
 test "a seam in the middle of an edge has an inside corner at each end" {
-  var desk = Desk.new("AAA/BCD")
+  var desk = Desk.new("AAA;BCD")
   screen = desk.press(" {down}{down}\r")
   expect screen.contains("! A to C: not straight, with 2 inside corners.")
   expect screen.contains("!━") and screen.contains("━!")
@@ -104,17 +104,15 @@ test "a unit folds and unfolds, and Left goes out from a patch" {
 }
 
 test "a unit stays folded through a change elsewhere, and through its undo" {
-  var desk = Desk.new("ABC/DEF")
+  var desk = Desk.new("ABC;DEF")
   expect desk.press("a{down}{left}").contains("▸ strip of 3 A+B+C")
   expect desk.press("{down}p").contains("*")
   screen = desk.press("u")
   expect screen.contains("▸ strip of 3 A+B+C") and not screen.contains("*")
 }
 
-const log_cabin: [u8] = embed "../blocks/log-cabin.txt"
-
 test "the outline slides left to keep a deep row in view" {
-  var desk = Desk.of(drawn(log_cabin.utf8_lossy().replace("1 1/2", "1.5")), (80, 40))
+  var desk = Desk.of(drawn(log_cabin), (80, 40))
   screen = desk.press("a{down.repeat(18)}")
   expect screen.contains("Patch A, in red.") and screen.contains("\n│{" ".repeat(12)}· A red ")
   expect screen.contains("\n│▾ unit of 7 I…D ")
@@ -130,7 +128,7 @@ test "unpicking says what else came out, and undo puts it back" {
 }
 
 test "the picture highlights the seam that's about to be sewn, and the selected one" {
-  var desk = Desk.new("AB/CC")
+  var desk = Desk.new("AB;CC")
   expect not desk.press(" ").contains("┃")
   expect desk.press("\t").contains("┃") and desk.press("\r").contains("┃")
   screen = desk.press(" \t\r")
@@ -138,14 +136,14 @@ test "the picture highlights the seam that's about to be sewn, and the selected 
 }
 
 test "an awkward seam and its inside corner are in the picture of a block that doesn't fit" {
-  var desk = Desk.new("AAAAAAAAAAAB/{"DEEEEEEEEEEB/".repeat(10)}DCCCCCCCCCCC")
+  var desk = Desk.new("AAAAAAAAAAAB;{"DEEEEEEEEEEB;".repeat(10)}DCCCCCCCCCCC")
   screen = desk.press(" {down.repeat(3)}")
   expect screen.contains("A and E don't share one complete edge") and screen.contains("━━━")
   expect desk.press("\r").contains("!━━━")
 }
 
 test "pressing by hand moves the seam that it meets, until both are chosen and clash" {
-  var desk = Desk.new("AB/BA")
+  var desk = Desk.new("AB;BA")
   var screen = desk.press(" \t\r\t \t\r")
   expect screen.contains("Press toward A2. It lies opposite the 1 seam it meets.")
   screen = desk.press("p")
@@ -223,20 +221,20 @@ test "each row of a busy block has its own size, arrow and marks, and the headin
 }
 
 test "a nests the rest in one step that can be undone" {
-  var desk = Desk.new("ABA/BAB/ABA")
+  var desk = Desk.new("ABA;BAB;ABA")
   expect desk.press("a").contains("✓ all joined") and desk.press("a").contains("joined already")
   expect desk.press("u").contains("9 loose pieces")
 }
 
 test "a straight join that leads to a dead end is caught at once" {
-  var desk = Desk.new("AAB/CDB/EFF")
+  var desk = Desk.new("AAB;CDB;EFF")
   expect not desk.press("").contains("stuck")
   expect desk.press("\t\t \t\t\r").contains("it forces an inside corner later")
   expect desk.press("").contains("5 stuck") and not desk.press("u").contains("stuck")
 }
 
 test "a pinwheel is finished by hand, with its first and last seams marked" {
-  var desk = Desk.new("AAB/DEB/DCC")
+  var desk = Desk.new("AAB;DEB;DCC")
   expect desk.press("a").contains("The stuck pieces need an inside corner")
   screen = desk.press(" {down.repeat(3)}\r \t\r \t\r \x1b[F\r")
   expect screen.contains("all joined") and screen.contains("! 2 not straight")
@@ -284,7 +282,7 @@ test "whatever is pressed, on any screen, the outline has each patch once and un
 }
 
 test "v shows the steps, and goes back to the same row" {
-  var desk = Desk.new("blocks: 5/AB/BA")
+  var desk = Desk.new("blocks: 5;AB;BA")
   expect desk.press("a{down}v").contains("1. Make 10: pair")
   expect desk.press("\x1b[F").contains("2. Make 5: block")
   expect desk.press("v").contains("Outline") and desk.app.cursor == 1
@@ -298,7 +296,7 @@ test "? lists the keys" {
 }
 
 test "the outline marks a seam that clashes only between blocks, and the heading counts them all" {
-  var desk = Desk.new("quilt: 3 x 1/A/B")
+  var desk = Desk.new("quilt: 3 x 1;A;B")
   screen = desk.press("ap")
   expect screen.contains("✗ 2 pressed the same way") and screen.contains("✗ *↓ ✓")
   expect screen.contains("✗ Press toward B, your choice. It clashes in 2 places in the quilt.")
@@ -308,7 +306,7 @@ test "the outline marks a seam that clashes only between blocks, and the heading
 }
 
 test "the outline and the picture show the top left block's pressing, as the block is drawn" {
-  var desk = Desk.new("quilt: 3 x 1/turn: 2/ACD/BCE")
+  var desk = Desk.new("quilt: 3 x 1;turn: 2;ACD;BCE")
   screen = desk.press("a")
   expect screen.count("↑ ✓") == 1 and screen.count("↓ ✓") == 1
   expect screen.count("─↑─") == 1 and screen.count("─↓─") == 1
@@ -321,7 +319,7 @@ test "w says how to set a quilt if there's none" {
 }
 
 test "w shows the whole top with its size, batches and clashes, and Escape goes back" {
-  var desk = Desk.new("quilt: 3 x 1/A/B")
+  var desk = Desk.new("quilt: 3 x 1;A;B")
   screen = desk.press("aw")
   expect screen.contains("Whole top, 6 × 4 in") and screen.contains("1↑")
   expect screen.count("2↑") == 1 and not screen.contains("Outline")
@@ -333,7 +331,7 @@ test "w shows the whole top with its size, batches and clashes, and Escape goes 
 }
 
 test "a top that doesn't fit scrolls each way, and stops at its edges" {
-  var desk = Desk.new("quilt: 30 x 30/turn: {"0 ".repeat(29)}2/AB/CD")
+  var desk = Desk.new("quilt: 30 x 30;turn: {"0 ".repeat(29)}2;AB;CD")
   start = desk.press("w")
   expect not start.contains("1↓") and desk.press("{left}\x1b[A\x1b[5~") == start
   expect desk.press(right.repeat(21)).count("1↓") == 10 and desk.press(left) != desk.press(right)
