@@ -1,16 +1,4 @@
-import ./block { Block }
-import ./outline { Outline }
-import ./samples { AnyBlock, drawn, joined, joined_anyhow }
-
-fn pressed_by_hand(
-  block: Frozen<Block>,
-  take outline: Outline,
-  seams: [(PieceId, Side)],
-) -> Layout {
-  layout = Layout.new(block, outline)
-  for (id, side) in seams { outline.press(layout.place_of(id), side) }
-  Layout.new(block, outline)
-}
+import ./samples { AnyBlock, planned, pressed_anyhow }
 
 // Names the part that each seam is pressed toward, in the outline's order.
 fn directions(layout: Layout) -> Text {
@@ -22,8 +10,8 @@ fn directions(layout: Layout) -> Text {
   names.join(" ")
 }
 
-fn pressed(text: Str, joins: Str, seams: [(PieceId, Side)] = []) -> Layout {
-  pressed_by_hand(drawn(text), joined(drawn(text), joins), seams)
+fn pressed(text: Str, joins: Str, pressed_toward: Str = "") -> Layout {
+  planned(text, joins, pressed_toward).layout
 }
 
 test "a seam that meets no other goes to the darker side, or else to the simpler one" {
@@ -46,11 +34,11 @@ test "seams that are offset, or that cross, don't meet" {
 test "the others follow a seam that's pressed by hand" {
   joins = "A+B C+D E+F"
   expect directions(pressed("AB;CD;EF", joins)) == "A D E"
-  expect directions(pressed("AB;CD;EF", joins, [(6, :second)])) == "B C F"
+  expect directions(pressed("AB;CD;EF", joins, "F")) == "B C F"
 }
 
 test "two choices that disagree leave one marked meeting between them" {
-  layout = pressed("AB;CD;EF;GH", "A+B C+D E+F G+H", [(0, :first), (9, :first)])
+  layout = pressed("AB;CD;EF;GH", "A+B C+D E+F G+H", "A G")
   expect Pressing.new(layout).clashes.map(clash => clash.point) == [Point { x: 1, y: 2 }]
 }
 
@@ -73,9 +61,7 @@ test "the marks are just where the squares show two seams lying the same way" (
   by_hand: List<(u8, Side)>,
 ) {
   block = sample.block()
-  outline = joined_anyhow(block, choices)
-  count = Layout.new(block, outline).pieces.size
-  layout = pressed_by_hand(block, outline, by_hand.map(((id, side)) => (Size(id % count), side)))
+  layout = pressed_anyhow(block, choices, by_hand).layout
   pressing = Pressing.new(layout)
 
   var expected = List<Point>()

@@ -14,14 +14,6 @@ pub const nine_patch: Text = nine_patch_file.utf8_lossy()
 // A block's file can be written on one line, with a ; for each line break.
 pub fn drawn(text: Str) -> Frozen<Block> { Frozen.of(block.read(text.replace(";", "\n"))) }
 
-// Presses the seam that sews on the named piece toward it, by hand.
-pub fn with_choice(plan: Plan, name: Str) -> Plan {
-  var outline = plan.outline, place = plan.layout.place_of(piece_named(plan.layout, name))
-  side = place.path.pop() else panic("{name} is loose")
-  outline.press(place, side)
-  Plan.new(plan.layout.block, outline)
-}
-
 // `joins` is like "A+B A+C". Each one joins the loose units that hold those two patches.
 pub fn joined(block: Frozen<Block>, joins: Str) -> Outline {
   var outline = Outline.new(block.drawing.patches.size)
@@ -47,18 +39,25 @@ pub fn piece_named(layout: Layout, name: Str) -> PieceId {
   List.filled_by(layout.pieces.size, id => layout.name_of(id)).find(name) else panic("no {name}")
 }
 
-// `pressed_toward` is like "B A+B". It names each piece whose seam is pressed toward it by hand.
+// Presses each of these seams to its side, or with none, leaves it to the program.
+pub fn pressed_by_hand(plan: Plan, choices: [(PieceId, Side?)]) -> Plan {
+  var outline = plan.outline
+  for (id, side) in choices { outline.press(plan.layout.place_of(id), side) }
+  Plan.new(plan.layout.block, outline)
+}
+
+// `names` is like "B A+B". The seam that sews on each of those pieces is pressed toward it by hand.
+pub fn with_choices(plan: Plan, names: Str) -> Plan {
+  pressed_by_hand(plan, names.words().map(name => {
+    id = piece_named(plan.layout, name)
+    unit = plan.layout.pieces[id].parent else panic("{name} is loose")
+    (unit, plan.layout.place_of(id).path.last())
+  }))
+}
+
 pub fn planned(text: Str, joins: Str = "", pressed_toward: Str = "") -> Plan {
   block = drawn(text)
-  var outline = joined(block, joins)
-  layout = Layout.new(block, outline)
-  for name in pressed_toward.words() {
-    var place = layout.place_of(piece_named(layout, name))
-    side = place.path.pop() else panic("{name} is loose")
-    outline.press(place, side)
-  }
-
-  Plan.new(block, outline)
+  with_choices(Plan.new(block, joined(block, joins)), pressed_toward)
 }
 
 // Nests the rest, as `a` does.
@@ -128,12 +127,16 @@ pub fn AnyPlan.plan(self, setting: Str = "") -> Plan { @plan_for(@sample.block(s
 fn AnyPlan.plan_for(self, block: Frozen<Block>) -> Plan {
   begun = Plan.new(block, joined_anyhow(block, @joins))
   plan = if @is_left_loose { begun } else { with_rest_nested(begun) }
-  var outline = plan.outline
-  for id in 0..plan.layout.pieces.size {
-    outline.press(plan.layout.place_of(id), @by_hand[id % @by_hand.size])
-  }
+  choices =
+    List.filled_by(plan.layout.pieces.size, id => (PieceId(id), @by_hand[id % @by_hand.size]))
+  pressed_by_hand(plan, choices)
+}
 
-  Plan.new(block, outline)
+// Any joins, with any pressing by hand. A choice's number may be past the last piece, and wraps.
+pub fn pressed_anyhow(block: Frozen<Block>, joins: [u8], choices: [(u8, Side)]) -> Plan {
+  plan = Plan.new(block, joined_anyhow(block, joins))
+  count = plan.layout.pieces.size
+  pressed_by_hand(plan, choices.map(((id, side)) => (PieceId(id % count), some(side))))
 }
 
 // Generated values lean small, so these add full blocks that are busy with meetings and batches.

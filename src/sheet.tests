@@ -1,10 +1,9 @@
 import ./design { Design }
 import ./nesting
-import ./outline { Place }
 import ./quilter
 import ./samples {
-  AnyBlock, AnyPlan, AnyQuilt, busy_plans, busy_quilts, drawn, joined, joined_anyhow, log_cabin,
-  nested, planned, with_choice,
+  AnyBlock, AnyPlan, AnyQuilt, busy_plans, busy_quilts, joined_anyhow, log_cabin, nested, planned,
+  with_choices,
 }
 
 fn steps(text: Str, joins: Str, pressed_toward: Str = "") -> Text {
@@ -68,11 +67,7 @@ test "awkward steps are listed in order" {
 }
 
 test "seams that meet lying the same way are marked, in the warnings and in their steps" {
-  block = drawn("AB;CD")
-  var outline = joined(block, "A+B C+D A+C")
-  outline.press(Place { loose: 0, path: [:first] }, :first)
-  outline.press(Place { loose: 0, path: [:second] }, :first)
-  sheet = lines(Plan.new(block, outline)).join("\n")
+  sheet = steps("AB;CD", "A+B C+D A+C", "A C")
   expect sheet.contains("✗ Seams from steps 1 and 2 are pressed the same way where A B D C meet.")
   expect sheet.count("✗ It meets a seam that's pressed the same way.") == 2
 }
@@ -208,22 +203,22 @@ fn marks(plan: Plan) -> List<Text> { lines(plan).filter(line => line.starts_with
 
 test "a clash between blocks names their rows and columns" {
   start = "  ✗ Seams from step 1 are pressed the same way where"
-  expect marks(with_choice(nested("quilt: 3 x 1;A;B"), "B")) == [
+  expect marks(with_choices(nested("quilt: 3 x 1;A;B"), "B")) == [
     "{start} A A B B meet, between columns 1 and 2 of row 1.",
     "{start} A A B B meet, between columns 2 and 3 of row 1.",
   ]
 
-  expect marks(with_choice(nested("quilt: 1 x 2;AB"), "B"))
+  expect marks(with_choices(nested("quilt: 1 x 2;AB"), "B"))
     == ["{start} A B B A meet, between rows 1 and 2 of column 1."]
 }
 
 test "a seam pressed by hand turns with its block, and meets nothing across sashing" {
   setting = each("turn: 0 2", "sashing: 1 = white")
-  expect marks(with_choice(nested("quilt: 3 x 1;{setting};A;B"), "B")).is_empty()
+  expect marks(with_choices(nested("quilt: 3 x 1;{setting};A;B"), "B")).is_empty()
 }
 
 test "a clash inside the block is marked in each row and column" {
-  plan = with_choice(with_choice(nested("quilt: 1 x 2;sashing: 1 = white;AB;CD"), "A"), "C")
+  plan = with_choices(nested("quilt: 1 x 2;sashing: 1 = white;AB;CD"), "A C")
   start = "  ✗ Seams from steps 1 and 2 are pressed the same way where A B D C meet, in row"
   expect marks(plan) == ["{start} 1, column 1.", "{start} 2, column 1."]
   expect plan.top.clash_total() == 2

@@ -1,24 +1,15 @@
-import ./outline { Place }
-import ./samples { AnyBlock, AnyPlan, drawn, joined, joined_anyhow }
+import ./samples { AnyBlock, AnyPlan, drawn, planned, pressed_anyhow }
 
 test "the file ends with a line for each loose piece" {
-  block = drawn("ABCD")
-  var outline = joined(block, "A+B A+C")
-  outline.press(Place { loose: 0, path: [] }, :second)
-  text = write(Plan.new(block, outline))
+  plan = planned("ABCD", "A+B A+C", "C")
+  text = write(plan)
   expect text.ends_with("left off)\n((A + B) > C)\nD\n")
-  expect read(block, text.replace("\n", "\r\n")).outline == outline
+  expect read(plan.layout.block, text.replace("\n", "\r\n")).outline == plan.outline
 }
 
 test "what's saved comes back" (sample: AnyBlock, choices: List<u8>, by_hand: List<(u8, Side)>) {
-  block = sample.block()
-  var outline = joined_anyhow(block, choices)
-  layout = Layout.new(block, outline)
-  for (id, side) in by_hand {
-    outline.press(layout.place_of(id % layout.pieces.size), side)
-  }
-
-  expect read(block, write(Plan.new(block, outline))).outline == outline
+  plan = pressed_anyhow(sample.block(), choices, by_hand)
+  expect read(plan.layout.block, write(plan)).outline == plan.outline
 }
 
 // A note can have any bytes, since an editor may not save it as UTF-8, or be copied from the steps.

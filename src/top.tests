@@ -1,7 +1,9 @@
 import ./batches { Batches }
 import ./outline { Side }
 import ./plan { Plan }
-import ./samples { AnyQuilt, busy_piecings, busy_quilts, nested, piece_named, planned, with_choice }
+import ./samples {
+  AnyQuilt, busy_piecings, busy_quilts, nested, piece_named, planned, with_choices,
+}
 
 fn block_batches(plan: Plan) -> List<Size> {
   Batches.new(plan).placed.map(block => block.block_batch)
@@ -18,7 +20,7 @@ test "the middle block of three is pressed the other way, unless the quilter cho
   expect plan.top.way_of.map(way => plan.direction(0, way)) == [:up, :down, :up]
   expect plan.top.clash_total() == 0
 
-  chosen = with_choice(plan, "B")
+  chosen = with_choices(plan, "B")
   expect chosen.top.way_of.map(way => chosen.direction(0, way)) == [:down, :down, :down]
   expect block_batches(chosen) == [0, 0, 0] and chosen.top.clash_total() == 2
 }
@@ -205,7 +207,7 @@ test "a seam that would clash if it went outward is turned over, in a block or i
 }
 
 test "seams still turn inward to lie opposite once one is pressed by hand or is awkward" {
-  by_hand = with_choice(nested("press: outward;AB;CD"), "A")
+  by_hand = with_choices(nested("press: outward;AB;CD"), "A")
   expect by_hand.direction(4) == :right and by_hand.top.clash_total() == 0
 
   awkward = planned("press: outward;quilt: 2 x 1;CB;AA", "B+A C+B")
