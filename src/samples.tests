@@ -145,17 +145,29 @@ pub fn busy_plans(count: Size) -> List<Plan> { busy_piecings(count).map(each => 
 pub fn busy_piecings(count: Size) -> List<AnyPlan> {
   var rng = random.new(1), plans = List<AnyPlan>()
   for _ in 0..count {
-    var sample = AnyBlock { columns: rng.between(2, 6), rows: rng.between(2, 6), choices: [0; 36] }
-    variety = [1, 2, 3, 48][rng.below(4)]
-    for edit choice in sample.choices { choice = u8(rng.below(variety)) }
-
-    var by_hand: [Side?; 12] = [none; 12]
-    for edit side in by_hand { side = Side.all.get(rng.below(4)) }
+    (columns, rows) = (rng.between(2, 6), rng.between(2, 6))
+    sample = busy_block(edit rng, columns, rows)
+    by_hand = any_sides(edit rng, 4)
     joins = rng.bytes([0, 2, 6, 30][rng.below(4)])
     plans.push(AnyPlan { sample, joins, is_left_loose: rng.chance(0.2), by_hand })
   }
 
   plans
+}
+
+// With little variety, its patches are single squares in few fabrics.
+fn busy_block(edit rng: random.Rng, columns: Extent, rows: Extent) -> AnyBlock {
+  var sample = AnyBlock { columns, rows, choices: [0; 36] }
+  variety = [1, 2, 3, 48][rng.below(4)]
+  for edit choice in sample.choices { choice = u8(rng.below(variety)) }
+  sample
+}
+
+// Each side comes up once in `odds`, and the other seams are left to the program.
+fn any_sides(edit rng: random.Rng, odds: Int) -> [Side?; 12] {
+  var sides: [Side?; 12] = [none; 12]
+  for edit side in sides { side = Side.all.get(rng.below(odds)) }
+  sides
 }
 
 pub type BlockCount = Int where 1 <= it <= 4
@@ -213,16 +225,11 @@ fn any_band(edit rng: random.Rng, chance: F64) -> AnyBand? {
 pub fn busy_quilts(count: Size) -> List<AnyQuilt> {
   var rng = random.new(2), quilts = List<AnyQuilt>()
   for _ in 0..count {
-    var sample = AnyBlock { columns: rng.between(1, 4), rows: rng.between(1, 4), choices: [0; 36] }
-    if rng.chance(0.5) { sample.rows = sample.columns }
-    variety = [1, 2, 3, 48][rng.below(4)]
-    for edit choice in sample.choices { choice = u8(rng.below(variety)) }
-
+    (columns, rows) = (rng.between(1, 4), rng.between(1, 4))
+    is_square = rng.chance(0.5)
+    sample = busy_block(edit rng, columns, if is_square { columns } else { rows })
     var by_hand: [Side?; 12] = [none; 12], turns: [u8; 9] = [0; 9]
-    if rng.chance(0.5) {
-      for edit side in by_hand { side = Side.all.get(rng.below(8)) }
-    }
-
+    if rng.chance(0.5) { by_hand = any_sides(edit rng, 8) }
     if rng.chance(0.6) {
       for edit each in turns { each = u8(rng.below(4)) }
     }
