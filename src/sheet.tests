@@ -1,9 +1,8 @@
 import ./design { Design }
-import ./nesting
 import ./quilter
 import ./samples {
   AnyBlock, AnyPlan, AnyQuilt, busy_plans, busy_quilts, joined_anyhow, log_cabin, nested, planned,
-  with_choices,
+  with_choices, with_rest_nested,
 }
 
 fn steps(text: Str, joins: Str, pressed_toward: Str = "") -> Text {
@@ -72,47 +71,6 @@ test "seams that meet lying the same way are marked, in the warnings and in thei
   expect sheet.count("✗ It meets a seam that's pressed the same way.") == 2
 }
 
-// Names a pile of pieces whichever way they're turned.
-fn pile(supply: Str) -> Text {
-  (name, rest) = supply.cut(',')
-  if name.starts_with("from step") { return name }
-  "{name} {(rest else "").trim().trim_suffix(" in").split_text(" × ").list().sorted()}"
-}
-
-// Does what the sheet says, and returns the piles that are left on the table.
-fn follow(sheet: [Text]) -> Map<Text, Int> {
-  var piles = Map<Text, Int>(), making = 0
-  for line in sheet {
-    (head, some(supply)) = line.trim().cut_text(": ") else continue
-    match head.words().list() {
-      ["Cut", count] => piles[pile(supply)] = count.to_int() else panic("no count")
-      [step, "Make", count] => {
-        making = count.to_int() else panic("no count")
-        piles["from step {step.trim_suffix(".")}"] = making
-      }
-      [_] => {
-        piles[pile(supply)] -= making
-        expect piles[pile(supply)] >= 0
-      }
-      else => {}
-    }
-  }
-
-  piles.retain((_, count) => count > 0)
-  piles
-}
-
-test "following the steps makes the quilt's blocks, with nothing missing or left over" (
-  sample: AnyBlock,
-  choices: List<u8>,
-) {
-  block = sample.block()
-  begun = Plan.new(block, joined_anyhow(block, choices))
-  plan = Plan.new(block, nesting.nest_the_rest(begun.layout, begun.outline))
-  left = follow(lines(plan)).values()
-  expect left.sum() == 7 * plan.layout.loose.size
-}
-
 test "a straight step says which way to press" {
   expect steps("AB", "A+B", "A").contains("press it left.")
   expect steps("AB", "A+B", "B").contains("press it right.")
@@ -177,6 +135,15 @@ test "sewing what the steps say makes the planned pieces, with each clash marked
   any_plan: AnyPlan,
 ) {
   check_by_sewing(any_plan.plan())
+}
+
+test "following the steps makes the quilt's blocks, with nothing missing or left over" (
+  sample: AnyBlock,
+  choices: List<u8>,
+) {
+  block = sample.block()
+  expect block.copies == 7
+  check_by_sewing(with_rest_nested(Plan.new(block, joined_anyhow(block, choices))))
 }
 
 test "busy blocks can be sewn from their steps, with each clash marked" {
@@ -487,7 +454,7 @@ test "the steps say which way is outward" {
   expect steps("press: outward;CB;AA", "B+A C+B").contains("Press it toward C.")
 }
 
-test "Log Cabins with sashing are one batch, pressed outward, and the later seams are as before" {
+test "Log Cabins with sashing are one batch, pressed outward, with the same later seams as darker" {
   layout = "quilt: 4 x 5;sashing: 2 = white;border: 3 = red"
   plan = cabin("press: outward;{layout}")
   sheet = lines(plan).join("\n")
