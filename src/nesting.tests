@@ -1,6 +1,5 @@
-import random
 import ./plan { Plan }
-import ./samples { AnyBlock, busy_plans, drawn, joined, joined_anyhow, laid_out }
+import ./samples { AnyBlock, drawn, joined, joined_anyhow, laid_out }
 
 const pinwheel = "AAB;DEB;DCC"
 
@@ -80,49 +79,4 @@ test "nesting adds only straight seams, and finishes unless it's stuck" (
   after = Plan.new(block, nest_the_rest(before.layout, before.outline))
   expect after.awkward_count() == before.awkward_count()
   expect (after.layout.loose.size == 1) == stuck_pieces(before.layout).is_empty()
-}
-
-test "with straight seams and none pressed by hand, all that meet lie opposite" (
-  sample: AnyBlock,
-  choices: [u8; 12],
-) {
-  block = sample.block()
-  var plan = Plan.new(block, joined(block, ""))
-  for count in 1..=choices.size {
-    next = Plan.new(block, joined_anyhow(block, choices[..count]))
-    if next.awkward_count() == 0 { plan = next }
-  }
-
-  expect plan.pressing().clashes.is_empty()
-  expect Plan.new(block, nest_the_rest(plan.layout, plan.outline)).pressing().clashes.is_empty()
-}
-
-// The places in the outline of each two loose pieces that would join straight.
-fn straight_joins(layout: Layout) -> List<(Size, Size)> {
-  var pairs = List<(Size, Size)>()
-  for later, b in layout.loose {
-    for earlier, a in layout.loose[..later] {
-      if layout.shared_edge(a, b) is not none { pairs.push((earlier, later)) }
-    }
-  }
-
-  pairs
-}
-
-test "seams lie opposite after each of a long run of straight joins, in any order" {
-  var rng = random.new(1), meeting_count = 0
-  for busy in busy_plans(100) {
-    block = busy.layout.block
-    var plan = Plan.new(block, joined(block, ""))
-    while rng.choice(straight_joins(plan.layout)) is some((earlier, later)) {
-      var outline = plan.outline
-      outline.join(earlier, later)
-      plan = Plan.new(block, outline)
-      expect plan.pressing().clashes.is_empty()
-    }
-
-    meeting_count += plan.pressing().meetings.size
-  }
-
-  expect meeting_count >= 100
 }

@@ -1,4 +1,8 @@
-import ./samples { AnyBlock, planned, pressed_anyhow }
+import random
+import ./plan { Plan }
+import ./samples {
+  AnyBlock, busy_plans, joined, joined_anyhow, planned, pressed_anyhow, with_rest_nested,
+}
 
 // Names the part that each seam is pressed toward, in the outline's order.
 fn directions(layout: Layout) -> Text {
@@ -79,6 +83,51 @@ test "the marks are just where the squares show two seams lying the same way" (
   }
 
   expect pressing.clashes.map(clash => clash.point) == expected
+}
+
+test "with straight seams and none pressed by hand, all that meet lie opposite" (
+  sample: AnyBlock,
+  choices: [u8; 12],
+) {
+  block = sample.block()
+  var plan = Plan.new(block, joined(block, ""))
+  for count in 1..=choices.size {
+    next = Plan.new(block, joined_anyhow(block, choices[..count]))
+    if next.awkward_count() == 0 { plan = next }
+  }
+
+  expect plan.pressing().clashes.is_empty()
+  expect with_rest_nested(plan).pressing().clashes.is_empty()
+}
+
+// The places in the outline of each two loose pieces that would join straight.
+fn straight_joins(layout: Layout) -> List<(Size, Size)> {
+  var pairs = List<(Size, Size)>()
+  for later, b in layout.loose {
+    for earlier, a in layout.loose[..later] {
+      if layout.shared_edge(a, b) is not none { pairs.push((earlier, later)) }
+    }
+  }
+
+  pairs
+}
+
+test "seams lie opposite after each of a long run of straight joins, in any order" {
+  var rng = random.new(1), meeting_count = 0
+  for busy in busy_plans(100) {
+    block = busy.layout.block
+    var plan = Plan.new(block, joined(block, ""))
+    while rng.choice(straight_joins(plan.layout)) is some((earlier, later)) {
+      var outline = plan.outline
+      outline.join(earlier, later)
+      plan = Plan.new(block, outline)
+      expect plan.pressing().clashes.is_empty()
+    }
+
+    meeting_count += plan.pressing().meetings.size
+  }
+
+  expect meeting_count >= 100
 }
 
 test "outward goes to fewer patches, then to less area, then to the darker, then to the first" {

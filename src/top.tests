@@ -227,7 +227,8 @@ test "a seam that meets no other stays outward, though that takes another batch"
   expect plan.top.clash_total() == 0
 }
 
-// The ticket's rule for one seam, worked out square by square.
+// The side that's outward for one seam, worked out square by square: the part with fewer patches,
+// then less area, then the darker, then the first. A choice by hand comes before all of those.
 fn wanted_side(layout: Layout, id: PieceId) -> Side? {
   :sewn(seam) = layout.pieces[id].kind else return none
   drawing = layout.block.drawing
