@@ -29,7 +29,7 @@ fn steps_path(options: Options) -> Path {
 }
 
 // Shows the view, and then carries out any request that it made.
-fn show(edit app: App, steps: Path) {
+pub fn show(edit app: App, steps: Path) {
   view.show(edit app)
   request = app.request.take() else return
   match request {

@@ -422,17 +422,17 @@ test "busy quilts can be sewn from their steps, with each clash marked" {
   }
 }
 
-fn cabin(settings: Str) -> Plan { nested("{log_cabin}{settings}") }
+fn cabin_steps(settings: Str) -> Text { quilt_steps("{log_cabin}{settings}") }
 
 // The way that each step with one straight seam says to press it.
-fn press_words(plan: Plan) -> Text {
+pub fn press_words(sheet: Str) -> Text {
   start = "Sew one straight seam, and press it "
-  lines(plan).filter_map(line => Text(try line.trim().strip_prefix(start))).join(" ")
+  sheet.lines().filter_map(line => Text(try line.trim().strip_prefix(start))).join(" ")
 }
 
 test "a Log Cabin is pressed outward, toward each new log" {
-  plan = cabin("press: outward")
-  expect press_words(plan) == "left. up. right. down. ".repeat(3).trim()
+  expect press_words(cabin_steps("press: outward")) == "left. up. right. down. ".repeat(3).trim()
+  plan = nested("{log_cabin}press: outward")
   seams = List
     .filled_by(plan.layout.pieces.size, id => PieceId(id))
     .filter(id => plan.layout.pieces[id].kind is :sewn(_))
@@ -441,30 +441,29 @@ test "a Log Cabin is pressed outward, toward each new log" {
 }
 
 test "a Log Cabin is pressed toward the darker fabric, with or without the line that says so" {
-  expect lines(cabin("press: darker")) == lines(cabin(""))
-  expect press_words(cabin(""))
+  expect cabin_steps("press: darker") == cabin_steps("")
+  expect press_words(cabin_steps(""))
     == "right. down. right. down. right. up. right. down. left. down. right. down."
 }
 
 test "the steps say which way is outward" {
-  expect press_words(nested("press: outward;AAB")) == "right."
-  expect press_words(nested("press: outward;BA")) == "right."
-  expect press_words(nested("press: outward;CCCBA")) == "right. left."
+  expect press_words(quilt_steps("press: outward;AAB")) == "right."
+  expect press_words(quilt_steps("press: outward;BA")) == "right."
+  expect press_words(quilt_steps("press: outward;CCCBA")) == "right. left."
   expect steps("press: outward;CB;AA", "B+A").contains("Press it toward B.")
   expect steps("press: outward;CB;AA", "B+A C+B").contains("Press it toward C.")
 }
 
 test "Log Cabins with sashing are one batch, pressed outward, with the same later seams as darker" {
   layout = "quilt: 4 x 5;sashing: 2 = white;border: 3 = red"
-  plan = cabin("press: outward;{layout}")
-  sheet = lines(plan).join("\n")
+  sheet = cabin_steps("press: outward;{layout}")
   expect sheet.lines()[0].ends_with("finishing at 60 × 74 in") and not sheet.contains("✗")
   expect sheet.contains("Make 20: block, batch 1")
-  expect press_words(plan) == press_words(cabin("press: outward"))
+  expect press_words(sheet) == press_words(cabin_steps("press: outward"))
 
   later = sheet.cut_text("\nMAP").1 else panic("there's no map")
   expect later.count("toward the sashing") == 2 and later.count("toward the new border") == 2
-  expect lines(cabin(layout)).join("\n").ends_with(later)
+  expect cabin_steps(layout).ends_with(later)
 }
 
 // The heading, the cutting list and every size that a step should measure. Those are taken either
