@@ -17,7 +17,7 @@ fn read_quilt(
   }
 
   var draft = QuiltDraft.new(size_line, settings.get(:blocks), drawn, measure)
-  if settings.get(:turn) is some(line) { draft.set_out.pattern = read_pattern(line, drawn) }
+  if settings.get(:turn) is some(line) { draft.add_turns(line) }
   if settings.get(:sashing) is some(line) { draft.add_sashing(line, edit fabrics) }
   if settings.get(:cornerstones) is some(line) { draft.add_cornerstones(line, edit fabrics) }
   draft.add_borders(settings.all(:border), edit fabrics)
@@ -64,6 +64,8 @@ fn QuiltDraft.check_size(self, blamed: Line) {
     fail blamed.mistake("the quilt is too large to measure")
   }
 }
+
+fn QuiltDraft.add_turns(edit self, line: Line) { @set_out.pattern = read_pattern(line, @drawn) }
 
 fn QuiltDraft.add_sashing(edit self, line: Line, edit fabrics: List<Fabric>) {
   @set_out.sashing = read_band(line, @ruler.units, edit fabrics)
