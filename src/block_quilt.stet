@@ -65,7 +65,10 @@ fn QuiltDraft.check_size(self, blamed: Line) {
   }
 }
 
-fn QuiltDraft.add_turns(edit self, line: Line) { @set_out.pattern = read_pattern(line, @drawn) }
+fn QuiltDraft.add_turns(edit self, line: Line) {
+  // allow(slow-guard): The pattern's rows are checked just once, as the file is read.
+  @set_out.pattern = read_pattern(line, @drawn)
+}
 
 fn QuiltDraft.add_sashing(edit self, line: Line, edit fabrics: List<Fabric>) {
   @set_out.sashing = read_band(line, @ruler.units, edit fabrics)
