@@ -111,6 +111,7 @@ fn Chains.turned_along_with(self, start: BlockSeam, is_clash: [Bool]) -> Set<Blo
 // each to where the fewest go inward, and turns an awkward seam outward if that adds no clash.
 // Returns whether it turned any.
 fn Chains.move_clashes(self, settled: Turnovers, edit is_clash: [Bool]) -> Bool {
+  if not is_clash.has(true) { return false }
   var is_inward = settled.turned_seams(), has_moved = false
   for start, links in @links {
     if @layout.seam(start.seam).chosen is none and links.any(link => is_clash[link.pair]) {
